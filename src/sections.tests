@@ -1,0 +1,36 @@
+fn mistake_in(text: Str) -> Text {
+  _ = parse(:recipes, text) catch mistake { return mistake.describe() }
+  "no mistake"
+}
+
+test "sections hold their fields and items, with any line ending" {
+  lines = ["\u{feff}# Soups", "[ Leek soup ]", "", "Makes : 2 l", "  - 1 kg Leek #2", "[Toast]"]
+  [soup, toast] = parse(:recipes, lines.join(each("\n", "\r\n", "\r"))) else panic("two sections")
+  expect soup.heading == "Leek soup" and toast.heading == "Toast"
+  expect soup.field("makes").value == "2 l"
+  expect soup.items == [Item { place: Place { file: :recipes, line: 5 }, text: "1 kg Leek #2" }]
+}
+
+test "no line is skipped" {
+  expect mistake_in("- 1 g salt") == "recipes.txt, line 1: expected a [heading] before this"
+  expect mistake_in(each("[Soup", "[ ]", "[Soup] 2 l"))
+    == "recipes.txt, line 1: expected a heading such as [name]"
+  expect mistake_in("[Soup]\n1 g salt")
+    == `recipes.txt, line 2: expected "name: value", "- item" or a [heading]`
+  expect mistake_in("[Soup]\noven: 1\nOven: 2") == `recipes.txt, line 3: "Oven" is given twice`
+}
+
+test "a missing field, an unknown one and a stray item are mistakes" {
+  section = parse(:kitchen, "[Soup]\novne: 1\n- salt")[0]
+  expect section.field("oven") fails source.Mistake {
+    message: `[Soup] needs a line for "oven:"`,
+    ..,
+  }
+
+  expect section.allow_only(["oven", "stove"]) fails source.Mistake {
+    message: `"ovne" isn't one of: oven, stove`,
+    ..,
+  }
+
+  expect section.refuse_items() fails source.Mistake { place: Place { line: 3, .. }, .. }
+}
