@@ -1,0 +1,103 @@
+// Reads the ingredients: what each costs from prices.csv, and what's in it from declarations.csv.
+import csv
+import unicode
+import ./allergens { Allergen, AllergenList }
+import ./quantity { Quantity }
+import ./source { File, Place, name_key }
+
+// A price may be finer than a cent.
+pub type UnitPrice = Decimal(4)
+pub type Price = UnitPrice where 0 <= it <= 1_000_000_000
+
+pub data Declaration { contains: List<Allergen>, may_contain: List<Allergen> }
+
+pub data Ingredient {
+  name: Text,
+  supplier: Text,
+  pack: Quantity,
+  price: Price,  // of one pack
+  declaration: Declaration?,
+}
+
+pub fn parse(prices: Str, declarations: Str, allergen_list: AllergenList) -> List<Ingredient> {
+  declared = read_declarations(declarations, allergen_list)
+  var ingredients = List<Ingredient>(), seen = Set<Text>()
+  for row in read_rows(:prices, prices, ["ingredient", "supplier", "pack", "price"]) {
+    [name, supplier, pack, price] = row.cells else panic("a row has a cell for each column")
+    if name.is_empty() { fail row.place.mistake("the ingredient has no name") }
+    if not seen.add(name_key(name)) { fail row.place.mistake("\"{name}\" already has a price") }
+
+    // Another supplier's declaration says nothing about what this one delivers.
+    var declaration: Declaration? = declared.get(product_key(name, supplier))
+
+    // An ingredient that's called "Milk" contains milk, whatever its row says.
+    if allergen_list.find(name) is some(itself) and edit declaration is some(known) {
+      known.contains.push_unique(itself)
+    }
+
+    ingredients.push(Ingredient {
+      name,
+      supplier,
+      pack: quantity.parse(row.place, pack),
+      price: parse_price(price) else fail row.place.mistake("\"{price}\" isn't a price like 2.50"),
+      declaration,
+    })
+  }
+
+  ingredients
+}
+
+fn parse_price(text: Str) -> Price? { Price.of(try UnitPrice.read(text)) }
+
+fn product_key(ingredient: Str, supplier: Str) -> (Text, Text) {
+  (name_key(ingredient), name_key(supplier))
+}
+
+// A row whose "contains" cell is blank isn't a declaration, and is left out of the result.
+fn read_declarations(text: Str, allergen_list: AllergenList) -> Map<(Text, Text), Declaration> {
+  var declared = Map<(Text, Text), Declaration>(), seen = Set<(Text, Text)>()
+  columns = ["ingredient", "supplier", "contains", "may contain"]
+  for row in read_rows(:declarations, text, columns) {
+    [name, supplier, definite, possible] = row.cells else panic("a row has a cell for each column")
+    product = product_key(name, supplier)
+    if not seen.add(product) {
+      fail row.place.mistake("\"{name}\" from \"{supplier}\" is listed twice")
+    }
+
+    may_contain = allergen_list.parse(row.place, possible) else []
+    if allergen_list.parse(row.place, definite) is some(contains) {
+      declared[product] = Declaration { contains, may_contain }
+    }
+  }
+
+  declared
+}
+
+data Row { place: Place, cells: List<Text> }
+
+// Returns each row's cells in the order of `columns`. The file can have no other column, because
+// one such as "traces" could hold an allergen that would go unread.
+fn read_rows(file: File, text: Str, columns: [Str]) -> List<Row> {
+  var rows = List<Row>()
+  {
+    var reader = csv.named_reader(text, csv.guess_separator(text))
+    reader.rename_columns(name => name_key(name))
+    if reader.names.size != columns.size or not columns.all(column => reader.names.has(column)) {
+      fail Place { file }.mistake("the first row should name the columns: {columns.join(", ")}")
+    }
+
+    while reader.next() {
+      cells = columns.map(column => {
+        copy unicode.trim(reader.get(column) else panic("the columns were checked"))
+      })
+
+      // Spreadsheets write an empty row as a line of commas.
+      if cells.all(cell => cell.is_empty()) { continue }
+      rows.push(Row { place: Place { file, line: reader.line }, cells })
+    }
+  } catch csv.ParseError(error) {
+    fail Place { file, line: error.line }.mistake("{error.kind.message()}")
+  }
+
+  rows
+}

@@ -1,0 +1,64 @@
+import ./sections
+
+const price_header = "ingredient,supplier,pack,price\n"
+const declaration_header = "ingredient,supplier,contains,may contain\n"
+
+fn listed() -> AllergenList {
+  allergens.read(sections.parse(:kitchen, "[allergens]\n- milk: dairy\n- egg\n- soy")[0])
+}
+
+// Describes what's known of an ingredient that's bought from Acme.
+fn known_of(name: Str, rows: Str) -> Text {
+  ingredients = parse("{price_header}{name},Acme,1 kg,2", "{declaration_header}{rows}", listed())
+  known = ingredients[0].declaration else return "undeclared"
+  "{allergens.join_names(known.contains)}|{allergens.join_names(known.may_contain)}"
+}
+
+fn mistake_in(prices: Str, declarations: Str) -> Text {
+  _ = parse(prices, declarations, listed()) catch mistake { return mistake.describe() }
+  "no mistake"
+}
+
+test "reads a spreadsheet's export, with its columns in any order" {
+  prices = "\u{feff}Price; Pack ;Ingredient;Supplier\r\n0.1234;500 g; Rice, long ;Acme\r\n;;;\r\n"
+  [rice] = parse(prices, declaration_header, listed()) else panic("one ingredient")
+  expect rice.name == "Rice, long" and rice.price == 0.1234 and rice.pack.thousandths == 500_000
+}
+
+test "a declaration lists what the ingredient contains and may contain" {
+  expect known_of("Pasta", `PASTA,acme,"egg, Dairy",soy`) == "egg, milk|soy"
+  expect known_of("Pasta", "Pasta,Acme,egg;soy,none") == "egg, soy|"
+  expect known_of("Rice", "Rice,Acme,none,") == "|"
+}
+
+test "no row, a blank cell and another supplier's row all leave an ingredient undeclared" {
+  expect known_of("Rice", each("", "Rice,Acme,,", "Rice,Acme, ; ,none", "Rice,Other,none,"))
+    == "undeclared"
+}
+
+test "an ingredient that's named as an allergen contains it" {
+  expect known_of("Milk", "Milk,Acme,none,") == "milk|"
+  expect known_of("Milk", "") == "undeclared"
+}
+
+test "a declaration can't be misread or overridden" {
+  expect mistake_in(price_header, declaration_header + each("A,B,eggs,", "A,B,,eggs"))
+    == `declarations.csv, line 2: "eggs" isn't under [allergens] in kitchen.txt`
+  expect mistake_in(price_header, "{declaration_header}A,B,egg,\na,b,none,")
+    == `declarations.csv, line 3: "a" from "b" is listed twice`
+  expect mistake_in(price_header, "{declaration_header}A,B,egg,soy,milk")
+    .starts_with("declarations.csv, line 2: ")
+
+  header =
+    each("", "ingredient,supplier,contains", "ingredient,supplier,contains,may contain,traces")
+  expect mistake_in(price_header, header).starts_with("declarations.csv: the first row should name")
+}
+
+test "each ingredient has a name and one price" {
+  expect mistake_in("{price_header}A,B,1 g,1\na,C,1 g,2", declaration_header)
+    == `prices.csv, line 3: "a" already has a price`
+  expect mistake_in("{price_header},B,1 g,1", declaration_header)
+    == "prices.csv, line 2: the ingredient has no name"
+  expect mistake_in("{price_header}A,B,1 g,{each("", "-1", "$2")}", declaration_header)
+    .ends_with("isn't a price like 2.50")
+}
