@@ -28,7 +28,7 @@ pub fn parse(prices: Str, declarations: Str, allergen_list: AllergenList) -> Lis
     if not seen.add(name_key(name)) { fail row.place.mistake("\"{name}\" already has a price") }
 
     // Another supplier's declaration says nothing about what this one delivers.
-    var declaration: Declaration? = declared.get(product_key(name, supplier))
+    var declaration: Declaration? = copy declared.get(product_key(name, supplier))
 
     // An ingredient that's called "Milk" contains milk, whatever its row says.
     if allergen_list.find(name) is some(itself) and edit declaration is some(known) {
