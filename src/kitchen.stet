@@ -1,15 +1,20 @@
 // Everything that's known about a kitchen, put together from its four files.
 import ./cookbook { Cookbook }
+import ./costing { Demand }
 import ./pantry
 import ./safety
 import ./setup { Setup }
 
 pub data Files { kitchen: Text, recipes: Text, prices: Text, declarations: Text }
 
+// A recipe that can be served at a meal.
+pub data Dish { recipe: Size, demand: Demand }
+
 pub type Kitchen {
   pub readonly setup: Setup,
   pub readonly book: Cookbook,
-  safe: List<List<Bool>>,  // by group, and then by recipe
+  pub readonly dishes: List<Dish>,  // in order of their names
+  safe: List<List<Bool>>,           // by group, and then by recipe
 }
   claim @safe.size == @setup.groups.size
   claim every group, row in @safe {
@@ -23,7 +28,18 @@ pub fn load(files: Files) -> Kitchen {
   ingredients = pantry.parse(files.prices, files.declarations, settings.allergens)
   book = cookbook.parse(files.recipes, ingredients, settings.meals)
   safe = settings.groups.map(group => safety.safe_recipes(book, group.avoids))
-  Kitchen { setup: settings, book, safe }
+  Kitchen { setup: settings, book, dishes: dishes_in(book), safe }
+}
+
+fn dishes_in(book: Cookbook) -> List<Dish> {
+  var dishes = List<Dish>()
+  for index, recipe in book.recipes {
+    if recipe.meals.is_empty() { continue }
+    dishes.push(Dish { recipe: index, demand: costing.demand_of(book, index) })
+  }
+
+  dishes.sort_by(dish => book.recipes[dish.recipe].name[..])
+  dishes
 }
 
 pub fn Kitchen.is_safe(self, recipe: Size, group: Size) -> Bool {
@@ -31,3 +47,9 @@ pub fn Kitchen.is_safe(self, recipe: Size, group: Size) -> Bool {
 
   @safe[group][recipe]
 }
+
+pub fn Kitchen.is_for_meal(self, dish: Size, meal: Size) -> Bool {
+  @book.recipes[@dishes[dish].recipe].meals.has(meal)
+}
+
+pub fn Kitchen.dish_name(self, dish: Size) -> Str { @book.recipes[@dishes[dish].recipe].name }

@@ -34,13 +34,10 @@ fn print_lines(lines: [Text]) {
 
 // With no names, this traces every dish.
 fn trace_recipes(known: Kitchen, names: [Text]) {
-  var chosen = names.map(name => known.book.find_recipe(name) else fail NoSuchRecipe { name })
-  if names.is_empty() {
-    for index, recipe in known.book.recipes {
-      if not recipe.meals.is_empty() { chosen.push(index) }
-    }
-
-    chosen.sort_by(index => known.book.recipes[index].name[..])
+  chosen = if names.is_empty() {
+    known.dishes.map(dish => dish.recipe)
+  } else {
+    names.map(name => known.book.find_recipe(name) else fail NoSuchRecipe { name })
   }
 
   for position, recipe in chosen {

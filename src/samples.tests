@@ -1,5 +1,6 @@
 // A small kitchen that the tests share, with a stock inside a sauce inside a pie.
 import ./cookbook { Cookbook }
+import ./kitchen { Kitchen }
 import ./pantry
 import ./setup
 
@@ -80,4 +81,13 @@ pub fn cookbook_of(recipes: Str) -> Cookbook {
 
 pub fn index_of(book: Cookbook, name: Str) -> Size {
   book.find_recipe(name) else panic("the test names a recipe that exists")
+}
+
+pub fn kitchen_of(settings: Str = kitchen_text, recipes: Str = recipes_text) -> Kitchen {
+  kitchen.load(kitchen.Files {
+    kitchen: settings,
+    recipes,
+    prices: prices_text,
+    declarations: declarations_text,
+  })
 }

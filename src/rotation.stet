@@ -1,0 +1,119 @@
+// A menu that's safe and within its limits at all times. `serve` and `clear` are the only ways to
+// change one, so a search can try whatever it likes.
+import ./costing { Portions, Resource }
+import ./kitchen { Kitchen }
+import ./setup { Workday }
+
+// One group's meal on one day. Days count from 0, and leave out those when the kitchen is closed.
+pub data Cell { day: Size, meal: Size, group: Size }
+
+// Each group's dish, as a position in the kitchen's dishes.
+pub type Meal = List<Size?>
+
+pub data Usage { money: Int = 0, oven: Int = 0, stove: Int = 0 }
+
+pub fn Usage.of(self, resource: Resource) -> Int {
+  match resource {
+    :money => @money
+    :oven => @oven
+    :stove => @stove
+  }
+}
+
+pub data Day { week: Size, workday: Workday, meals: List<Meal>, used: Usage }
+
+pub type Rotation {
+  pub readonly kitchen: read Kitchen,
+  pub readonly days: List<Day>,
+  pub readonly spent: Int,
+}
+
+pub fn Rotation.empty(kitchen: Kitchen) -> Rotation {
+  settings = kitchen.setup
+  meal: Meal = List.filled(settings.groups.size, none)
+  per_week = settings.workdays.size
+  days = List.filled_by(settings.weeks * per_week, day => Day {
+    week: day / per_week,
+    workday: settings.workdays[day % per_week],
+    meals: List.filled(settings.meals.size, meal),
+    used: Usage {},
+  })
+
+  Rotation { kitchen, days, spent: 0 }
+}
+
+pub fn Rotation.dish_at(self, cell: Cell) -> Size? { @days[cell.day].meals[cell.meal][cell.group] }
+
+// Every cell, in order of day, meal and group.
+pub fn Rotation.cells(self) -> List<Cell> {
+  var cells = List<Cell>()
+  for day, planned in @days {
+    for meal, dishes in planned.meals {
+      for group in 0..dishes.size { cells.push(Cell { day, meal, group }) }
+    }
+  }
+
+  cells
+}
+
+// What remains of the day's oven or stove time, or of the whole rotation's budget.
+pub fn Rotation.left(self, day: Size, resource: Resource) -> Int {
+  match resource {
+    :money => @kitchen.setup.budget.units - @spent
+    :oven => @days[day].workday.oven - @days[day].used.oven
+    :stove => @days[day].workday.stove - @days[day].used.stove
+  }
+}
+
+// What it takes to give this dish to the cell's group too. Groups that have the same dish at a meal
+// are cooked for together, so they share its batches.
+pub fn Rotation.extra(self, cell: Cell, dish: Size) -> Usage {
+  groups = @kitchen.setup.groups
+  var others: Portions = 0
+  for group, served in @days[cell.day].meals[cell.meal] {
+    if group != cell.group and served == dish { others += groups[group].diners }
+  }
+
+  all: Portions = others + groups[cell.group].diners
+  demand = @kitchen.dishes[dish].demand
+  Usage {
+    money: demand.need(:money, all) - demand.need(:money, others),
+    oven: demand.need(:oven, all) - demand.need(:oven, others),
+    stove: demand.need(:stove, all) - demand.need(:stove, others),
+  }
+}
+
+// Returns what it would take to add the dish, or none if it can't be added.
+pub fn Rotation.quote(self, cell: Cell, dish: Size) -> Usage? {
+  if @dish_at(cell) is not none or not @kitchen.is_for_meal(dish, cell.meal) { return none }
+  if not @kitchen.is_safe(@kitchen.dishes[dish].recipe, cell.group) { return none }
+
+  extra = @extra(cell, dish)
+  fits = extra.money <= @left(cell.day, :money)
+    and extra.oven <= @left(cell.day, :oven)
+    and extra.stove <= @left(cell.day, :stove)
+  if fits { extra } else { none }
+}
+
+// Puts the dish in an empty cell. If it can't go there, this returns false and changes nothing.
+pub fn Rotation.serve(edit self, cell: Cell, dish: Size) -> Bool {
+  extra = @quote(cell, dish) else return false
+  edit day = @days[cell.day]
+  day.meals[cell.meal][cell.group] = dish
+  day.used.money += extra.money
+  day.used.oven += extra.oven
+  day.used.stove += extra.stove
+  @spent += extra.money
+  true
+}
+
+pub fn Rotation.clear(edit self, cell: Cell) {
+  dish = @dish_at(cell) else return
+  freed = @extra(cell, dish)
+  edit day = @days[cell.day]
+  day.meals[cell.meal][cell.group] = none
+  day.used.money -= freed.money
+  day.used.oven -= freed.oven
+  day.used.stove -= freed.stove
+  @spent -= freed.money
+}
