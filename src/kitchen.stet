@@ -53,3 +53,13 @@ pub fn Kitchen.is_for_meal(self, dish: Size, meal: Size) -> Bool {
 }
 
 pub fn Kitchen.dish_name(self, dish: Size) -> Str { @book.recipes[@dishes[dish].recipe].name }
+
+// The dishes that a group could have at a meal, if there were no limits.
+pub fn Kitchen.safe_dishes(self, meal: Size, group: Size) -> List<Size> {
+  var found = List<Size>()
+  for index, dish in @dishes {
+    if @is_for_meal(index, meal) and @is_safe(dish.recipe, group) { found.push(index) }
+  }
+
+  found
+}

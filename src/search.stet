@@ -1,0 +1,184 @@
+// Looks for a good rotation. It empties a few meals, fills them again with some luck, and keeps the
+// change unless it's worse. None of this can break a rule, because Rotation refuses what would.
+import random { Rng }
+import ./kitchen { Kitchen }
+import ./rotation { Cell, Rotation }
+import ./variety { Repeats, date_of, dish_penalty }
+
+// Either way, serving more portions comes first. Thrift frees money to fill gaps with.
+type Aim = thrift | variety
+
+data Score { missed_portions: Int, monotony: Int, cents: Int }
+
+// A rotation in progress, with running totals for its score.
+type Draft {
+  menu: Rotation,
+  options: List<List<List<Size>>>,  // the safe dishes, by meal and then by group
+  repeats: Repeats,
+  missed_portions: Int,
+  dishes_cooked: Int = 0,
+}
+
+const usual_rounds_per_meal = 400
+
+// Early on, a change that's this much more monotonous is kept, to get away from a poor start.
+const first_tolerance = dish_penalty
+
+// The same seed always gives the same rotation.
+pub fn plan(kitchen: Kitchen, seed: Int, rounds_per_meal: Int = usual_rounds_per_meal) -> Rotation {
+  var draft = Draft(kitchen), rng = random.new(seed)
+  rounds = rounds_per_meal * draft.menu.days.size * kitchen.setup.meals.size
+  for _ in 0..rounds {
+    if draft.missed_portions == 0 { break }
+    draft.try_change(:thrift, 0, edit rng)
+  }
+
+  for round in 0..rounds {
+    // The last quarter of the rounds only keep what's no worse.
+    tolerance = max(0, first_tolerance - first_tolerance * 4 * round / (3 * rounds))
+    draft.try_change(:variety, tolerance, edit rng)
+  }
+
+  fill_gaps(take draft.menu)
+}
+
+// The search only samples the dishes, so this tries every dish in every gap.
+fn fill_gaps(take menu: Rotation) -> Rotation {
+  for cell in menu.cells() {
+    for dish in 0..menu.kitchen.dishes.size {
+      if menu.serve(cell, dish) { break }
+    }
+  }
+
+  menu
+}
+
+fn Draft.new(kitchen: Kitchen) -> Draft {
+  menu = Rotation.empty(kitchen)
+  groups = kitchen.setup.groups
+  options = List.filled_by(kitchen.setup.meals.size, meal => {
+    List.filled_by(groups.size, group => kitchen.safe_dishes(meal, group))
+  })
+
+  missed_portions = menu.cells().sum(cell => groups[cell.group].diners)
+  Draft { menu, options, repeats: Repeats(kitchen), missed_portions }
+}
+
+fn Draft.score(self) -> Score {
+  monotony = @repeats.penalty + dish_penalty * @dishes_cooked
+  Score { missed_portions: @missed_portions, monotony, cents: @menu.spent }
+}
+
+fn Score.is_no_worse(self, other: Score, aim: Aim, tolerance: Int) -> Bool {
+  match aim {
+    :thrift => (@missed_portions, @cents) <= (other.missed_portions, other.cents)
+    :variety => (@missed_portions, @monotony - tolerance, @cents)
+      <= (other.missed_portions, other.monotony, other.cents)
+  }
+}
+
+fn Draft.is_cooked(self, cell: Cell, dish: Size) -> Bool {
+  @menu.days[cell.day].meals[cell.meal].has(dish)
+}
+
+fn Draft.serve(edit self, cell: Cell, dish: Size) {
+  if not @is_cooked(cell, dish) { @dishes_cooked += 1 }
+  if not @menu.serve(cell, dish) { panic("the dish was just quoted for, or fitted here before") }
+  @repeats.add(cell.group, dish, date_of(@menu.days[cell.day]))
+  @missed_portions -= @menu.kitchen.setup.groups[cell.group].diners
+}
+
+fn Draft.clear(edit self, cell: Cell) {
+  dish = @menu.dish_at(cell) else return
+  @menu.clear(cell)
+  if not @is_cooked(cell, dish) { @dishes_cooked -= 1 }
+  @repeats.remove(cell.group, dish, date_of(@menu.days[cell.day]))
+  @missed_portions += @menu.kitchen.setup.groups[cell.group].diners
+}
+
+fn Draft.try_change(edit self, aim: Aim, tolerance: Int, edit rng: Rng) {
+  cells = @pick_cells(edit rng)
+  before = @score()
+  previous = cells.map(cell => @menu.dish_at(cell))
+  for cell in cells { @clear(cell) }
+
+  // Offering the dishes that were just taken off lets two meals trade places.
+  var offered = List<Size>()
+  if rng.chance(0.5) {
+    for dish in previous.filter_map(dish => dish) { offered.push_unique(dish) }
+  }
+
+  @refill(cells, offered, aim, edit rng)
+  if @score().is_no_worse(before, aim, tolerance) { return }
+
+  for cell in cells { @clear(cell) }
+  for position, cell in cells {
+    if previous[position] is some(dish) { @serve(cell, dish) }
+  }
+}
+
+// Picks up to three meals, for some or all of the groups, in a random order. They're often on one
+// day, since those compete for its equipment.
+fn Draft.pick_cells(self, edit rng: Rng) -> List<Cell> {
+  settings = @menu.kitchen.setup
+  var meals = List<(Size, Size)>(), day = rng.below(@menu.days.size)
+  for _ in 0..=rng.below(3) {
+    meals.push_unique((day, rng.below(settings.meals.size)))
+    if rng.chance(0.6) { day = rng.below(@menu.days.size) }
+  }
+
+  var cells = List<Cell>()
+  is_everyone = rng.chance(0.6)
+  for group in 0..settings.groups.size {
+    if is_everyone or rng.chance(0.4) {
+      for (on, meal) in meals { cells.push(Cell { day: on, meal, group }) }
+    }
+  }
+
+  rng.shuffle(edit cells)
+  cells
+}
+
+fn Draft.refill(edit self, cells: [Cell], offered: [Size], aim: Aim, edit rng: Rng) {
+  // A small sample makes for bold changes, and a large one for careful changes.
+  sample_size = 1 << rng.below(5)
+  prefers_sharing = rng.chance(0.5)
+  for cell in cells {
+    var candidates = List<Size>()
+    for dish in @menu.days[cell.day].meals[cell.meal] {
+      if dish is some(cooked) { candidates.push_unique(cooked) }
+    }
+
+    if prefers_sharing and @best_of(candidates, cell, aim) is some(shared) {
+      @serve(cell, shared)
+      continue
+    }
+
+    options = @options[cell.meal][cell.group]
+    for _ in 0..min(sample_size, options.size) {
+      candidates.push_unique(options[rng.below(options.size)])
+    }
+
+    for dish in offered { candidates.push_unique(dish) }
+    if @best_of(candidates, cell, aim) is some(dish) { @serve(cell, dish) }
+  }
+}
+
+// Returns the candidate that suits the aim best, among those that can be served.
+fn Draft.best_of(self, candidates: [Size], cell: Cell, aim: Aim) -> Size? {
+  var best: (Int, Int, Size)? = none
+  for dish in candidates {
+    monotony = match aim {
+      :thrift => 0
+      :variety => @repeats.penalty_for(cell.group, dish, date_of(@menu.days[cell.day]))
+        + if @is_cooked(cell, dish) { 0 } else { dish_penalty }
+    }
+
+    if best is some((least, _, _)) and monotony > least { continue }
+    extra = @menu.quote(cell, dish) else continue
+    rank = (monotony, extra.money, dish)
+    if best is not some(leader) or rank < leader { best = rank }
+  }
+
+  best?.2
+}

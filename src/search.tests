@@ -1,0 +1,75 @@
+import ./samples { kitchen_of, kitchen_text }
+
+// A kitchen that's open every day, with plenty of everything.
+fn roomy(weeks: Int, budget: Str = "1000") -> Text {
+  var text = kitchen_text
+    .replace("weeks: 1", "weeks: {weeks}")
+    .replace("budget: 100", "budget: {budget}")
+    .replace("oven: 0\nstove: 30", "oven: 60\nstove: 120")
+  for day in ["Wednesday", "Thursday", "Friday", "Saturday", "Sunday"] {
+    text.add("\n[{day}]\noven: 60\nstove: 120")
+  }
+
+  text
+}
+
+fn dish(name: Str, lines: Str) -> Text { "[{name}]\nmakes: 10 portions\nmeals: lunch\n{lines}\n" }
+
+// What a group has for its first meal each day, with "-" for a gap.
+fn meals_of(menu: Rotation, group: Size) -> List<Text> {
+  menu.days.map(day => if day.meals[0][group] is some(served) {
+    "{menu.kitchen.dish_name(served)}"
+  } else {
+    "-"
+  })
+}
+
+test "seven dishes each come round once a week, and everyone eats together" {
+  recipes = List.filled_by(7, number => dish("D{number}", "- {number + 1} kg Rice")).join("")
+  sample = kitchen_of(roomy(2), recipes)
+  menu = plan(sample, each(1, 2, 3))
+  hall = meals_of(menu, 0)
+  expect Set.of(hall[..7]).size == 7 and hall[..7] == hall[7..]
+  expect meals_of(menu, 1) == hall
+}
+
+test "a group with few safe dishes doesn't hold the others to them" {
+  recipes = dish("Risotto", "- 1 kg Rice")
+    + dish("Soup", "- 1 each Celery")
+    + dish("Stew", "- 2 each Celery")
+  sample = kitchen_of(roomy(1), recipes)
+  menu = plan(sample, 1)
+  expect Set.of(meals_of(menu, 1)) == Set.of(["Risotto"])
+  hall = meals_of(menu, 0)
+  for day in 0..7 { expect hall[day] != hall[(day + 1) % 7] }
+}
+
+test "variety never costs anyone a meal" {
+  sample = kitchen_of(roomy(1, "7.00"), dish("Cheap", "- 1 kg Flour") + dish("Dear", "- 1 kg Rice"))
+  menu = plan(sample, 1)
+  expect Set.of(meals_of(menu, 0) + meals_of(menu, 1)) == Set.of(["Cheap"])
+}
+
+test "the oven goes to the dish that everyone can eat, even if it costs more" {
+  recipes = dish("Cheap", "oven: 60\n- 1 each Celery") + dish("Dear", "oven: 60\n- 1 kg Rice")
+  sample = kitchen_of(kitchen_text, recipes)
+  menu = plan(sample, each(1, 2, 3))
+  expect meals_of(menu, 0) == ["Dear", "-"] and meals_of(menu, 1) == ["Dear", "-"]
+}
+
+test "a group with no safe dish is left with gaps" {
+  sample =
+    kitchen_of(kitchen_text, dish("Soup", "- 1 each Celery") + dish("Curry", "- 1 g Spice mix"))
+  menu = plan(sample, 1)
+  expect not meals_of(menu, 0).has("-") and meals_of(menu, 1) == ["-", "-"]
+}
+
+test "with no recipes, every meal is a gap" {
+  sample = kitchen_of(kitchen_text, "")
+  expect meals_of(plan(sample, 1), 0) == ["-", "-"]
+}
+
+test "the same seed gives the same rotation" {
+  sample = kitchen_of(roomy(2))
+  expect plan(sample, 5).days == plan(sample, 5).days
+}
