@@ -4,15 +4,23 @@ import io
 import printf
 import system
 import ./kitchen { Kitchen }
+import ./plan_report
+import ./search
 import ./source { File, Mistake }
 import ./trace_report
 
 // Plans a rotating menu that's safe for every group of diners.
 // FOLDER holds kitchen.txt, recipes.txt, prices.csv and declarations.csv.
 type Command =
+  | plan(folder: cli.File, PlanOptions)           // print a rotation with its costs
   | trace(folder: cli.File, recipes: List<Text>)  // show where allergens come from
 
+data PlanOptions {
+  seed: Int = 1,  // another number gives another rotation
+}
+
 Command is cli.Cli
+PlanOptions is cli.Cli
 
 data NoSuchRecipe { name: Text }
 
@@ -32,6 +40,13 @@ fn print_lines(lines: [Text]) {
   for line in lines { Console.print(printf.replace_control_chars(line)) }
 }
 
+// Returns the exit code, which is 1 if the rotation has gaps.
+fn plan_menu(known: Kitchen, seed: Int) -> u8 {
+  menu = search.plan(known, seed)
+  print_lines(plan_report.lines(menu))
+  if menu.gaps().is_empty() { 0 } else { 1 }
+}
+
 // With no names, this traces every dish.
 fn trace_recipes(known: Kitchen, names: [Text]) {
   chosen = if names.is_empty() {
@@ -48,6 +63,7 @@ fn trace_recipes(known: Kitchen, names: [Text]) {
 
 fn run(command: Command) -> u8 {
   match command {
+    :plan(folder, options) => plan_menu(read_kitchen(folder.path()), options.seed)
     :trace(folder, names) => {
       trace_recipes(read_kitchen(folder.path()), names)
       0

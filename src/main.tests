@@ -65,3 +65,18 @@ test "a missing file, a mistake in one and a wrong command all exit with 2" with
       == refused(`declarations.csv, line 2: "mlik" isn't under [allergens] in kitchen.txt`)
   })
 }
+
+test "plan exits with 0 if every meal is filled, and with 1 if there's a gap" with scenarios {
+  with_tool(() => {
+    full = run_command("plan k --seed 7")
+    expect full.exit_code == 0 and full.stderr == "" and not full.stdout.contains("GAP")
+    expect full.stdout.contains("\n  lunch  Plain rice  10 portions  3.00  for Hall, No celery\n")
+
+    write_file(
+      "k/declarations.csv",
+      samples.declarations_text.replace("Rice,Acme,none", "Rice,Acme,"),
+    )
+    partial = run_command("plan k")
+    expect partial.exit_code == 1 and partial.stdout.count("** GAP **") == 2
+  })
+}

@@ -56,6 +56,8 @@ pub fn Rotation.cells(self) -> List<Cell> {
   cells
 }
 
+pub fn Rotation.gaps(self) -> List<Cell> { @cells().filter(cell => @dish_at(cell) is none) }
+
 // What remains of the day's oven or stove time, or of the whole rotation's budget.
 pub fn Rotation.left(self, day: Size, resource: Resource) -> Int {
   match resource {
