@@ -3,6 +3,7 @@ import cli
 import io
 import printf
 import system
+import ./gap_report
 import ./kitchen { Kitchen }
 import ./plan_report
 import ./search
@@ -43,7 +44,7 @@ fn print_lines(lines: [Text]) {
 // Returns the exit code, which is 1 if the rotation has gaps.
 fn plan_menu(known: Kitchen, seed: Int) -> u8 {
   menu = search.plan(known, seed)
-  print_lines(plan_report.lines(menu))
+  print_lines(plan_report.lines(menu) + gap_report.lines(menu))
   if menu.gaps().is_empty() { 0 } else { 1 }
 }
 

@@ -78,5 +78,6 @@ test "plan exits with 0 if every meal is filled, and with 1 if there's a gap" wi
     )
     partial = run_command("plan k")
     expect partial.exit_code == 1 and partial.stdout.count("** GAP **") == 2
+    expect partial.stdout.contains("\n    undeclared: Plain rice > Rice (Acme)\n")
   })
 }
