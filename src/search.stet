@@ -19,7 +19,7 @@ type Draft {
   dishes_cooked: Int = 0,
 }
 
-const usual_rounds_per_meal = 400
+pub const usual_rounds_per_meal = 400
 
 // Early on, a change that's this much more monotonous is kept, to get away from a poor start.
 const first_tolerance = dish_penalty
