@@ -25,7 +25,31 @@ pub fn Demand.charges(self, resource: Resource) -> [Charge] {
   }
 }
 
+spec fn charged(charge: Charge, portions: Int) -> Int {
+  rate = charge.units_per_portion
+  (rate.numerator * portions).ceil_div(rate.denominator) * charge.each
+}
+
+pub spec fn exact_need(demand: Demand, resource: Resource, portions: Int) -> Int {
+  demand.charges(resource).sum(charge => charged(charge, portions))
+}
+
+pub proof fn no_portions_need_nothing(demand: Demand, resource: Resource) {
+  claim exact_need(demand, resource, 0) == 0
+}
+
+pub proof fn more_never_needs_less(demand: Demand, resource: Resource, fewer: Int, more: Int) {
+  require 0 <= fewer <= more
+  claim exact_need(demand, resource, fewer) <= exact_need(demand, resource, more)
+
+  charges = demand.charges(resource)
+  prove every charge in charges { charged(charge, fewer) <= charged(charge, more) }
+  sum_le(charges, charge => charged(charge, fewer), charge => charged(charge, more))
+}
+
 fn Charge.for_portions(self, portions: Portions) -> i128 {
+  claim result == charged(self, portions)
+
   rate = @units_per_portion
   (i128(rate.numerator) * portions + rate.denominator - 1) / rate.denominator * @each
 }
@@ -36,6 +60,8 @@ fn Demand.total(self, resource: Resource, portions: Portions) -> i128 {
 
 // How much of the resource it takes to cook this many portions together.
 pub fn Demand.need(self, resource: Resource, portions: Portions) -> Int {
+  claim result == exact_need(self, resource, portions)
+
   Int(@total(resource, portions))  // `demand_of` has checked that this fits.
 }
 

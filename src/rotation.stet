@@ -2,7 +2,9 @@
 // change one, so a search can try whatever it likes.
 import ./costing { Portions, Resource }
 import ./kitchen { Kitchen }
+import ./safety
 import ./setup { Workday }
+import ./tally
 
 // One group's meal on one day. Days count from 0, and leave out those when the kitchen is closed.
 pub data Cell { day: Size, meal: Size, group: Size }
@@ -27,6 +29,50 @@ pub type Rotation {
   pub readonly days: List<Day>,
   pub readonly spent: Int,
 }
+  // **Safe.** No group has a dish with an avoided allergen in it, or an undeclared ingredient.
+  claim every day in @days {
+    day.meals.size == @kitchen.setup.meals.size
+      and every meal in day.meals { is_safe_for_all(@kitchen, meal) }
+  }
+
+  // **Within the equipment.** A day's totals count all of its meals, and fit in its time.
+  claim every day in @days { has_true_totals(@kitchen, day) }
+  claim every day in @days {
+    day.used.oven <= day.workday.oven and day.used.stove <= day.workday.stove
+  }
+
+  // **Within budget.** What's reported as spent is the cost of every meal, and the budget covers
+  // it.
+  claim @spent == @days.sum(day => day.used.money)
+  claim @spent <= @kitchen.setup.budget.units
+
+  // Each day has the equipment that kitchen.txt gives for its weekday.
+  claim @days.size == @kitchen.setup.weeks * @kitchen.setup.workdays.size
+  claim every at, day in @days {
+    day.workday == @kitchen.setup.workdays[at % @kitchen.setup.workdays.size]
+  }
+
+spec fn has_true_totals(kitchen: Kitchen, day: Day) -> Bool {
+  day.used.money == tally.day_uses(kitchen, day.meals, :money)
+    and day.used.oven == tally.day_uses(kitchen, day.meals, :oven)
+    and day.used.stove == tally.day_uses(kitchen, day.meals, :stove)
+}
+
+spec fn is_safe_for(kitchen: Kitchen, dish: Int, group: Int) -> Bool {
+  0 <= dish < kitchen.dishes.size
+    and 0 <= group < kitchen.setup.groups.size
+    and safety.is_safe(
+      kitchen.book,
+      kitchen.dishes[dish].recipe,
+      kitchen.setup.groups[group].avoids,
+    )
+}
+
+spec fn is_safe_for_all(kitchen: Kitchen, meal: [Size?]) -> Bool {
+  meal.size == kitchen.setup.groups.size and every group, served in meal {
+    if served is some(dish) { is_safe_for(kitchen, dish, group) }
+  }
+}
 
 pub fn Rotation.empty(kitchen: Kitchen) -> Rotation {
   settings = kitchen.setup
@@ -38,6 +84,10 @@ pub fn Rotation.empty(kitchen: Kitchen) -> Rotation {
     meals: List.filled(settings.meals.size, meal),
     used: Usage {},
   })
+
+  prove every resource: Resource { tally.meal_uses(kitchen, meal, resource) == 0 } by {
+    tally.empty_meal_uses_nothing(kitchen, meal, resource)
+  }
 
   Rotation { kitchen, days, spent: 0 }
 }
@@ -70,9 +120,15 @@ pub fn Rotation.left(self, day: Size, resource: Resource) -> Int {
 // What it takes to give this dish to the cell's group too. Groups that have the same dish at a meal
 // are cooked for together, so they share its batches.
 pub fn Rotation.extra(self, cell: Cell, dish: Size) -> Usage {
+  claim every resource: Resource {
+    result.of(resource)
+      == tally.serving_uses(@kitchen, @days[cell.day].meals[cell.meal], cell.group, dish, resource)
+  }
+
   groups = @kitchen.setup.groups
+  meal = @days[cell.day].meals[cell.meal]
   var others: Portions = 0
-  for group, served in @days[cell.day].meals[cell.meal] {
+  for group, served in meal {
     if group != cell.group and served == dish { others += groups[group].diners }
   }
 
@@ -100,6 +156,7 @@ pub fn Rotation.quote(self, cell: Cell, dish: Size) -> Usage? {
 // Puts the dish in an empty cell. If it can't go there, this returns false and changes nothing.
 pub fn Rotation.serve(edit self, cell: Cell, dish: Size) -> Bool {
   extra = @quote(cell, dish) else return false
+  proof changes_by_serving(@kitchen, @days[cell.day].meals, cell, dish)
   edit day = @days[cell.day]
   day.meals[cell.meal][cell.group] = dish
   day.used.money += extra.money
@@ -112,10 +169,30 @@ pub fn Rotation.serve(edit self, cell: Cell, dish: Size) -> Bool {
 pub fn Rotation.clear(edit self, cell: Cell) {
   dish = @dish_at(cell) else return
   freed = @extra(cell, dish)
+  proof changes_by_serving(@kitchen, @days[cell.day].meals, cell, dish)
   edit day = @days[cell.day]
   day.meals[cell.meal][cell.group] = none
   day.used.money -= freed.money
   day.used.oven -= freed.oven
   day.used.stove -= freed.stove
   @spent -= freed.money
+}
+
+spec fn with_serving(meals: [Meal], cell: Cell, served: Size?) -> [Meal] {
+  require cell.meal < meals.size, cell.group < meals[cell.meal].size
+
+  meals.with_item_at(cell.meal, meals[cell.meal].with_item_at(cell.group, served))
+}
+
+proof fn changes_by_serving(kitchen: Kitchen, meals: [Meal], cell: Cell, dish: Size) {
+  require cell.meal < meals.size, cell.group < meals[cell.meal].size
+  require meals[cell.meal].size == kitchen.setup.groups.size, dish < kitchen.dishes.size
+  claim every resource: Resource {
+    added = tally.serving_uses(kitchen, meals[cell.meal], cell.group, dish, resource)
+    added >= 0
+      and tally.day_uses(kitchen, with_serving(meals, cell, dish), resource)
+        == tally.day_uses(kitchen, with_serving(meals, cell, none), resource) + added
+  } by {
+    tally.serving_adds_up(kitchen, meals[cell.meal], cell.group, dish, resource)
+  }
 }

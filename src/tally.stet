@@ -1,0 +1,130 @@
+// For proofs only: what a menu uses, added up from scratch. Rotation keeps running totals instead.
+import ./costing { Resource, exact_need }
+import ./kitchen { Kitchen }
+import ./rotation { Meal }
+import ./setup { Group }
+
+spec fn diners_having(groups: [Group], meal: [Size?], dish: Int, group: Int) -> Int {
+  has_it =
+    0 <= group < min(groups.size, meal.size) and meal[group] is some(served) and served == dish
+  if has_it { groups[group].diners } else { 0 }
+}
+
+// The portions of a dish that go to the first `count` groups.
+pub spec fn portions(groups: [Group], meal: [Size?], dish: Int, count: Int) -> Int {
+  decreases max(count, 0)
+  claim result >= 0
+
+  if count <= 0 { return 0 }
+  portions(groups, meal, dish, count - 1) + diners_having(groups, meal, dish, count - 1)
+}
+
+spec fn dish_uses(kitchen: Kitchen, meal: [Size?], resource: Resource, dish: Int) -> Int {
+  if not 0 <= dish < kitchen.dishes.size { return 0 }
+  groups = kitchen.setup.groups
+  exact_need(kitchen.dishes[dish].demand, resource, portions(groups, meal, dish, groups.size))
+}
+
+pub spec fn meal_uses(kitchen: Kitchen, meal: [Size?], resource: Resource) -> Int {
+  range_list(0, kitchen.dishes.size).sum(dish => dish_uses(kitchen, meal, resource, dish))
+}
+
+pub spec fn day_uses(kitchen: Kitchen, meals: [Meal], resource: Resource) -> Int {
+  meals.sum(meal => meal_uses(kitchen, meal, resource))
+}
+
+// What one group's serving adds to a meal, beside those of the other groups.
+pub spec fn serving_uses(
+  kitchen: Kitchen,
+  meal: [Size?],
+  group: Int,
+  dish: Int,
+  resource: Resource,
+) -> Int {
+  require 0 <= group < meal.size,
+    meal.size == kitchen.setup.groups.size,
+    0 <= dish < kitchen.dishes.size
+
+  groups = kitchen.setup.groups
+  others = portions(groups, meal.with_item_at(group, none), dish, groups.size)
+  demand = kitchen.dishes[dish].demand
+  exact_need(demand, resource, others + groups[group].diners) - exact_need(demand, resource, others)
+}
+
+proof fn one_group_differs(
+  groups: [Group],
+  without: [Size?],
+  served: [Size?],
+  group: Int,
+  dish: Int,
+  count: Int,
+) {
+  require served.size == without.size, 0 <= group < without.size, without[group] is none
+  require every other in 0..served.size { other == group or served[other] == without[other] }
+  decreases max(count, 0)
+  claim portions(groups, served, dish, count)
+    == portions(groups, without, dish, count)
+      + if group < count { diners_having(groups, served, dish, group) } else { 0 }
+
+  if count > 0 {
+    one_group_differs(groups, without, served, group, dish, count - 1)
+  }
+}
+
+// A meal uses what it would without one of its servings, plus what that serving adds.
+pub proof fn serving_adds_up(
+  kitchen: Kitchen,
+  meal: [Size?],
+  group: Int,
+  dish: Size,
+  resource: Resource,
+) {
+  require 0 <= group < meal.size, meal.size == kitchen.setup.groups.size, dish < kitchen.dishes.size
+  claim serving_uses(kitchen, meal, group, dish, resource) >= 0
+  claim meal_uses(kitchen, meal.with_item_at(group, dish), resource)
+    == meal_uses(kitchen, meal.with_item_at(group, none), resource)
+      + serving_uses(kitchen, meal, group, dish, resource)
+
+  groups = kitchen.setup.groups
+  served = meal.with_item_at(group, dish)
+  without = meal.with_item_at(group, none)
+  others = portions(groups, without, dish, groups.size)
+  costing.more_never_needs_less(
+    kitchen.dishes[dish].demand,
+    resource,
+    others,
+    others + groups[group].diners,
+  )
+  one_group_differs(groups, without, served, group, dish, groups.size)
+  prove every other in 0..kitchen.dishes.size {
+    other == dish
+      or dish_uses(kitchen, served, resource, other) == dish_uses(kitchen, without, resource, other)
+  } by {
+    one_group_differs(groups, without, served, group, other, groups.size)
+  }
+
+  sum_differs_at(
+    range_list(0, kitchen.dishes.size),
+    dish,
+    each => dish_uses(kitchen, served, resource, each),
+    each => dish_uses(kitchen, without, resource, each),
+  )
+}
+
+proof fn nobody_has(groups: [Group], meal: [Size?], dish: Int, count: Int) {
+  require every served in meal { served is none }
+  decreases max(count, 0)
+  claim portions(groups, meal, dish, count) == 0
+
+  if count > 0 { nobody_has(groups, meal, dish, count - 1) }
+}
+
+pub proof fn empty_meal_uses_nothing(kitchen: Kitchen, meal: [Size?], resource: Resource) {
+  require every served in meal { served is none }
+  claim meal_uses(kitchen, meal, resource) == 0
+
+  prove every dish in 0..kitchen.dishes.size { dish_uses(kitchen, meal, resource, dish) == 0 } by {
+    nobody_has(kitchen.setup.groups, meal, dish, kitchen.setup.groups.size)
+    costing.no_portions_need_nothing(kitchen.dishes[dish].demand, resource)
+  }
+}
