@@ -141,16 +141,76 @@ pub fn Rotation.extra(self, cell: Cell, dish: Size) -> Usage {
   }
 }
 
+// Whether the cell is a gap, and the menu would still keep every rule with this dish in it.
+pub spec fn Rotation.can_add(self, day: Int, meal: Int, group: Int, dish: Int) -> Bool {
+  if not 0 <= day < @days.size or not 0 <= meal < @days[day].meals.size { return false }
+  today = @days[day]
+  if not 0 <= group < today.meals[meal].size or not is_safe_for(@kitchen, dish, group) {
+    return false
+  }
+
+  recipes = @kitchen.book.recipes
+  recipe = @kitchen.dishes[dish].recipe
+  fuller = with_serving(today.meals, Cell { day, meal, group }, dish)
+  today.meals[meal][group] is none
+    and recipe < recipes.size
+    and recipes[recipe].meals.has(meal)
+    and tally.day_uses(@kitchen, fuller, :oven) <= today.workday.oven
+    and tally.day_uses(@kitchen, fuller, :stove) <= today.workday.stove
+    and @spent - today.used.money + tally.day_uses(@kitchen, fuller, :money)
+      <= @kitchen.setup.budget.units
+}
+
+spec fn Rotation.can_fill(self, day: Int, meal: Int, group: Int) -> Bool {
+  opaque
+  any dish in 0..@kitchen.dishes.size { @can_add(day, meal, group, dish) }
+}
+
+pub spec fn Rotation.has_no_needless_gap(self) -> Bool {
+  every day in 0..@days.size {
+    every meal in 0..@kitchen.setup.meals.size {
+      every group in 0..@kitchen.setup.groups.size { not @can_fill(day, meal, group) }
+    }
+  }
+}
+
 // Returns what it would take to add the dish, or none if it can't be added.
 pub fn Rotation.quote(self, cell: Cell, dish: Size) -> Usage? {
+  claim (result is not none) == @can_add(cell.day, cell.meal, cell.group, dish)
+
   if @dish_at(cell) is not none or not @kitchen.is_for_meal(dish, cell.meal) { return none }
   if not @kitchen.is_safe(@kitchen.dishes[dish].recipe, cell.group) { return none }
 
   extra = @extra(cell, dish)
+  proof changes_by_serving(@kitchen, @days[cell.day].meals, cell, dish)
   fits = extra.money <= @left(cell.day, :money)
     and extra.oven <= @left(cell.day, :oven)
     and extra.stove <= @left(cell.day, :stove)
   if fits { extra } else { none }
+}
+
+fn Rotation.is_fillable(self, cell: Cell) -> Bool {
+  claim result == @can_fill(cell.day, cell.meal, cell.group)
+
+  for dish in 0..@kitchen.dishes.size {
+    if @quote(cell, dish) is not none { return true }
+  }
+
+  false
+}
+
+pub fn Rotation.has_fillable_gap(self) -> Bool {
+  claim result == not @has_no_needless_gap()
+
+  for day in 0..@days.size {
+    for meal in 0..@kitchen.setup.meals.size {
+      for group in 0..@kitchen.setup.groups.size {
+        if @is_fillable(Cell { day, meal, group }) { return true }
+      }
+    }
+  }
+
+  false
 }
 
 // Puts the dish in an empty cell. If it can't go there, this returns false and changes nothing.

@@ -26,6 +26,10 @@ const first_tolerance = dish_penalty
 
 // The same seed always gives the same rotation.
 pub fn plan(kitchen: Kitchen, seed: Int, rounds_per_meal: Int = usual_rounds_per_meal) -> Rotation {
+  // **No needless gaps.** No dish could be added to any meal that's left empty.
+  claim result.has_no_needless_gap()
+  claim identical(result.kitchen, kitchen)
+
   var draft = Draft(kitchen), rng = random.new(seed)
   rounds = rounds_per_meal * draft.menu.days.size * kitchen.setup.meals.size
   for _ in 0..rounds {
@@ -44,9 +48,11 @@ pub fn plan(kitchen: Kitchen, seed: Int, rounds_per_meal: Int = usual_rounds_per
 
 // The search only samples the dishes, so this tries every dish in every gap.
 fn fill_gaps(take menu: Rotation) -> Rotation {
-  for cell in menu.cells() {
-    for dish in 0..menu.kitchen.dishes.size {
-      if menu.serve(cell, dish) { break }
+  while menu.has_fillable_gap() {
+    for cell in menu.gaps() {
+      for dish in 0..menu.kitchen.dishes.size {
+        if menu.serve(cell, dish) { break }
+      }
     }
   }
 
