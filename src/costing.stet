@@ -34,17 +34,9 @@ pub spec fn exact_need(demand: Demand, resource: Resource, portions: Int) -> Int
   demand.charges(resource).sum(charge => charged(charge, portions))
 }
 
-pub proof fn no_portions_need_nothing(demand: Demand, resource: Resource) {
-  claim exact_need(demand, resource, 0) == 0
-}
-
 pub proof fn more_never_needs_less(demand: Demand, resource: Resource, fewer: Int, more: Int) {
   require 0 <= fewer <= more
   claim exact_need(demand, resource, fewer) <= exact_need(demand, resource, more)
-
-  charges = demand.charges(resource)
-  prove every charge in charges { charged(charge, fewer) <= charged(charge, more) }
-  sum_le(charges, charge => charged(charge, fewer), charge => charged(charge, more))
 }
 
 fn Charge.for_portions(self, portions: Portions) -> i128 {

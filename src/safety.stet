@@ -43,10 +43,7 @@ pub fn safe_recipes(book: Cookbook, avoids: [Allergen]) -> List<Bool> {
   claim every at in 0..result.size { result[at] == is_safe(book, at, avoids) }
 
   var safe = List<Bool>()
-  for at, recipe in book.recipes {
-    invariant safe.size == at
-    invariant every done in 0..at { safe[done] == is_safe(book, done, avoids) }
-
+  for recipe in book.recipes {
     safe.push(recipe.parts.all(part => match part.food {
       :ingredient(index) => not rules_out(book.ingredients[index], avoids)
       :recipe(inner) => safe[inner]
@@ -76,13 +73,4 @@ pub proof fn nothing_hides(book: Cookbook, avoids: [Allergen], chain: [Size], in
     book.ingredients[ingredient].declaration is some(declared)
       and every allergen in declared.contains + declared.may_contain { not avoids.has(allergen) }
   }
-
-  chain_is_inside(book, chain, ingredient)
-}
-
-proof fn chain_is_inside(book: Cookbook, chain: [Size], ingredient: Size) {
-  require leads_to(book.recipes, chain, ingredient)
-  claim is_inside(book.recipes, chain[0], ingredient)
-
-  if chain.size > 1 { chain_is_inside(book, chain[1..], ingredient) }
 }

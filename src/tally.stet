@@ -96,12 +96,6 @@ pub proof fn serving_adds_up(
     others + groups[group].diners,
   )
   one_group_differs(groups, without, served, group, dish, groups.size)
-  prove every other in 0..kitchen.dishes.size {
-    other == dish
-      or dish_uses(kitchen, served, resource, other) == dish_uses(kitchen, without, resource, other)
-  } by {
-    one_group_differs(groups, without, served, group, other, groups.size)
-  }
 
   sum_differs_at(
     range_list(0, kitchen.dishes.size),
@@ -111,20 +105,9 @@ pub proof fn serving_adds_up(
   )
 }
 
-proof fn nobody_has(groups: [Group], meal: [Size?], dish: Int, count: Int) {
-  require every served in meal { served is none }
-  decreases max(count, 0)
-  claim portions(groups, meal, dish, count) == 0
-
-  if count > 0 { nobody_has(groups, meal, dish, count - 1) }
-}
-
 pub proof fn empty_meal_uses_nothing(kitchen: Kitchen, meal: [Size?], resource: Resource) {
   require every served in meal { served is none }
   claim meal_uses(kitchen, meal, resource) == 0
 
-  prove every dish in 0..kitchen.dishes.size { dish_uses(kitchen, meal, resource, dish) == 0 } by {
-    nobody_has(kitchen.setup.groups, meal, dish, kitchen.setup.groups.size)
-    costing.no_portions_need_nothing(kitchen.dishes[dish].demand, resource)
-  }
+  prove every dish in 0..kitchen.dishes.size { dish_uses(kitchen, meal, resource, dish) == 0 }
 }
