@@ -7,7 +7,8 @@ import ./source { Place, name_key, split_names }
 pub type Allergen { pub readonly name: Text }
 pub Allergen is Equal
 
-pub type AllergenList { by_key: Map<Text, Allergen> }
+// A vague name, such as "nuts", can be listed under several allergens, and then means all of them.
+pub type AllergenList { by_key: Map<Text, List<Allergen>> }
 
 // Each item is a name, such as "celery", or one with other names, such as "milk: dairy, lactose".
 pub fn read(section: Section) -> AllergenList {
@@ -15,17 +16,23 @@ pub fn read(section: Section) -> AllergenList {
     fail field.place.mistake("expected an allergen such as \"- milk: dairy, lactose\"")
   }
 
-  var by_key = Map<Text, Allergen>()
+  var by_key = Map<Text, List<Allergen>>(), main_keys = Set<Text>()
   for item in section.items {
     (before, other_names) = item.text.cut(':')
     [main_name] = split_names(before) else fail item.place.mistake("expected one allergen's name")
+    _ = main_keys.add(name_key(main_name))
     for name in [main_name] + split_names(other_names else "") {
       if means_none(name) {
         fail item.place.mistake("\"{name}\" can't be an allergen's name")
       }
 
-      if by_key.has(name_key(name)) { fail item.place.mistake("\"{name}\" is listed twice") }
-      by_key[name_key(name)] = Allergen { name: main_name }
+      // With "gluten: wheat" and "wheat: spelt", spelt would look as if it counted as gluten.
+      key = name_key(name)
+      if by_key.has(key) and main_keys.has(key) {
+        fail item.place.mistake("\"{name}\" is listed twice")
+      }
+
+      by_key.get_or_insert(key, []).push_unique(Allergen { name: main_name })
     }
   }
 
@@ -34,7 +41,7 @@ pub fn read(section: Section) -> AllergenList {
 
 fn means_none(text: Str) -> Bool { name_key(text) is "none" | "nothing" }
 
-pub fn AllergenList.find(self, name: Str) -> Allergen? { @by_key.get(name_key(name)) }
+pub fn AllergenList.find(self, name: Str) -> List<Allergen>? { @by_key.get(name_key(name)) }
 
 // Reads a list of allergens, or the word "none". A blank isn't the same as "none", since it may
 // only mean that nobody has filled it in, so it gives no list at all.
@@ -45,9 +52,9 @@ pub fn AllergenList.parse(self, place: Place, text: Str) -> List<Allergen>? {
   var found = List<Allergen>()
   if means_none(text) { return found }
   for name in names {
-    allergen =
+    meanings =
       @find(name) else fail place.mistake("\"{name}\" isn't under [allergens] in kitchen.txt")
-    found.push_unique(allergen)
+    for allergen in meanings { found.push_unique(allergen) }
   }
 
   found

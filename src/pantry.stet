@@ -31,8 +31,8 @@ pub fn parse(prices: Str, declarations: Str, allergen_list: AllergenList) -> Lis
     var declaration: Declaration? = copy declared.get(product_key(name, supplier))
 
     // An ingredient that's called "Milk" contains milk, whatever its row says.
-    if allergen_list.find(name) is some(itself) and edit declaration is some(known) {
-      known.contains.push_unique(itself)
+    if allergen_list.find(name) is some(meanings) and edit declaration is some(known) {
+      for allergen in meanings { known.contains.push_unique(allergen) }
     }
 
     ingredients.push(Ingredient {

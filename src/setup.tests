@@ -56,7 +56,16 @@ test "an allergy can't be lost to a typing mistake" {
     == "kitchen.txt, line 14: [group main hall] is given twice"
 }
 
-test "each name on the list of allergens has one meaning" {
+test "a vague name means every allergen that it's listed under" {
+  text = sample
+    .replace("- tree nuts", "- tree nuts: nuts\n- peanut: nuts")
+    .replace("avoids: nothing", "avoids: nuts")
+  expect allergens.join_names(parse(text).groups[0].avoids) == "tree nuts, peanut"
+}
+
+test "an allergen's main name has one meaning" {
+  expect mistake_with("- tree nuts", each("- Milk", "- whey: Milk"))
+    == `kitchen.txt, line 19: "Milk" is listed twice`
   expect mistake_with("- tree nuts", "- Lactose")
     == `kitchen.txt, line 19: "Lactose" is listed twice`
   expect mistake_with("- tree nuts", "- none")
