@@ -21,3 +21,22 @@
 5. A meal is left empty only if no dish can be added there, and the cook is told why.
 6. The cook can follow every allergen from the dish down to the ingredient.
 7. A typing mistake in the files, such as a misspelled allergen, is reported and never skipped.
+
+## Other rules that a user would notice
+- A group is allergic if it avoids anything at all, so a dietary rule such as no pork also keeps
+  undeclared ingredients from it.
+- A recipe with no ingredients, one that contains itself, and one that shares its name with another
+  recipe or an ingredient are all refused.
+- An ingredient has one price, and so one supplier. Declarations for other suppliers, or for
+  ingredients that aren't bought, are checked for mistakes and otherwise ignored.
+- The CSV files may be separated by commas, semicolons or tabs, and have their columns in any order.
+  Any other column is refused, since it could hold an allergen that would go unread.
+- A recipe that goes into a dish in several ways is cooked once for that dish. Two different dishes
+  never share a batch, and nothing is kept for another meal or day.
+- A dish's cost at each meal is rounded up to a cent. Packs aren't rounded up to whole ones.
+- A trail is shown for each place where an ingredient goes in. If that recipe is reached in several
+  ways, only a shortest one is shown.
+- Only the first mistake in the files is reported, and then nothing is planned or traced.
+- The same files and seed always give the same rotation.
+- The limits are 52 weeks, a million diners, a million for any quantity or number of minutes, and a
+  billion for the budget or a price.
