@@ -131,7 +131,14 @@ fn read_recipe(section: Section, known: Map<Text, Known>, meals: [Text]) -> Reci
 
 fn read_meals(section: Section, meals: [Text]) -> List<Size> {
   field = section.find("meals") else return []
-  split_names(field.value).map(name => {
+  names = split_names(field.value)
+
+  // A blank would otherwise take a dish off the menu without a word.
+  if names.is_empty() {
+    fail field.expected("one or more of the meals in kitchen.txt")
+  }
+
+  names.map(name => {
     meals.find_where(meal => name_key(meal) == name_key(name))
       else fail field.place.mistake("\"{name}\" isn't one of the meals in kitchen.txt")
   })

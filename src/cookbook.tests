@@ -39,3 +39,10 @@ test "an unfinished or mistyped recipe is refused" {
     == `recipes.txt, line 3: "tea" isn't one of the meals in kitchen.txt`
   expect mistake_with("makes: 10 portions", "makes: 1 kg").contains("should be in portions")
 }
+
+test "a list of meals that's left blank is refused" {
+  blank = each("", ",", "; ,")
+  expect mistake_with("meals: lunch", "meals: {blank}")
+    == `recipes.txt, line 3: "meals" should be one or more of the meals in kitchen.txt, not `
+      + "\"{blank}\""
+}
