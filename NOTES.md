@@ -29,6 +29,8 @@
   recipe or an ingredient are all refused.
 - An ingredient has one price, and so one supplier. Declarations for other suppliers, or for
   ingredients that aren't bought, are checked for mistakes and otherwise ignored.
+- A declaration has to name its ingredient. It can't leave the supplier blank if prices.csv names one.
+- A recipe's `meals:` can't be blank. A recipe that isn't a dish has no such line.
 - The CSV files may be separated by commas, semicolons or tabs, and have their columns in any order.
   Any other column is refused, since it could hold an allergen that would go unread.
 - A recipe that goes into a dish in several ways is cooked once for that dish. Two different dishes

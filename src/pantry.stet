@@ -20,15 +20,20 @@ pub data Ingredient {
 }
 
 pub fn parse(prices: Str, declarations: Str, allergen_list: AllergenList) -> List<Ingredient> {
-  declared = read_declarations(declarations, allergen_list)
+  listings = read_declarations(declarations, allergen_list)
   var ingredients = List<Ingredient>(), seen = Set<Text>()
   for row in read_rows(:prices, prices, ["ingredient", "supplier", "pack", "price"]) {
     [name, supplier, pack, price] = row.cells else panic("a row has a cell for each column")
     if name.is_empty() { fail row.place.mistake("the ingredient has no name") }
     if not seen.add(name_key(name)) { fail row.place.mistake("\"{name}\" already has a price") }
 
+    // A blank isn't another supplier, so that row's allergens can't just be ignored.
+    if not supplier.is_empty() and listings.get(product_key(name, "")) is some(unsigned) {
+      fail unsigned.place.mistake("\"{name}\" has no supplier, but is bought from \"{supplier}\"")
+    }
+
     // Another supplier's declaration says nothing about what this one delivers.
-    var declaration: Declaration? = copy declared.get(product_key(name, supplier))
+    var declaration: Declaration? = copy listings.get(product_key(name, supplier))?.declaration
 
     // An ingredient that's called "Milk" contains milk, whatever its row says.
     if allergen_list.find(name) is some(meanings) and edit declaration is some(known) {
@@ -53,24 +58,30 @@ fn product_key(ingredient: Str, supplier: Str) -> (Text, Text) {
   (name_key(ingredient), name_key(supplier))
 }
 
-// A row whose "contains" cell is blank isn't a declaration, and is left out of the result.
-fn read_declarations(text: Str, allergen_list: AllergenList) -> Map<(Text, Text), Declaration> {
-  var declared = Map<(Text, Text), Declaration>(), seen = Set<(Text, Text)>()
+// A row whose "contains" cell is blank isn't a declaration.
+data Listing { place: Place, declaration: Declaration? }
+
+fn read_declarations(text: Str, allergen_list: AllergenList) -> Map<(Text, Text), Listing> {
+  var listings = Map<(Text, Text), Listing>()
   columns = ["ingredient", "supplier", "contains", "may contain"]
   for row in read_rows(:declarations, text, columns) {
     [name, supplier, definite, possible] = row.cells else panic("a row has a cell for each column")
+
+    // Such a row may be meant to carry on the one above, with more of its allergens.
+    if name.is_empty() { fail row.place.mistake("the ingredient has no name") }
+
     product = product_key(name, supplier)
-    if not seen.add(product) {
+    if listings.has(product) {
       fail row.place.mistake("\"{name}\" from \"{supplier}\" is listed twice")
     }
 
     may_contain = allergen_list.parse(row.place, possible) else []
-    if allergen_list.parse(row.place, definite) is some(contains) {
-      declared[product] = Declaration { contains, may_contain }
-    }
+    declaration = allergen_list.parse(row.place, definite)
+      .map(contains => Declaration { contains, may_contain })
+    listings[product] = Listing { place: row.place, declaration }
   }
 
-  declared
+  listings
 }
 
 data Row { place: Place, cells: List<Text> }

@@ -54,6 +54,20 @@ test "a declaration can't be misread or overridden" {
   expect mistake_in(price_header, header).starts_with("declarations.csv: the first row should name")
 }
 
+test "a row that carries on the one above can't lose its allergens" {
+  prices = "{price_header}Pasta,Acme,1 kg,2"
+  first = "{declaration_header}Pasta,Acme,soy,\n"
+  expect mistake_in(prices, first + each(",,egg,", ",Acme,egg,", ",,,egg"))
+    == "declarations.csv, line 3: the ingredient has no name"
+  expect mistake_in(prices, first + each("Pasta,,egg,", "pasta,,,egg"))
+    == `declarations.csv, line 3: "Pasta" has no supplier, but is bought from "Acme"`
+}
+
+test "a supplier may be blank in both files" {
+  ingredients = parse("{price_header}Water,,1 l,0", "{declaration_header}Water,,none,", listed())
+  expect ingredients[0].declaration == Declaration { contains: [], may_contain: [] }
+}
+
 test "each ingredient has a name and one price" {
   expect mistake_in("{price_header}A,B,1 g,1\na,C,1 g,2", declaration_header)
     == `prices.csv, line 3: "a" already has a price`
