@@ -46,6 +46,25 @@ test "part of a cent is rounded up, once for the whole dish" {
   expect needs(recipes, "Crumb", 6)[0] == 3
 }
 
+// Three portions take 99.999% of 100.001% of a batch of the base.
+test "a hair under one batch isn't rounded up to two" {
+  recipes = """
+    [Top]
+    makes: 3 portions
+    - 99.999 l Middle
+    [Middle]
+    makes: 100 l
+    - 100.001 l Base
+    [Base]
+    makes: 100 l
+    oven: 100
+    - 1 each Celery
+    """
+  expect needs(recipes, "Top", 3) == [100, 100, 0]
+  expect needs(recipes, "Top", 4) == [134, 200, 0]
+  expect needs(recipes, "Top", 999_999) == [33_333_300, 33_333_300, 0]
+}
+
 test "quantities that would overflow are a mistake in the recipe" {
   top = "[Top]\nmakes: 1 portion\n- 1000000 l Base\n"
   base = each(

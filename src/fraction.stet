@@ -34,22 +34,65 @@ pub fn Fraction.plus(self, other: Fraction) -> Fraction {
 
 const billion = 1_000_000_000
 
+// The most that a Rate is ever multiplied by.
+pub const max_count = 1_000_000
+
 // A fraction that's small enough for quick arithmetic.
 pub data Rate { numerator: Int, denominator: Int }
-  where 1 <= denominator <= billion and 0 <= numerator <= billion * denominator
+  where 1 <= denominator <= max_count and 0 <= numerator <= billion * denominator
 
-// The rate is exact if its denominator fits, and is otherwise rounded up to a billionth, so that a
-// cost or a time is never understated. Returns none if it's over a billion.
+// Returns a rate that gives just what the fraction does, when it's multiplied by any count up to
+// `max_count` and rounded up. Returns none if the fraction is over a billion.
+//
+// That's the lowest Rate that isn't below the fraction. Rounding to a number of decimal places
+// won't do, since just under a third would become just over a third.
 pub fn Fraction.to_rate(self) -> Rate? {
-  denominator = min(@denominator.to_u64() else billion, billion)
-  scaled = divide(@numerator.mul(Nat.from_u64(denominator)), @denominator)
-  numerator =
-    try scaled.quotient.add(Nat.from_u64(if scaled.remainder.is_zero() { 0 } else { 1 })).to_u64()
-  if numerator > billion * denominator { return none }
-  Rate { numerator: Int(numerator), denominator: Int(denominator) }
+  if @exceeds(Rate { numerator: billion, denominator: 1 }) { return none }
+  if @numerator.is_zero() { return Rate { numerator: 0, denominator: 1 } }
+
+  division = divide(@numerator, @denominator)
+  floor = Int(division.quotient.to_u64() else panic("it's at most a billion"))
+  ceiling = if division.remainder.is_zero() { floor } else { floor + 1 }
+
+  // Two rates close in on the fraction, down the Stern-Brocot tree, until no Rate is between them.
+  var below = Rate { numerator: ceiling - 1, denominator: 1 }
+  var above = Rate { numerator: ceiling, denominator: 1 }
+  var stride = 1
+  while below.denominator + above.denominator <= max_count {
+    if below.toward(above, stride) is some(higher) and @exceeds(higher) {
+      below = higher
+      stride *= 2
+    } else if above.toward(below, stride) is some(lower) and not @exceeds(lower) {
+      above = lower
+      stride *= 2
+    } else {
+      stride /= 2  // A stride of 1 always moves one of them.
+    }
+  }
+
+  above
+}
+
+fn Fraction.exceeds(self, rate: Rate) -> Bool {
+  left = @numerator.mul(Nat.from_u64(u64(rate.denominator)))
+  left.compare(@denominator.mul(Nat.from_u64(u64(rate.numerator)))) > 0
+}
+
+// A rate between the two, which a longer stride puts nearer to the other, or none if it's too fine.
+fn Rate.toward(self, other: Rate, stride: Int) -> Rate? {
+  denominator = @denominator + stride * other.denominator
+  if denominator > max_count { return none }
+  Rate { numerator: @numerator + stride * other.numerator, denominator }
 }
 
 expect Fraction(1, 3).plus(Fraction(2, 3)).to_rate() == Rate { numerator: 1, denominator: 1 }
 expect Fraction(2, 7).times(Fraction(7, 6)).to_rate() == Rate { numerator: 1, denominator: 3 }
-expect Fraction(1, 3 * billion).to_rate() == Rate { numerator: 1, denominator: billion }
+expect Fraction(1, 3 * billion).to_rate() == Rate { numerator: 1, denominator: max_count }
+expect Fraction(billion, 3 * billion + 1).to_rate() == Rate { numerator: 1, denominator: 3 }
+
+expect Fraction(billion, 3 * billion - 1).to_rate()
+  == Rate { numerator: 333_333, denominator: 999_998 }
+
+expect Fraction(0).to_rate() == Rate { numerator: 0, denominator: 1 }
+expect Fraction(billion).to_rate() == Rate { numerator: billion, denominator: 1 }
 expect Fraction(billion + 1).to_rate() is none
