@@ -1,0 +1,146 @@
+// Random kitchens for the slow model, as plain numbers. world_files.tests writes them as files.
+import random { Rng }
+
+pub type Measure = weight | volume | count | portions
+
+// Every amount is in thousandths of a gram, a milliliter, a piece or a portion.
+pub data Amount { measure: Measure, thousandths: Int }
+
+pub type Label = undeclared | clean | contains(Size) | may_contain(Size)
+
+// The price is in hundredths of a cent.
+pub data Food { pack: Amount, price: Int, label: Label }
+
+// A position among the foods or the recipes, and how much of it goes into one batch.
+pub data Line { of: Size, amount: Amount }
+
+// The minutes are for the oven and the stove.
+pub data Recipe {
+  makes: Amount,
+  foods: List<Line>,
+  inner: List<Line>,
+  meals: List<Size>,
+  minutes: [Int; 2],
+}
+
+pub data Group { diners: Int, avoids: List<Size> }
+
+// There are two days, each with its oven and stove minutes.
+pub data World {
+  foods: List<Food>,
+  recipes: List<Recipe>,
+  groups: List<Group>,
+  meal_count: Size,
+  days: List<[Int; 2]>,
+  budget: Int,
+}
+
+fn some_of(count: Int, chance: F64, edit rng: Rng) -> List<Size> {
+  var chosen = List<Size>()
+  for number in 0..count {
+    if rng.chance(chance) { chosen.push(number) }
+  }
+
+  chosen
+}
+
+fn simple_label(edit rng: Rng) -> Label {
+  match rng.below(8) {
+    0 => :undeclared
+    1 => :contains(rng.below(2))
+    2 => :may_contain(rng.below(2))
+    else => :clean
+  }
+}
+
+// A kitchen that's small enough to try every plan for: three dishes, three groups and two meals.
+// A batch makes two portions, from one of a food and one portion of each inner recipe.
+pub fn small_world(seed: Int) -> World {
+  var rng = random.new(seed)
+  piece = Amount { measure: :count, thousandths: 1000 }
+  portion = Amount { measure: :portions, thousandths: 1000 }
+  foods = List.filled_by(4, _ => {
+    label = simple_label(edit rng)
+    Food { pack: piece, price: 100 * rng.below(40), label }
+  })
+
+  recipes = List.filled_by(5, index => Recipe {
+    makes: Amount { measure: :portions, thousandths: 2000 },
+    foods: [Line { of: rng.below(4), amount: piece }],
+    inner: some_of(index, 0.3, edit rng).map(of => Line { of, amount: portion }),
+    meals: if index < 2 { [] } else { [rng.below(2)] + some_of(2, 0.6, edit rng) },
+    minutes: [5 * rng.below(3), 5 * rng.below(3)],
+  })
+
+  groups =
+    List.filled_by(3, _ => Group { diners: 1 + rng.below(4), avoids: some_of(2, 0.35, edit rng) })
+
+  days = List.filled_by(2, _ => [5 * rng.below(20), 5 * rng.below(20)])
+  World { foods, recipes, groups, meal_count: 2, days, budget: rng.below(700) }
+}
+
+// The size of a pack or a batch, such as 454 g, 2.273 l or 7.5 portions.
+fn uneven_amount(measure: Measure, edit rng: Rng) -> Amount {
+  thousandths = match measure {
+    :weight | :volume => 1000 * rng.between(1, 5000)
+    :count | :portions => 500 * rng.between(2, 24)
+  }
+
+  Amount { measure, thousandths }
+}
+
+// Lines that each take up to one and a half of a pack or a batch. Two may name the same thing.
+fn uneven_lines(sizes: [Amount], count: Size, edit rng: Rng) -> List<Line> {
+  List.filled_by(count, _ => {
+    of = rng.below(sizes.size)
+    step = if rng.chance(0.7) { 1000 } else { 1 }
+    thousandths = step * rng.between(1, 3 * sizes[of].thousandths / 2 / step)
+    Line { of, amount: Amount { measure: sizes[of].measure, thousandths } }
+  })
+}
+
+fn varied_food(edit rng: Rng) -> Food {
+  pack = uneven_amount(Measure.all[rng.below(4)], edit rng)
+  Food { pack, price: rng.below(50_000), label: simple_label(edit rng) }
+}
+
+fn varied_recipe(foods: [Food], earlier: [Recipe], meal_count: Size, edit rng: Rng) -> Recipe {
+  meals = some_of(meal_count, if earlier.size < 2 { 0.1 } else { 0.6 }, edit rng)
+  measure = if meals.is_empty() { Measure.all[rng.below(4)] } else { Measure.portions }
+  inner_count = if earlier.is_empty() { 0 } else { rng.below(3) }
+  food_count = rng.between(if inner_count == 0 { 1 } else { 0 }, 2)
+  Recipe {
+    makes: uneven_amount(measure, edit rng),
+    foods: uneven_lines(foods.map(food => food.pack), food_count, edit rng),
+    inner: uneven_lines(earlier.map(recipe => recipe.makes), inner_count, edit rng),
+    meals,
+    minutes: [5 * rng.below(3), 7 * rng.below(3)],
+  }
+}
+
+// A kitchen with every measure, and with packs and yields that divide nothing evenly.
+pub fn varied_world(seed: Int) -> World {
+  var rng = random.new(seed), recipes = List<Recipe>()
+  meal_count = rng.between(1, 3)
+  foods = List.filled_by(6, _ => varied_food(edit rng))
+  for _ in 0..rng.between(3, 7) {
+    recipes.push(varied_recipe(foods, recipes, meal_count, edit rng))
+  }
+
+  groups = List.filled_by(rng.between(1, 4), _ => Group {
+    diners: rng.between(1, 9),
+    avoids: some_of(2, 0.35, edit rng),
+  })
+
+  // The limits are near what the diners need, so that each is sometimes the one that runs out.
+  daily_portions = meal_count * groups.sum(group => group.diners)
+  days = List.filled_by(2, _ => [rng.below(8 * daily_portions), rng.below(8 * daily_portions)])
+  World {
+    foods,
+    recipes,
+    groups,
+    meal_count,
+    days,
+    budget: rng.below(150 * daily_portions * days.size),
+  }
+}
