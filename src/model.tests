@@ -6,15 +6,29 @@ import ./gap_report
 import ./kitchen
 import ./search
 import ./world_files { files_of }
-import ./worlds { Group, World, small_world, varied_world }
+import ./worlds { Food, Group, Word, World, small_world, varied_world }
 
-fn harms(world: World, recipe: Size, group: Group) -> Bool {
+// The allergens that some words stand for, in the order that they're first mentioned.
+pub fn meanings(words: [Word]) -> List<Text> {
+  Set.of(words.flat_map(word => word.means.split(',').map(name => "{name}"))).keys()
+}
+
+// What the food contains and what it may contain, or none if it's undeclared.
+pub fn declared(food: Food) -> (List<Text>, List<Text>)? {
+  label = try food.label
+  var words = copy try label.contains
+  if food.named_as is some(word) { words.push(word) }
+  (meanings(words), meanings(label.may_contain))
+}
+
+fn food_harms(food: Food, group: Group) -> Bool {
+  (contains, may_contain) = declared(food) else return not group.avoids.is_empty()
+  meanings(group.avoids).any(allergen => (contains + may_contain).has(allergen))
+}
+
+pub fn harms(world: World, recipe: Size, group: Group) -> Bool {
   world.recipes[recipe].inner.any(line => harms(world, line.of, group))
-    or world.recipes[recipe].foods.any(line => match world.foods[line.of].label {
-      :undeclared => not group.avoids.is_empty()
-      :clean => false
-      :contains(allergen) | :may_contain(allergen) => group.avoids.has(allergen)
-    })
+    or world.recipes[recipe].foods.any(line => food_harms(world.foods[line.of], group))
 }
 
 // An exact number, which is never reduced.
@@ -74,8 +88,8 @@ fn needs_of(world: World, dish: Size, portions: Int) -> Needs {
   needs
 }
 
-// A world, with what each recipe needs for each number of portions.
-pub data Model { world: World, needs: List<List<Needs>> }
+// A world, with what each recipe needs for each number of portions, and which groups it would harm.
+pub data Model { world: World, needs: List<List<Needs>>, harmed: List<List<Bool>> }
 
 pub fn Model.new(world: World) -> Model {
   diners = world.groups.sum(group => group.diners)
@@ -83,7 +97,9 @@ pub fn Model.new(world: World) -> Model {
     List.filled_by(diners + 1, portions => needs_of(world, dish, portions))
   })
 
-  Model { world, needs }
+  harmed =
+    List.filled_by(world.recipes.size, dish => world.groups.map(group => harms(world, dish, group)))
+  Model { world, needs, harmed }
 }
 
 // A day's recipes, by meal and then by group.
@@ -97,7 +113,7 @@ pub fn Model.day_needs(self, plan: DayPlan) -> Needs? {
       var portions = 0
       for index, group in @world.groups {
         if plan[meal * @world.groups.size + index] != dish { continue }
-        if harms(@world, dish, group) or not recipe.meals.has(meal) { return none }
+        if @harmed[dish][index] or not recipe.meals.has(meal) { return none }
         portions += group.diners
       }
 
@@ -169,6 +185,16 @@ test "a dish's cost and time are exact, in any units and for any number of porti
     for portions in [0, 1, 2, 7, 60, 999_983, 1_000_000] {
       expect Resource.all.map(resource => dish.demand.need(resource, portions))
         == needs_of(world, number_in(known.dish_name(index)), portions)
+    }
+  }
+}
+
+test "a recipe is safe for just the groups that its declarations allow" (seed: u32) {
+  world = varied_world(seed)
+  known = kitchen.load(files_of(world, seed))
+  for at, recipe in known.book.recipes {
+    for index, group in world.groups {
+      expect known.is_safe(at, index) == not harms(world, number_in(recipe.name), group)
     }
   }
 }

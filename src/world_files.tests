@@ -1,17 +1,24 @@
 // Writes a random kitchen as its four files. Where the formats leave a choice, the seed makes it.
 import random { Rng }
 import ./kitchen
-import ./worlds { Amount, World }
+import ./worlds { Amount, Label, Word, World, food_name, supplier_name }
 
-const allergen_names = ["milk", "egg"]
+const allergens_text = """
+  [allergens]
+  - milk: dairy, whey powder
+  - egg
+  - peanut: nuts
+  - tree nuts: walnut; nuts
+
+  """
 
 pub fn files_of(world: World, seed: Int) -> kitchen.Files {
   var rng = random.new(seed)
   kitchen.Files {
-    kitchen: settings_text(world),
+    kitchen: settings_text(world, edit rng),
     recipes: recipes_text(world, edit rng),
     prices: prices_text(world, edit rng),
-    declarations: declarations_text(world),
+    declarations: declarations_text(world, edit rng),
   }
 }
 
@@ -32,21 +39,48 @@ fn amount_text(amount: Amount, edit rng: Rng) -> Text {
   }
 }
 
-fn settings_text(world: World) -> Text {
+// Capitals and spacing make no difference to a name.
+fn retyped(name: Str, edit rng: Rng) -> Text {
+  match rng.below(4) {
+    0 => name.upper_ascii()
+    1 => " {name.replace(" ", "  ")} "
+    else => "{name}"
+  }
+}
+
+fn words_text(words: [Word], edit rng: Rng) -> Text {
+  if words.is_empty() {
+    return retyped(if rng.chance(0.5) { "none" } else { "nothing" }, edit rng)
+  }
+
+  separator = if rng.chance(0.5) { ";" } else { ", " }
+  words.map(word => retyped(word.spelling, edit rng)).join(separator)
+}
+
+// The columns come in any order, and so do the rows.
+fn csv_text(header: List<Text>, take rows: List<List<Text>>, edit rng: Rng) -> Text {
+  separator = [",", ";", "\t"][rng.below(3)]
+  var columns = [0, 1, 2, 3], text = ""
+  rng.shuffle(edit columns)
+  rng.shuffle(edit rows)
+  for row in [header] + rows {
+    cells = columns.map(at => if row[at].contains(separator) { "\"{row[at]}\"" } else { row[at] })
+    text.add("{cells.join(separator)}\n")
+  }
+
+  text
+}
+
+fn settings_text(world: World, edit rng: Rng) -> Text {
   meals = List.filled_by(world.meal_count, meal => "m{meal}").join(", ")
   var text = "[rotation]\nweeks: 1\nmeals: {meals}\nbudget: {decimal_text(world.budget, 2)}\n"
-  text.add("[allergens]\n- milk\n- egg\n")
+  text.add(allergens_text)
   for index, day in ["Monday", "Thursday"] {
     text.add("[{day}]\noven: {world.days[index][0]}\nstove: {world.days[index][1]}\n")
   }
 
   for index, group in world.groups {
-    avoided = if group.avoids.is_empty() {
-      "nothing"
-    } else {
-      group.avoids.map(a => allergen_names[a]).join(",")
-    }
-
+    avoided = words_text(group.avoids, edit rng)
     text.add("[group G{index}]\ndiners: {group.diners}\navoids: {avoided}\n")
   }
 
@@ -63,7 +97,8 @@ fn recipes_text(world: World, edit rng: Rng) -> Text {
     }
 
     for line in recipe.foods {
-      text.add("- {amount_text(line.amount, edit rng)} F{line.of}\n")
+      name = retyped(food_name(world, line.of), edit rng)
+      text.add("- {amount_text(line.amount, edit rng)} {name}\n")
     }
 
     for line in recipe.inner {
@@ -78,24 +113,34 @@ fn recipes_text(world: World, edit rng: Rng) -> Text {
 }
 
 fn prices_text(world: World, edit rng: Rng) -> Text {
-  var text = "ingredient,supplier,pack,price\n"
+  var rows = List<List<Text>>()
   for index, food in world.foods {
-    text.add("F{index},S,{amount_text(food.pack, edit rng)},{decimal_text(food.price, 4)}\n")
+    pack = amount_text(food.pack, edit rng)
+    rows.push([food_name(world, index), supplier_name(index), pack, decimal_text(food.price, 4)])
   }
 
-  text
+  csv_text(["ingredient", "supplier", "pack", "price"], rows, edit rng)
 }
 
-fn declarations_text(world: World) -> Text {
-  var text = "ingredient,supplier,contains,may contain\n"
+fn label_row(name: Str, supplier: Str, label: Label, edit rng: Rng) -> List<Text> {
+  contains = label.contains.map(words => words_text(words, edit rng)) else retyped("", edit rng)
+  is_blank = label.may_contain.is_empty() and rng.chance(0.7)
+  may_contain = if is_blank { "" } else { words_text(label.may_contain, edit rng) }
+  [retyped(name, edit rng), retyped(supplier, edit rng), contains, may_contain]
+}
+
+fn declarations_text(world: World, edit rng: Rng) -> Text {
+  var rows = List<List<Text>>()
   for index, food in world.foods {
-    text.add(match food.label {
-      :undeclared => ""
-      :clean => "F{index},S,none,\n"
-      :contains(allergen) => "F{index},S,{allergen_names[allergen]},\n"
-      :may_contain(allergen) => "F{index},S,none,{allergen_names[allergen]}\n"
-    })
+    name = food_name(world, index)
+    if food.label is some(own) {
+      rows.push(label_row(name, supplier_name(index), own, edit rng))
+    }
+
+    if food.rival_label is some(other) {
+      rows.push(label_row(name, supplier_name(index + 1), other, edit rng))
+    }
   }
 
-  text
+  csv_text(["ingredient", "supplier", "contains", "may contain"], rows, edit rng)
 }

@@ -6,10 +6,28 @@ pub type Measure = weight | volume | count | portions
 // Every amount is in thousandths of a gram, a milliliter, a piece or a portion.
 pub data Amount { measure: Measure, thousandths: Int }
 
-pub type Label = undeclared | clean | contains(Size) | may_contain(Size)
+// What a file may call an allergen, and the main names of those that it means.
+pub table Word | spelling: Str | means: Str {
+  milk         | "milk"        | "milk"
+  egg          | "egg"         | "egg"
+  peanut       | "peanut"      | "peanut"
+  tree_nuts    | "tree nuts"   | "tree nuts"
+  dairy        | "dairy"       | "milk"
+  whey         | "whey powder" | "milk"
+  walnut       | "walnut"      | "tree nuts"
+  nuts         | "nuts"        | "peanut,tree nuts"
+}
 
-// The price is in hundredths of a cent.
-pub data Food { pack: Amount, price: Int, label: Label }
+// A row of declarations.csv. An empty `contains` is the word "none", and a missing one is a blank.
+pub data Label { contains: List<Word>?, may_contain: List<Word> = [] }
+
+pub data Food {
+  pack: Amount,
+  price: Int,  // in hundredths of a cent
+  label: Label?,
+  rival_label: Label? = none,  // from a supplier that this food isn't bought from
+  named_as: Word? = none,
+}
 
 // A position among the foods or the recipes, and how much of it goes into one batch.
 pub data Line { of: Size, amount: Amount }
@@ -23,7 +41,7 @@ pub data Recipe {
   minutes: [Int; 2],
 }
 
-pub data Group { diners: Int, avoids: List<Size> }
+pub data Group { diners: Int, avoids: List<Word> }
 
 // There are two days, each with its oven and stove minutes.
 pub data World {
@@ -35,6 +53,13 @@ pub data World {
   budget: Int,
 }
 
+pub fn food_name(world: World, food: Size) -> Text {
+  if world.foods[food].named_as is some(word) { "{word.spelling}" } else { "F{food}" }
+}
+
+// There are two suppliers, and each is the rival for the other's foods.
+pub fn supplier_name(food: Size) -> Text { "Farm {food % 2}" }
+
 fn some_of(count: Int, chance: F64, edit rng: Rng) -> List<Size> {
   var chosen = List<Size>()
   for number in 0..count {
@@ -44,12 +69,12 @@ fn some_of(count: Int, chance: F64, edit rng: Rng) -> List<Size> {
   chosen
 }
 
-fn simple_label(edit rng: Rng) -> Label {
+fn simple_label(edit rng: Rng) -> Label? {
   match rng.below(8) {
-    0 => :undeclared
-    1 => :contains(rng.below(2))
-    2 => :may_contain(rng.below(2))
-    else => :clean
+    0 => none
+    1 => Label { contains: [Word.all[rng.below(2)]] }
+    2 => Label { contains: [], may_contain: [Word.all[rng.below(2)]] }
+    else => Label { contains: [] }
   }
 }
 
@@ -72,8 +97,10 @@ pub fn small_world(seed: Int) -> World {
     minutes: [5 * rng.below(3), 5 * rng.below(3)],
   })
 
-  groups =
-    List.filled_by(3, _ => Group { diners: 1 + rng.below(4), avoids: some_of(2, 0.35, edit rng) })
+  groups = List.filled_by(3, _ => Group {
+    diners: 1 + rng.below(4),
+    avoids: some_of(2, 0.35, edit rng).map(word => Word.all[word]),
+  })
 
   days = List.filled_by(2, _ => [5 * rng.below(20), 5 * rng.below(20)])
   World { foods, recipes, groups, meal_count: 2, days, budget: rng.below(700) }
@@ -99,9 +126,25 @@ fn uneven_lines(sizes: [Amount], count: Size, edit rng: Rng) -> List<Line> {
   })
 }
 
+// With this chance there are one to three words, which may mean the same.
+fn some_words(chance: F64, edit rng: Rng) -> List<Word> {
+  if not rng.chance(chance) { return [] }
+  List.filled_by(rng.between(1, 3), _ => Word.all[rng.below(Word.all.size)])
+}
+
+fn varied_label(chance: F64, edit rng: Rng) -> Label? {
+  if not rng.chance(chance) { return none }
+  contains: List<Word>? = if rng.chance(0.07) { none } else { some_words(0.2, edit rng) }
+  Label { contains, may_contain: some_words(0.15, edit rng) }
+}
+
 fn varied_food(edit rng: Rng) -> Food {
-  pack = uneven_amount(Measure.all[rng.below(4)], edit rng)
-  Food { pack, price: rng.below(50_000), label: simple_label(edit rng) }
+  Food {
+    pack: uneven_amount(Measure.all[rng.below(4)], edit rng),
+    price: rng.below(50_000),
+    label: varied_label(0.93, edit rng),
+    rival_label: varied_label(0.5, edit rng),
+  }
 }
 
 fn varied_recipe(foods: [Food], earlier: [Recipe], meal_count: Size, edit rng: Rng) -> Recipe {
@@ -118,18 +161,19 @@ fn varied_recipe(foods: [Food], earlier: [Recipe], meal_count: Size, edit rng: R
   }
 }
 
-// A kitchen with every measure, and with packs and yields that divide nothing evenly.
+// A kitchen with every measure and kind of declaration, and with uneven packs and yields.
 pub fn varied_world(seed: Int) -> World {
   var rng = random.new(seed), recipes = List<Recipe>()
   meal_count = rng.between(1, 3)
-  foods = List.filled_by(6, _ => varied_food(edit rng))
+  var foods = List.filled_by(6, _ => varied_food(edit rng))
+  if rng.chance(0.5) { foods[0].named_as = rng.choice(Word.all) }
   for _ in 0..rng.between(3, 7) {
     recipes.push(varied_recipe(foods, recipes, meal_count, edit rng))
   }
 
   groups = List.filled_by(rng.between(1, 4), _ => Group {
     diners: rng.between(1, 9),
-    avoids: some_of(2, 0.35, edit rng),
+    avoids: some_words(0.75, edit rng),
   })
 
   // The limits are near what the diners need, so that each is sometimes the one that runs out.
