@@ -1,16 +1,23 @@
-// These tests run the real main on a simulated machine, with the sample kitchen in the folder k.
+// These tests run the real main on a simulated machine, with a kitchen in the folder k.
 import server/scenarios { CommandResult, run_command, write_file }
+import ./kitchen
+import ./model { Model }
+import ./model_printout
 import ./samples
+import ./world_files { files_of }
+import ./worlds { varied_world }
 
-fn with_tool(scene: fn()) {
+fn with_files(texts: kitchen.Files, scene: fn()) {
   files: List<(Str, [u8])> = [
-    ("k/kitchen.txt", samples.kitchen_text),
-    ("k/recipes.txt", samples.recipes_text),
-    ("k/prices.csv", samples.prices_text),
-    ("k/declarations.csv", samples.declarations_text),
+    ("k/kitchen.txt", texts.kitchen),
+    ("k/recipes.txt", texts.recipes),
+    ("k/prices.csv", texts.prices),
+    ("k/declarations.csv", texts.declarations),
   ]
   scenarios.run(main, autostart: false, files: files, scene)
 }
+
+fn with_tool(scene: fn()) { with_files(samples.files(), scene) }
 
 fn refused(message: Str) -> CommandResult {
   CommandResult { exit_code: 2, stderr: "menu: {message}\n" }
@@ -79,5 +86,22 @@ test "plan exits with 0 if every meal is filled, and with 1 if there's a gap" wi
     partial = run_command("plan k")
     expect partial.exit_code == 1 and partial.stdout.count("** GAP **") == 2
     expect partial.stdout.contains("\n    undeclared: Plain rice > Rice (Acme)\n")
+  })
+}
+
+test "the plan that's printed keeps every rule, and each figure in it is true" (seed: u32)
+    with scenarios {
+  model = Model(varied_world(seed))
+  with_files(files_of(model.world, seed), () => {
+    outcome = run_command("plan k --seed {seed}")
+    printed = outcome.stdout.lines().map(line => line.words().list().join(" "))
+    plans = model_printout.read_plans(model.world, printed)
+    expect model.cost_if_allowed(plans) is not none
+
+    expected = model_printout.plan_lines(model, plans)
+    expect printed.first_items(expected.size) == expected
+
+    has_gap = plans.flatten().has(none)
+    expect outcome.exit_code == (if has_gap { 1 } else { 0 }) and outcome.stderr == ""
   })
 }

@@ -127,10 +127,11 @@ pub fn Model.day_needs(self, plan: DayPlan) -> Needs? {
 // Returns the day's cost, or none if it breaks a rule about safety, meals or equipment.
 fn Model.judge(self, day: Size, plan: DayPlan) -> Int? {
   [cents, oven, stove] = try @day_needs(plan)
-  if oven <= @world.days[day][0] and stove <= @world.days[day][1] { cents } else { none }
+  minutes = @world.workday(day).minutes
+  if oven <= minutes[0] and stove <= minutes[1] { cents } else { none }
 }
 
-fn Model.cost_if_allowed(self, plans: [DayPlan]) -> Int? {
+pub fn Model.cost_if_allowed(self, plans: [DayPlan]) -> Int? {
   var cents = 0
   for day, plan in plans { cents += try @judge(day, plan) }
   if cents <= @world.budget { cents } else { none }

@@ -83,11 +83,10 @@ pub fn index_of(book: Cookbook, name: Str) -> Size {
   book.find_recipe(name) else panic("the test names a recipe that exists")
 }
 
+pub fn files(settings: Str = kitchen_text, recipes: Str = recipes_text) -> kitchen.Files {
+  kitchen.Files { kitchen: settings, recipes, prices: prices_text, declarations: declarations_text }
+}
+
 pub fn kitchen_of(settings: Str = kitchen_text, recipes: Str = recipes_text) -> Kitchen {
-  kitchen.load(kitchen.Files {
-    kitchen: settings,
-    recipes,
-    prices: prices_text,
-    declarations: declarations_text,
-  })
+  kitchen.load(files(settings, recipes))
 }

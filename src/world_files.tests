@@ -12,6 +12,10 @@ const allergens_text = """
 
   """
 
+pub const weekday_names = [
+  "Monday", "Tuesday", "Wednesday", "Thursday", "Friday", "Saturday", "Sunday",
+]
+
 pub fn files_of(world: World, seed: Int) -> kitchen.Files {
   var rng = random.new(seed)
   kitchen.Files {
@@ -73,10 +77,11 @@ fn csv_text(header: List<Text>, take rows: List<List<Text>>, edit rng: Rng) -> T
 
 fn settings_text(world: World, edit rng: Rng) -> Text {
   meals = List.filled_by(world.meal_count, meal => "m{meal}").join(", ")
-  var text = "[rotation]\nweeks: 1\nmeals: {meals}\nbudget: {decimal_text(world.budget, 2)}\n"
+  budget = decimal_text(world.budget, 2)
+  var text = "[rotation]\nweeks: {world.weeks}\nmeals: {meals}\nbudget: {budget}\n"
   text.add(allergens_text)
-  for index, day in ["Monday", "Thursday"] {
-    text.add("[{day}]\noven: {world.days[index][0]}\nstove: {world.days[index][1]}\n")
+  for day in rng.sample(world.workdays, world.workdays.size) {
+    text.add("[{weekday_names[day.weekday]}]\noven: {day.minutes[0]}\nstove: {day.minutes[1]}\n")
   }
 
   for index, group in world.groups {

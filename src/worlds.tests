@@ -43,15 +43,23 @@ pub data Recipe {
 
 pub data Group { diners: Int, avoids: List<Word> }
 
-// There are two days, each with its oven and stove minutes.
+// Monday is weekday 0.
+pub data Workday { weekday: Size, minutes: [Int; 2] }
+
 pub data World {
   foods: List<Food>,
   recipes: List<Recipe>,
   groups: List<Group>,
   meal_count: Size,
-  days: List<[Int; 2]>,
+  weeks: Size,
+  workdays: List<Workday>,
   budget: Int,
 }
+
+// Days count on from week to week, and leave out those when the kitchen is closed.
+pub fn World.day_count(self) -> Size { @weeks * @workdays.size }
+pub fn World.week_of(self, day: Size) -> Size { day / @workdays.size }
+pub fn World.workday(self, day: Size) -> Workday { @workdays[day % @workdays.size] }
 
 pub fn food_name(world: World, food: Size) -> Text {
   if world.foods[food].named_as is some(word) { "{word.spelling}" } else { "F{food}" }
@@ -102,8 +110,12 @@ pub fn small_world(seed: Int) -> World {
     avoids: some_of(2, 0.35, edit rng).map(word => Word.all[word]),
   })
 
-  days = List.filled_by(2, _ => [5 * rng.below(20), 5 * rng.below(20)])
-  World { foods, recipes, groups, meal_count: 2, days, budget: rng.below(700) }
+  workdays = List.filled_by(2, day => Workday {
+    weekday: 3 * day,
+    minutes: [5 * rng.below(20), 5 * rng.below(20)],
+  })
+
+  World { foods, recipes, groups, meal_count: 2, weeks: 1, workdays, budget: rng.below(700) }
 }
 
 // The size of a pack or a batch, such as 454 g, 2.273 l or 7.5 portions.
@@ -178,13 +190,13 @@ pub fn varied_world(seed: Int) -> World {
 
   // The limits are near what the diners need, so that each is sometimes the one that runs out.
   daily_portions = meal_count * groups.sum(group => group.diners)
-  days = List.filled_by(2, _ => [rng.below(8 * daily_portions), rng.below(8 * daily_portions)])
-  World {
-    foods,
-    recipes,
-    groups,
-    meal_count,
-    days,
-    budget: rng.below(150 * daily_portions * days.size),
-  }
+  weeks = rng.between(1, 3)
+  weekdays = rng.sample([0, 1, 2, 3, 4, 5, 6], rng.between(1, 3)).sorted()
+  workdays = weekdays.map(weekday => Workday {
+    weekday,
+    minutes: [rng.below(8 * daily_portions), rng.below(8 * daily_portions)],
+  })
+
+  budget = rng.below(150 * daily_portions * weeks * workdays.size)
+  World { foods, recipes, groups, meal_count, weeks, workdays, budget }
 }

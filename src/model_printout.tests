@@ -1,0 +1,138 @@
+// What the slow model says should be printed. It reads who has which dish from the printed plan, as
+// a cook would, and works out all the rest for itself. Its lines have no indents or padding.
+import ./model { DayPlan, Model, Needs, declared, number_in }
+import ./world_files { decimal_text, weekday_names }
+import ./worlds { World, food_name }
+
+// Reads rows such as "m0 R2 9 portions 2.70 for G0, G1", under each day's heading.
+pub fn read_plans(world: World, printed: [Text]) -> List<DayPlan> {
+  var plans = List<DayPlan>()
+  for line in printed {
+    if line.contains(": cost ") {
+      plans.push(List.filled(world.meal_count * world.groups.size, none))
+    }
+
+    if not line.contains(" portion") or line.contains("** GAP **") { continue }
+    (row, some(names)) = line.cut_text(" for ") else panic("a row says who it's for")
+    [meal, dish, ..] = row.words().list() else panic("a row starts with its meal and its dish")
+    for name in names.split_text(", ") {
+      plans[plans.size - 1][number_in(meal) * world.groups.size + number_in(name)] = number_in(dish)
+    }
+  }
+
+  plans
+}
+
+// All that `plan` prints before the reasons for gaps.
+pub fn plan_lines(model: Model, plans: [DayPlan]) -> List<Text> {
+  world = model.world
+  List.filled_by(world.day_count(), day => day_lines(model, day, plans[day])).flatten()
+    + total_lines(model, plans)
+    + ["", "Group Meals Gaps Dishes Closest repeat"]
+    + List.filled_by(world.groups.size, group => variety_line(world, plans, group))
+    + undeclared_lines(world)
+}
+
+fn money(cents: Int) -> Text { decimal_text(cents, 2) }
+
+fn counted(count: Int, noun: Str) -> Text {
+  if count == 1 { "1 {noun}" } else { "{count} {noun}s" }
+}
+
+fn day_name(world: World, day: Size) -> Text {
+  "Week {world.week_of(day) + 1}, {weekday_names[world.workday(day).weekday]}"
+}
+
+fn used(model: Model, plan: DayPlan) -> Needs {
+  model.day_needs(plan) else panic("a dish is unsafe, or at the wrong meal")
+}
+
+fn day_lines(model: Model, day: Size, plan: DayPlan) -> List<Text> {
+  world = model.world
+  [cents, oven, stove] = used(model, plan)
+  minutes = world.workday(day).minutes
+  equipment = "oven {oven} of {minutes[0]} min, stove {stove} of {minutes[1]} min"
+  var lines: List<Text> = ["{day_name(world, day)}: cost {money(cents)}, {equipment}"]
+  for meal, served in plan.chunks(world.groups.size).list() {
+    for dish in Set.of(served.filter_map(choice => choice)) {
+      (portions, names) = diners_with(world, served, dish)
+      cost = money(model.needs[dish][portions][0])
+      lines.push("m{meal} R{dish} {counted(portions, "portion")} {cost} for {names}")
+    }
+
+    (unfed, names) = diners_with(world, served, none)
+    if unfed > 0 {
+      lines.push("m{meal} ** GAP ** {counted(unfed, "portion")} for {names}")
+    }
+  }
+
+  lines + [""]
+}
+
+// How many diners have this at a meal, and the names of their groups.
+fn diners_with(world: World, served: [Size?], choice: Size?) -> (Int, Text) {
+  groups = List.filled_by(served.size, group => group).filter(group => served[group] == choice)
+  (groups.sum(group => world.groups[group].diners), groups.map(group => "G{group}").join(", "))
+}
+
+fn total_lines(model: Model, plans: [DayPlan]) -> List<Text> {
+  var weekly = List.filled(model.world.weeks, 0)
+  for day, plan in plans { weekly[model.world.week_of(day)] += used(model, plan)[0] }
+
+  (total, budget) = (weekly.sum(), model.world.budget)
+  List.filled_by(weekly.size, week => "Week {week + 1} {money(weekly[week])}")
+    + ["Total {money(total)}", "Budget {money(budget)}", "Left {money(budget - total)}"]
+}
+
+fn variety_line(world: World, plans: [DayPlan], group: Size) -> Text {
+  var servings = List<(Size, Int)>(), distances = List<Int>()
+  for day, plan in plans {
+    date = 7 * world.week_of(day) + world.workday(day).weekday
+    for meal in 0..world.meal_count {
+      dish = plan[meal * world.groups.size + group] else continue
+      for (earlier_dish, earlier) in servings {
+        if earlier_dish == dish {
+          distances.extend([date - earlier, earlier + 7 * world.weeks - date])
+        }
+      }
+
+      servings.push((dish, date))
+    }
+  }
+
+  closest = match distances.min() {
+    none => "none"
+    some(0) => "same day"
+    some(days) => counted(days, "day")
+  }
+
+  gaps = plans.size * world.meal_count - servings.size
+  "G{group} {servings.size} {gaps} {Set.of(servings.map(serving => serving.0)).size} {closest}"
+}
+
+// A way down from a recipe to a food.
+data Way { recipes: List<Size>, food: Size }
+
+fn every_way(world: World, recipe: Size) -> List<Way> {
+  var ways = world.recipes[recipe].foods.map(line => Way { recipes: [recipe], food: line.of })
+  for line in world.recipes[recipe].inner {
+    for way in every_way(world, line.of) {
+      ways.push(Way { ..way, recipes: [recipe] + way.recipes })
+    }
+  }
+
+  ways
+}
+
+fn undeclared_lines(world: World) -> List<Text> {
+  var names = List<Text>()
+  for dish, recipe in world.recipes {
+    if recipe.meals.is_empty() { continue }
+    for way in every_way(world, dish) {
+      if declared(world.foods[way.food]) is none { names.push_unique(food_name(world, way.food)) }
+    }
+  }
+
+  if names.is_empty() { return [] }
+  ["", "Undeclared, so kept from every allergic diner: {names.sorted().join(", ")}"]
+}
