@@ -89,19 +89,33 @@ test "plan exits with 0 if every meal is filled, and with 1 if there's a gap" wi
   })
 }
 
-test "the plan that's printed keeps every rule, and each figure in it is true" (seed: u32)
+fn unpadded_lines(output: Str) -> List<Text> {
+  output.lines().map(line => line.words().list().join(" "))
+}
+
+test "the printed plan keeps every rule, and its figures and reasons are true" (seed: u32)
     with scenarios {
   model = Model(varied_world(seed))
   with_files(files_of(model.world, seed), () => {
     outcome = run_command("plan k --seed {seed}")
-    printed = outcome.stdout.lines().map(line => line.words().list().join(" "))
+    printed = unpadded_lines(outcome.stdout)
     plans = model_printout.read_plans(model.world, printed)
     expect model.cost_if_allowed(plans) is not none
 
-    expected = model_printout.plan_lines(model, plans)
-    expect printed.first_items(expected.size) == expected
+    expect printed
+      == model_printout.plan_lines(model, plans) + model_printout.gap_lines(model, plans)
 
     has_gap = plans.flatten().has(none)
     expect outcome.exit_code == (if has_gap { 1 } else { 0 }) and outcome.stderr == ""
+  })
+}
+
+test "the printed trails are real, and lead to every allergen" (seed: u32) with scenarios {
+  world = varied_world(seed)
+  with_files(files_of(world, seed), () => {
+    for recipe in 0..world.recipes.size {
+      expect unpadded_lines(run_command("trace k r{recipe}").stdout)
+        == model_printout.trace_lines(world, recipe)
+    }
   })
 }

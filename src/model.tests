@@ -233,6 +233,17 @@ test "however long it searches, the plan keeps every rule and has no needless ga
   }
 }
 
+// If the kitchens all had plenty, or nothing, the tests that use them would pass and show little.
+test "the varied kitchens have full plans, and gaps for every kind of reason" {
+  explanations =
+    List.filled_by(100, seed => run_planner(varied_world(seed), seed, 5).explanation.join("\n"))
+  expect explanations.count(text => text.is_empty()) >= 5
+  reasons = ["No recipe", "No dish", "The other", "Budget:", "Oven:", "Stove:", "others need"]
+  for reason in reasons[..] + ["undeclared:", "contains", "may contain", "peanut, tree nuts"] {
+    expect explanations.count(text => text.contains(reason)) >= 5
+  }
+}
+
 // The search doesn't promise the best plan, so this is a fixed set of kitchens on which it finds
 // it.
 test "serves as many portions as trying every plan does" {

@@ -1,8 +1,8 @@
 // What the slow model says should be printed. It reads who has which dish from the printed plan, as
 // a cook would, and works out all the rest for itself. Its lines have no indents or padding.
-import ./model { DayPlan, Model, Needs, declared, number_in }
+import ./model { DayPlan, Model, Needs, declared, harms, meanings, number_in }
 import ./world_files { decimal_text, weekday_names }
-import ./worlds { World, food_name }
+import ./worlds { Word, World, food_name, supplier_name }
 
 // Reads rows such as "m0 R2 9 portions 2.70 for G0, G1", under each day's heading.
 pub fn read_plans(world: World, printed: [Text]) -> List<DayPlan> {
@@ -135,4 +135,120 @@ fn undeclared_lines(world: World) -> List<Text> {
 
   if names.is_empty() { return [] }
   ["", "Undeclared, so kept from every allergic diner: {names.sorted().join(", ")}"]
+}
+
+// A line for each place where an undeclared food goes in, or one with any of these allergens.
+fn trail_lines(world: World, recipe: Size, words: [Word]) -> List<Text> {
+  var lines = List<Text>(), places = Set<(Size?, Size)>()
+  for way in every_way(world, recipe).sorted_by(way => way.recipes.size) {
+    if not places.add((way.recipes.last(), way.food)) { continue }
+
+    var warnings = List<Text>()
+    if declared(world.foods[way.food]) is some((contains, may_contain)) {
+      for (verb, all) in [("contains", contains), ("may contain", may_contain)] {
+        named = all.filter(allergen => meanings(words).has(allergen))
+        if not named.is_empty() { warnings.push("{verb} {named.join(", ")}") }
+      }
+    } else {
+      warnings.push("undeclared")
+    }
+
+    if warnings.is_empty() { continue }
+    steps = way.recipes.map(step => "R{step}") + [food_name(world, way.food)]
+    lines.push("{warnings.join("; ")}: {steps.join(" > ")} ({supplier_name(way.food)})")
+  }
+
+  lines
+}
+
+pub fn trace_lines(world: World, recipe: Size) -> List<Text> {
+  var lines = ["R{recipe}"] + trail_lines(world, recipe, Word.all)
+  if lines.size == 1 {
+    lines.push("every ingredient is declared, with no allergens")
+  }
+
+  for (verdict, is_harmed) in [("Safe", false), ("NOT safe", true)] {
+    groups = List
+      .filled_by(world.groups.size, group => group)
+      .filter(group => harms(world, recipe, world.groups[group]) == is_harmed)
+    if groups.is_empty() { continue }
+    lines.push("{verdict} for: {groups.map(group => "G{group}").join(", ")}")
+  }
+
+  lines
+}
+
+// The reasons for the gaps, which end what `plan` prints.
+pub fn gap_lines(model: Model, plans: [DayPlan]) -> List<Text> {
+  world = model.world
+  var lines = List<Text>()
+  for index, group in world.groups {
+    for meal in 0..world.meal_count {
+      cell = meal * world.groups.size + index
+      days = List.filled_by(plans.size, day => day).filter(day => plans[day][cell] is none)
+      if days.is_empty() { continue }
+      lines.extend(["", "No m{meal} for G{index} on {counted(days.size, "day")}"])
+
+      var safe = List<Size>(), unsafe = List<Size>()
+      for dish, recipe in world.recipes {
+        if not recipe.meals.has(meal) { continue }
+        if harms(world, dish, group) { unsafe.push(dish) } else { safe.push(dish) }
+      }
+
+      if not safe.is_empty() {
+        for day in days { lines.append(shortage_lines(model, plans, day, cell, safe)) }
+        if not unsafe.is_empty() { lines.push("The other dishes aren't safe for this group:") }
+      } else if unsafe.is_empty() {
+        lines.push("No recipe lists this meal.")
+      } else {
+        lines.push("No dish is safe for this group:")
+      }
+
+      for dish in unsafe { lines.append(trail_lines(world, dish, group.avoids)) }
+    }
+  }
+
+  lines
+}
+
+// Puts each safe dish in the gap, and adds up the whole day again to see what that takes.
+fn shortage_lines(
+  model: Model,
+  plans: [DayPlan],
+  day: Size,
+  cell: Size,
+  safe: [Size],
+) -> List<Text> {
+  world = model.world
+  today = used(model, plans[day])
+  minutes = world.workday(day).minutes
+  spent = plans.sum(plan => used(model, plan)[0])
+  left = [world.budget - spent, minutes[0] - today[1], minutes[1] - today[2]]
+
+  var lines: List<Text> = ["{day_name(world, day)}: no safe dish fits beside the rest of the menu."]
+  var explained = Set<Size>()
+  for kind, label in ["Budget", "Oven", "Stove"] {
+    var too_much = List<(Int, Size)>()
+    for dish in safe {
+      var fuller = copy plans[day]
+      fuller[cell] = dish
+      need = used(model, fuller)[kind] - today[kind]
+      if need <= left[kind] { continue }
+      too_much.push((need, dish))
+      _ = explained.add(dish)
+    }
+
+    (least, closest) = too_much.min() else continue
+    amounts = [left[kind], least].map(count => if kind == 0 { money(count) } else { "{count} min" })
+    others = match too_much.size - 1 {
+      0 => ""
+      1 => ", and 1 other needs at least that"
+      count => ", and {count} others need at least that"
+    }
+
+    lines.push("{label}: {amounts[0]} left. R{closest} needs {amounts[1]}{others}.")
+  }
+
+  if explained.size < safe.size { panic("a safe dish would have fitted in the gap") }
+  lines
 }
