@@ -1,0 +1,116 @@
+// For proofs only: the algebra of fractions, and why a Rate rounds as its fraction does.
+part of fraction
+
+proof fn same_ratio(a: Int, b: Int, c: Int, d: Int, e: Int, f: Int) {
+  require a * d == c * b, c * f == e * d, d > 0
+  claim a * f == e * b
+
+  multiply_both_sides(a * d, c * b, f)
+  multiply_both_sides(c * f, e * d, b)
+  scaling_keeps_order(a * f, e * b, d)
+}
+
+// If `first` is before / whole, and `factor` is times / over, their product is after / whole.
+pub proof fn product_equals(
+  first: Fraction,
+  factor: Fraction,
+  product: Fraction,
+  before: Int,
+  times: Int,
+  over: Int,
+  after: Int,
+  whole: Int,
+) {
+  require product.equals(first.top() * factor.top(), first.bottom() * factor.bottom())
+  require first.equals(before, whole), factor.equals(times, over)
+  require over > 0, after * over == before * times
+  claim product.equals(after, whole)
+
+  (top, bottom) = (first.top() * factor.top(), first.bottom() * factor.bottom())
+  multiply_both_sides(first.top() * whole, before * first.bottom(), factor.top() * over)
+  multiply_both_sides(factor.top() * over, times * factor.bottom(), before * first.bottom())
+  multiply_both_sides(after * over, before * times, bottom)
+  scaling_keeps_order(top * whole, after * bottom, over)
+  same_ratio(product.top(), product.bottom(), top, bottom, after, whole)
+}
+
+// If the two are a / whole and b / whole, their sum is (a + b) / whole.
+pub proof fn sum_equals(
+  first: Fraction,
+  second: Fraction,
+  sum: Fraction,
+  a: Int,
+  b: Int,
+  whole: Int,
+) {
+  require sum.equals(
+    first.top() * second.bottom() + second.top() * first.bottom(),
+    first.bottom() * second.bottom(),
+  )
+  require first.equals(a, whole), second.equals(b, whole)
+  claim sum.equals(a + b, whole)
+
+  multiply_both_sides(first.top() * whole, a * first.bottom(), second.bottom())
+  multiply_both_sides(second.top() * whole, b * second.bottom(), first.bottom())
+  top = first.top() * second.bottom() + second.top() * first.bottom()
+  same_ratio(sum.top(), sum.bottom(), top, first.bottom() * second.bottom(), a + b, whole)
+}
+
+// If a / b is at most c / d, it doesn't round up to more.
+proof fn rounding_keeps_order(a: Int, b: Int, c: Int, d: Int, count: Int) {
+  require b > 0, d > 0, count >= 0, a * d <= c * b
+  claim (a * count).ceil_div(b) <= (c * count).ceil_div(d)
+
+  (lower, upper) = ((a * count).ceil_div(b), (c * count).ceil_div(d))
+  mul_monotonic(a * d, c * b, count)
+  mul_monotonic(c * count, upper * d, b)
+  scaling_keeps_order(a * count, upper * b, d)
+  scaling_keeps_order(lower - 1, upper, b)
+}
+
+pub proof fn equals_round_alike(exact: Fraction, rate: Rate, top: Int, bottom: Int) {
+  require rate.rounds_like(exact.top(), exact.bottom()), exact.equals(top, bottom), bottom > 0
+  claim rate.rounds_like(top, bottom)
+
+  prove every count in 0..=max_count {
+    (exact.top() * count).ceil_div(exact.bottom()) == (top * count).ceil_div(bottom)
+  } by {
+    rounding_keeps_order(exact.top(), exact.bottom(), top, bottom, count)
+    rounding_keeps_order(top, bottom, exact.top(), exact.bottom(), count)
+  }
+}
+
+// A fraction that's strictly between the neighbors a / b and c / d has a denominator of b + d or
+// more.
+proof fn between_is_finer(a: Int, b: Int, c: Int, d: Int, top: Int, bottom: Int) {
+  require b > 0, d > 0, c * b == a * d + 1, a * bottom < top * b, top * d < c * bottom
+  claim bottom >= b + d
+
+  multiply_both_sides(c * b, a * d + 1, bottom)
+  mul_monotonic(a * bottom + 1, top * b, d)
+  mul_monotonic(top * d + 1, c * bottom, b)
+}
+
+// If `above` rounded up to more for some count, then rounded / count would be between the two.
+proof fn neighbors_round_alike(exact: Fraction, below: Rate, above: Rate) {
+  require above.numerator * below.denominator == below.numerator * above.denominator + 1
+  require below.denominator + above.denominator > max_count
+  require exact.is_over(below), not exact.is_over(above)
+  claim above.rounds_like(exact.top(), exact.bottom())
+
+  (top, bottom) = (exact.top(), exact.bottom())
+  prove every count in 0..=max_count {
+    (above.numerator * count).ceil_div(above.denominator) == (top * count).ceil_div(bottom)
+  } by {
+    rounded = (top * count).ceil_div(bottom)
+    rounding_keeps_order(top, bottom, above.numerator, above.denominator, count)
+    if count > 0 and rounded * above.denominator < above.numerator * count {
+      scaling_keeps_order(bottom * below.numerator, top * below.denominator, count)
+      mul_monotonic(top * count, rounded * bottom, below.denominator)
+      scaling_keeps_order(below.numerator * count, rounded * below.denominator, bottom)
+      between_is_finer(
+        below.numerator, below.denominator, above.numerator, above.denominator, rounded, count,
+      )
+    }
+  }
+}
