@@ -10,50 +10,42 @@ proof fn same_ratio(a: Int, b: Int, c: Int, d: Int, e: Int, f: Int) {
   scaling_keeps_order(a * f, e * b, d)
 }
 
-// If `first` is before / whole, and `factor` is times / over, their product is after / whole.
+// If `first` is before / whole, multiplying it by times / over gives after / whole.
 pub proof fn product_equals(
   first: Fraction,
-  factor: Fraction,
-  product: Fraction,
   before: Int,
   times: Int,
   over: Int,
   after: Int,
   whole: Int,
 ) {
-  require product.equals(first.top() * factor.top(), first.bottom() * factor.bottom())
-  require first.equals(before, whole), factor.equals(times, over)
-  require over > 0, after * over == before * times
-  claim product.equals(after, whole)
+  require 0 <= times <= Int.max_value(), 0 < over <= Int.max_value()
+  require first.equals(before, whole), after * over == before * times
+  claim if Fraction(times, over) returns factor and first.times(factor) returns product {
+    product.equals(after, whole)
+  }
 
-  (top, bottom) = (first.top() * factor.top(), first.bottom() * factor.bottom())
-  multiply_both_sides(first.top() * whole, before * first.bottom(), factor.top() * over)
-  multiply_both_sides(factor.top() * over, times * factor.bottom(), before * first.bottom())
-  multiply_both_sides(after * over, before * times, bottom)
-  scaling_keeps_order(top * whole, after * bottom, over)
-  same_ratio(product.top(), product.bottom(), top, bottom, after, whole)
+  if Fraction(times, over) returns factor and first.times(factor) returns product {
+    (top, bottom) = (first.top() * factor.top(), first.bottom() * factor.bottom())
+    multiply_both_sides(first.top() * whole, before * first.bottom(), factor.top() * over)
+    multiply_both_sides(factor.top() * over, times * factor.bottom(), before * first.bottom())
+    multiply_both_sides(after * over, before * times, bottom)
+    scaling_keeps_order(top * whole, after * bottom, over)
+    same_ratio(product.top(), product.bottom(), top, bottom, after, whole)
+  }
 }
 
 // If the two are a / whole and b / whole, their sum is (a + b) / whole.
-pub proof fn sum_equals(
-  first: Fraction,
-  second: Fraction,
-  sum: Fraction,
-  a: Int,
-  b: Int,
-  whole: Int,
-) {
-  require sum.equals(
-    first.top() * second.bottom() + second.top() * first.bottom(),
-    first.bottom() * second.bottom(),
-  )
+pub proof fn sum_equals(first: Fraction, second: Fraction, a: Int, b: Int, whole: Int) {
   require first.equals(a, whole), second.equals(b, whole)
-  claim sum.equals(a + b, whole)
+  claim if first.plus(second) returns sum { sum.equals(a + b, whole) }
 
   multiply_both_sides(first.top() * whole, a * first.bottom(), second.bottom())
   multiply_both_sides(second.top() * whole, b * second.bottom(), first.bottom())
   top = first.top() * second.bottom() + second.top() * first.bottom()
-  same_ratio(sum.top(), sum.bottom(), top, first.bottom() * second.bottom(), a + b, whole)
+  if first.plus(second) returns sum {
+    same_ratio(sum.top(), sum.bottom(), top, first.bottom() * second.bottom(), a + b, whole)
+  }
 }
 
 // If a / b is at most c / d, it doesn't round up to more.
