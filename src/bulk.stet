@@ -109,6 +109,30 @@ pub spec fn need(book: Cookbook, dish: Int, resource: Resource, portions: Int) -
   }
 }
 
+pub proof fn none_needs_nothing(book: Cookbook, dish: Int, resource: Resource) {
+  claim need(book, dish, resource, 0) == 0
+
+  prove every recipe in 0..dish + 1 { recipe_minutes(book, dish, recipe, resource, 0) == 0 }
+}
+
+pub proof fn more_never_needs_less(
+  book: Cookbook,
+  dish: Int,
+  resource: Resource,
+  fewer: Int,
+  more: Int,
+) {
+  require 0 <= fewer <= more
+  claim need(book, dish, resource, fewer) <= need(book, dish, resource, more)
+
+  prove every recipe in 0..dish + 1 {
+    recipe_minutes(book, dish, recipe, resource, fewer)
+      <= recipe_minutes(book, dish, recipe, resource, more)
+  }
+
+  prove range_list(0, dish + 1).sum(recipe => recipe_cents(book, dish, recipe)) >= 0
+}
+
 // No division in the bulk order is rounded. Its batches make just what's wanted of each recipe.
 pub proof fn batches_are_whole(book: Cookbook, dish: Int, recipe: Int) {
   require 0 <= recipe <= dish < book.recipes.size

@@ -33,13 +33,8 @@ spec fn charged(charge: Charge, portions: Int) -> Int {
   (rate.numerator * portions).ceil_div(rate.denominator) * charge.each
 }
 
-pub spec fn exact_need(demand: Demand, resource: Resource, portions: Int) -> Int {
+spec fn exact_need(demand: Demand, resource: Resource, portions: Int) -> Int {
   demand.charges(resource).sum(charge => charged(charge, portions))
-}
-
-pub proof fn more_never_needs_less(demand: Demand, resource: Resource, fewer: Int, more: Int) {
-  require 0 <= fewer <= more
-  claim exact_need(demand, resource, fewer) <= exact_need(demand, resource, more)
 }
 
 fn Charge.for_portions(self, portions: Portions) -> i128 {

@@ -1,6 +1,7 @@
 // Everything that's known about a kitchen, put together from its four files.
+import ./bulk
 import ./cookbook { Cookbook }
-import ./costing { Demand }
+import ./costing { Demand, Portions, Resource }
 import ./pantry
 import ./safety
 import ./setup { Setup }
@@ -22,6 +23,7 @@ pub type Kitchen {
       row[recipe] == safety.is_safe(@book, recipe, @setup.groups[group].avoids)
     }
   }
+  claim every dish in @dishes { dish.demand.is_true_of(@book, dish.recipe) }
 
 pub fn load(files: Files) -> Kitchen {
   settings = setup.parse(files.kitchen)
@@ -32,6 +34,10 @@ pub fn load(files: Files) -> Kitchen {
 }
 
 fn dishes_in(book: Cookbook) -> List<Dish> {
+  claim if succeeds {
+    every dish in result { dish.demand.is_true_of(book, dish.recipe) }
+  }
+
   var dishes = List<Dish>()
   for index, recipe in book.recipes {
     if recipe.meals.is_empty() { continue }
@@ -46,6 +52,13 @@ pub fn Kitchen.is_safe(self, recipe: Size, group: Size) -> Bool {
   claim result == safety.is_safe(@book, recipe, @setup.groups[group].avoids)
 
   @safe[group][recipe]
+}
+
+// How much of the resource it takes to cook this many portions of the dish together.
+pub fn Kitchen.need(self, dish: Size, resource: Resource, portions: Portions) -> Int {
+  claim result == bulk.need(@book, @dishes[dish].recipe, resource, portions)
+
+  @dishes[dish].demand.need(resource, portions)
 }
 
 pub fn Kitchen.is_for_meal(self, dish: Size, meal: Size) -> Bool {

@@ -48,8 +48,7 @@ fn meal_rows(kitchen: Kitchen, index: Size, meal: Meal) -> List<List<Text>> {
     }
 
     (title, cost) = match choice {
-      some(dish) =>
-        ("{kitchen.dish_name(dish)}", money(kitchen.dishes[dish].demand.need(:money, portions)))
+      some(dish) => ("{kitchen.dish_name(dish)}", money(kitchen.need(dish, :money, portions)))
       none => ("** GAP **", "")
     }
 

@@ -133,11 +133,10 @@ pub fn Rotation.extra(self, cell: Cell, dish: Size) -> Usage {
   }
 
   all: Portions = others + groups[cell.group].diners
-  demand = @kitchen.dishes[dish].demand
   Usage {
-    money: demand.need(:money, all) - demand.need(:money, others),
-    oven: demand.need(:oven, all) - demand.need(:oven, others),
-    stove: demand.need(:stove, all) - demand.need(:stove, others),
+    money: @kitchen.need(dish, :money, all) - @kitchen.need(dish, :money, others),
+    oven: @kitchen.need(dish, :oven, all) - @kitchen.need(dish, :oven, others),
+    stove: @kitchen.need(dish, :stove, all) - @kitchen.need(dish, :stove, others),
   }
 }
 

@@ -1,5 +1,6 @@
 // For proofs only: what a menu uses, added up from scratch. Rotation keeps running totals instead.
-import ./costing { Resource, exact_need }
+import ./bulk
+import ./costing { Resource }
 import ./kitchen { Kitchen }
 import ./rotation { Meal }
 import ./setup { Group }
@@ -22,7 +23,12 @@ pub spec fn portions(groups: [Group], meal: [Size?], dish: Int, count: Int) -> I
 spec fn dish_uses(kitchen: Kitchen, meal: [Size?], resource: Resource, dish: Int) -> Int {
   if not 0 <= dish < kitchen.dishes.size { return 0 }
   groups = kitchen.setup.groups
-  exact_need(kitchen.dishes[dish].demand, resource, portions(groups, meal, dish, groups.size))
+  bulk.need(
+    kitchen.book,
+    kitchen.dishes[dish].recipe,
+    resource,
+    portions(groups, meal, dish, groups.size),
+  )
 }
 
 pub spec fn meal_uses(kitchen: Kitchen, meal: [Size?], resource: Resource) -> Int {
@@ -47,8 +53,9 @@ pub spec fn serving_uses(
 
   groups = kitchen.setup.groups
   others = portions(groups, meal.with_item_at(group, none), dish, groups.size)
-  demand = kitchen.dishes[dish].demand
-  exact_need(demand, resource, others + groups[group].diners) - exact_need(demand, resource, others)
+  recipe = kitchen.dishes[dish].recipe
+  bulk.need(kitchen.book, recipe, resource, others + groups[group].diners)
+    - bulk.need(kitchen.book, recipe, resource, others)
 }
 
 proof fn one_group_differs(
@@ -89,8 +96,9 @@ pub proof fn serving_adds_up(
   served = meal.with_item_at(group, dish)
   without = meal.with_item_at(group, none)
   others = portions(groups, without, dish, groups.size)
-  costing.more_never_needs_less(
-    kitchen.dishes[dish].demand,
+  bulk.more_never_needs_less(
+    kitchen.book,
+    kitchen.dishes[dish].recipe,
     resource,
     others,
     others + groups[group].diners,
@@ -109,5 +117,7 @@ pub proof fn empty_meal_uses_nothing(kitchen: Kitchen, meal: [Size?], resource: 
   require every served in meal { served is none }
   claim meal_uses(kitchen, meal, resource) == 0
 
-  prove every dish in 0..kitchen.dishes.size { dish_uses(kitchen, meal, resource, dish) == 0 }
+  prove every dish in 0..kitchen.dishes.size { dish_uses(kitchen, meal, resource, dish) == 0 } by {
+    bulk.none_needs_nothing(kitchen.book, kitchen.dishes[dish].recipe, resource)
+  }
 }
