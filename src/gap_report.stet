@@ -47,6 +47,10 @@ fn explain(menu: Rotation, meal: Size, group: Size, gaps: [Cell]) -> List<Text> 
 
 // Says how many of the dishes need more of the resource than is left, and which comes closest.
 fn shortage(menu: Rotation, gap: Cell, dishes: [Size], resource: Resource) -> Text? {
+  claim (result is not none) == any dish in dishes {
+    menu.extra(gap, dish).of(resource) > menu.left(gap.day, resource)
+  }
+
   left = menu.left(gap.day, resource)
   too_much = dishes
     .map(dish => (menu.extra(gap, dish).of(resource), dish))

@@ -25,6 +25,15 @@ pub type Kitchen {
   }
   claim every dish in @dishes { dish.demand.is_true_of(@book, dish.recipe) }
 
+  // **No dish is overlooked.** The dishes are just the recipes that have meals.
+  claim lists_every_dish(@book, @dishes)
+
+spec fn lists_every_dish(book: Cookbook, dishes: [Dish]) -> Bool {
+  every index, recipe in book.recipes {
+    (recipe.meals.size > 0) == any dish in dishes { dish.recipe == index }
+  }
+}
+
 pub fn load(files: Files) -> Kitchen {
   settings = setup.parse(files.kitchen)
   ingredients = pantry.parse(files.prices, files.declarations, settings.allergens)
@@ -37,6 +46,8 @@ fn dishes_in(book: Cookbook) -> List<Dish> {
   claim if succeeds {
     every dish in result { dish.demand.is_true_of(book, dish.recipe) }
   }
+
+  claim if succeeds { lists_every_dish(book, result) }
 
   var dishes = List<Dish>()
   for index, recipe in book.recipes {
@@ -69,6 +80,10 @@ pub fn Kitchen.dish_name(self, dish: Size) -> Str { @book.recipes[@dishes[dish].
 
 // The dishes that a group could have at a meal, if there were no limits.
 pub fn Kitchen.safe_dishes(self, meal: Size, group: Size) -> List<Size> {
+  claim every index, dish in @dishes {
+    result.has(index) == (@is_for_meal(index, meal) and @is_safe(dish.recipe, group))
+  }
+
   var found = List<Size>()
   for index, dish in @dishes {
     if @is_for_meal(index, meal) and @is_safe(dish.recipe, group) { found.push(index) }

@@ -35,6 +35,15 @@ pub type Rotation {
       and every meal in day.meals { is_safe_for_all(@kitchen, meal) }
   }
 
+  // A dish is only served at the meals that its recipe lists.
+  claim every day in @days {
+    every index, meal in day.meals {
+      every served in meal {
+        if served is some(dish) { is_for_meal(@kitchen, dish, index) }
+      }
+    }
+  }
+
   // **Within the equipment.** A day's totals count all of its meals, and fit in its time.
   claim every day in @days { has_true_totals(@kitchen, day) }
   claim every day in @days {
@@ -46,16 +55,23 @@ pub type Rotation {
   claim @spent == @days.sum(day => day.used.money)
   claim @spent <= @kitchen.setup.budget.units
 
-  // Each day has the equipment that kitchen.txt gives for its weekday.
+  // Each day is in its own week, with the equipment that kitchen.txt gives for its weekday.
   claim @days.size == @kitchen.setup.weeks * @kitchen.setup.workdays.size
   claim every at, day in @days {
     day.workday == @kitchen.setup.workdays[at % @kitchen.setup.workdays.size]
+      and day.week == at / @kitchen.setup.workdays.size
   }
 
 spec fn has_true_totals(kitchen: Kitchen, day: Day) -> Bool {
   day.used.money == tally.day_uses(kitchen, day.meals, :money)
     and day.used.oven == tally.day_uses(kitchen, day.meals, :oven)
     and day.used.stove == tally.day_uses(kitchen, day.meals, :stove)
+}
+
+spec fn is_for_meal(kitchen: Kitchen, dish: Size, meal: Int) -> Bool {
+  dish < kitchen.dishes.size
+    and kitchen.book.recipes.get(kitchen.dishes[dish].recipe) is some(recipe)
+    and any listed in recipe.meals { listed == meal }
 }
 
 spec fn is_safe_for(kitchen: Kitchen, dish: Int, group: Int) -> Bool {
@@ -94,19 +110,46 @@ pub fn Rotation.empty(kitchen: Kitchen) -> Rotation {
 
 pub fn Rotation.dish_at(self, cell: Cell) -> Size? { @days[cell.day].meals[cell.meal][cell.group] }
 
+spec fn Rotation.has_cell(self, cell: Cell) -> Bool {
+  cell.day < @days.size
+    and cell.meal < @kitchen.setup.meals.size
+    and cell.group < @kitchen.setup.groups.size
+}
+
+spec fn Rotation.is_before(self, cell: Cell, day: Int, meal: Int, group: Int) -> Bool {
+  @has_cell(cell) and (cell.day, cell.meal, cell.group) < (day, meal, group)
+}
+
 // Every cell, in order of day, meal and group.
 pub fn Rotation.cells(self) -> List<Cell> {
+  claim every cell: Cell { result.has(cell) == @has_cell(cell) }
+
   var cells = List<Cell>()
   for day, planned in @days {
+    invariant every cell: Cell { cells.has(cell) == @is_before(cell, day, 0, 0) }
+
     for meal, dishes in planned.meals {
-      for group in 0..dishes.size { cells.push(Cell { day, meal, group }) }
+      invariant every cell: Cell { cells.has(cell) == @is_before(cell, day, meal, 0) }
+
+      for group in 0..dishes.size {
+        invariant every cell: Cell { cells.has(cell) == @is_before(cell, day, meal, group) }
+
+        cells.push(Cell { day, meal, group })
+      }
     }
   }
 
   cells
 }
 
-pub fn Rotation.gaps(self) -> List<Cell> { @cells().filter(cell => @dish_at(cell) is none) }
+pub fn Rotation.gaps(self) -> List<Cell> {
+  // **No gap goes unlisted.** The reasons and the exit code both come from this list.
+  claim every cell: Cell {
+    result.has(cell) == (@has_cell(cell) and @dish_at(cell) is none)
+  }
+
+  @cells().filter(cell => @dish_at(cell) is none)
+}
 
 // What remains of the day's oven or stove time, or of the whole rotation's budget.
 pub fn Rotation.left(self, day: Size, resource: Resource) -> Int {
@@ -171,6 +214,21 @@ pub spec fn Rotation.has_no_needless_gap(self) -> Bool {
       every group in 0..@kitchen.setup.groups.size { not @can_fill(day, meal, group) }
     }
   }
+}
+
+// **Every gap has a reason.** A safe dish that can't be added needs more of something than is left.
+pub proof fn something_is_short(menu: Rotation, gap: Cell, dish: Size) {
+  require menu.has_no_needless_gap(), menu.has_cell(gap), menu.dish_at(gap) is none
+  require is_for_meal(menu.kitchen, dish, gap.meal), is_safe_for(menu.kitchen, dish, gap.group)
+  claim if menu.extra(gap, dish) returns extra {
+    extra.money > menu.left(gap.day, :money)
+      or extra.oven > menu.left(gap.day, :oven)
+      or extra.stove > menu.left(gap.day, :stove)
+  }
+
+  changes_by_serving(menu.kitchen, menu.days[gap.day].meals, gap, dish)
+  prove not menu.can_fill(gap.day, gap.meal, gap.group)
+  prove not menu.can_add(gap.day, gap.meal, gap.group, dish)
 }
 
 // Returns what it would take to add the dish, or none if it can't be added.
