@@ -46,6 +46,15 @@ pub fn AllergenList.find(self, name: Str) -> List<Allergen>? { @by_key.get(name_
 // Reads a list of allergens, or the word "none". A blank isn't the same as "none", since it may
 // only mean that nobody has filled it in, so it gives no list at all.
 pub fn AllergenList.parse(self, place: Place, text: Str) -> List<Allergen>? {
+  claim if succeeds { (result is none) == split_names(text).is_empty() }
+
+  // **No allergen is skipped.** Each name is on the list, and all that it means is in the result.
+  claim if succeeds and result is some(found) and not means_none(text) {
+    every name in split_names(text) {
+      @find(name) is some(meanings) and every allergen in meanings { found.has(allergen) }
+    }
+  }
+
   names = split_names(text)
   if names.is_empty() { return none }
 

@@ -32,24 +32,41 @@ pub fn parse(prices: Str, declarations: Str, allergen_list: AllergenList) -> Lis
       fail unsigned.place.mistake("\"{name}\" has no supplier, but is bought from \"{supplier}\"")
     }
 
-    // Another supplier's declaration says nothing about what this one delivers.
-    var declaration: Declaration? = copy listings.get(product_key(name, supplier))?.declaration
-
-    // An ingredient that's called "Milk" contains milk, whatever its row says.
-    if allergen_list.find(name) is some(meanings) and edit declaration is some(known) {
-      for allergen in meanings { known.contains.push_unique(allergen) }
-    }
-
     ingredients.push(Ingredient {
       name,
       supplier,
       pack: quantity.parse(row.place, pack),
       price: parse_price(price) else fail row.place.mistake("\"{price}\" isn't a price like 2.50"),
-      declaration,
+      declaration: declaration_of(name, supplier, listings, allergen_list),
     })
   }
 
   ingredients
+}
+
+// Another supplier's declaration says nothing about what this one delivers.
+fn declaration_of(
+  name: Str,
+  supplier: Str,
+  listings: Map<(Text, Text), Listing>,
+  allergen_list: AllergenList,
+) -> Declaration? {
+  // **Only its own supplier declares an ingredient,** and nothing in that row is dropped.
+  claim match listings.get((name_key(name), name_key(supplier)))?.declaration {
+    none => result is none
+    some(row) => result is some(kept)
+      and kept.may_contain == row.may_contain
+      and every allergen in row.contains { kept.contains.has(allergen) }
+  }
+
+  var declaration = copy try listings.get(product_key(name, supplier))?.declaration
+
+  // An ingredient that's called "Milk" contains milk, whatever its row says.
+  if allergen_list.find(name) is some(meanings) {
+    for allergen in meanings { declaration.contains.push_unique(allergen) }
+  }
+
+  declaration
 }
 
 fn parse_price(text: Str) -> Price? { Price.of(try UnitPrice.read(text)) }

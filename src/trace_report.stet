@@ -29,6 +29,11 @@ pub fn lines(kitchen: Kitchen, recipe: Size) -> List<Text> {
 
 // Says that the ingredient is undeclared, or which of the allergens that matter it has, if any.
 pub fn warning(ingredient: Ingredient, matters: fn(Allergen) -> Bool) -> Text? {
+  claim (result is none)
+    == (ingredient.declaration is some(known)
+      and not known.contains.any(matters)
+      and not known.may_contain.any(matters))
+
   declared = ingredient.declaration else return "undeclared"
   var phrases = List<Text>()
   definite = declared.contains.filter(matters)
