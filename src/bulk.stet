@@ -111,8 +111,6 @@ pub spec fn need(book: Cookbook, dish: Int, resource: Resource, portions: Int) -
 
 pub proof fn none_needs_nothing(book: Cookbook, dish: Int, resource: Resource) {
   claim need(book, dish, resource, 0) == 0
-
-  prove every recipe in 0..dish + 1 { recipe_minutes(book, dish, recipe, resource, 0) == 0 }
 }
 
 pub proof fn more_never_needs_less(
@@ -129,8 +127,6 @@ pub proof fn more_never_needs_less(
     recipe_minutes(book, dish, recipe, resource, fewer)
       <= recipe_minutes(book, dish, recipe, resource, more)
   }
-
-  prove range_list(0, dish + 1).sum(recipe => recipe_cents(book, dish, recipe)) >= 0
 }
 
 // No division in the bulk order is rounded. Its batches make just what's wanted of each recipe.
@@ -140,11 +136,6 @@ pub proof fn batches_are_whole(book: Cookbook, dish: Int, recipe: Int) {
     == wanted(book, dish, recipe, recipe + 1)
 
   wanted_is_multiple(book, dish, recipe, recipe + 1)
-  divides_out(
-    wanted(book, dish, recipe, recipe + 1),
-    yield_product(book, recipe),
-    book.recipes[recipe].makes.thousandths,
-  )
 }
 
 // And its cents pay for just what's used of each ingredient.

@@ -79,6 +79,7 @@ pub fn demand_of(book: Cookbook, dish: Size) -> Demand {
   var wanted = Map.of_pairs([(dish, Fraction(1000))])
   spec order_size = bulk.order_size(book, dish)
   for index in reverse 0..dish + 1 {
+    // Each total is a portion's share of the bulk order, for the recipes that are done.
     invariant are_wanted(book, dish, index, wanted)
     invariant cents.equals(cents_from(book, dish, index), order_size)
     invariant are_timed(book, dish, index, :oven, demand.oven)

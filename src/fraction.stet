@@ -91,6 +91,7 @@ pub fn Fraction.to_rate(self) -> Rate? {
   var above = Rate { numerator: ceiling, denominator: 1 }
   var stride = 1
   while below.denominator + above.denominator <= max_count {
+    // The two stay neighbors in the tree, on either side of the fraction.
     invariant above.numerator * below.denominator == below.numerator * above.denominator + 1
     invariant @is_over(below) and not @is_over(above)
 

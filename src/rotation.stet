@@ -126,8 +126,6 @@ pub fn Rotation.cells(self) -> List<Cell> {
 
   var cells = List<Cell>()
   for day, planned in @days {
-    invariant every cell: Cell { cells.has(cell) == @is_before(cell, day, 0, 0) }
-
     for meal, dishes in planned.meals {
       invariant every cell: Cell { cells.has(cell) == @is_before(cell, day, meal, 0) }
 

@@ -14,25 +14,17 @@ proof fn multiples_add_up(first: Int, second: Int, times: Int, of: Int) {
   require is_multiple(first, of), is_multiple(second, of), times >= 0
   claim is_multiple(first + second * times, of)
 
-  multiply_both_sides(second / of * of, second, times)
   product_is_multiple(first / of + second / of * times, of)
 }
 
 proof fn multiple_of_multiple(number: Int, middle: Int, of: Int) {
   require is_multiple(number, middle), is_multiple(middle, of)
   claim is_multiple(number, of)
-
-  multiples_add_up(0, middle, number / middle, of)
 }
 
 proof fn divides_out(number: Int, rest: Int, factor: Int) {
   require rest > 0, factor > 0, is_multiple(number, rest * factor)
   claim is_multiple(number, factor), is_multiple(number, rest), is_multiple(number / factor, rest)
-
-  count = number / (rest * factor)
-  product_is_multiple(count * rest, factor)
-  product_is_multiple(count * factor, rest)
-  product_is_multiple(count, rest)
 }
 
 proof fn pack_divides_packs(book: Cookbook, index: Int, count: Int) {
@@ -40,13 +32,10 @@ proof fn pack_divides_packs(book: Cookbook, index: Int, count: Int) {
   decreases count
   claim is_multiple(pack_product(book, count), 100 * book.ingredients[index].pack.thousandths)
 
-  (before, last) = (pack_product(book, count - 1), book.ingredients[count - 1].pack.thousandths)
   if index == count - 1 {
     hundred_divides_packs(book, count - 1)
-    product_is_multiple(before / 100, 100 * last)
   } else {
     pack_divides_packs(book, index, count - 1)
-    multiples_add_up(0, before, last, 100 * book.ingredients[index].pack.thousandths)
   }
 }
 
@@ -55,15 +44,7 @@ proof fn hundred_divides_packs(book: Cookbook, count: Int) {
   decreases count
   claim is_multiple(pack_product(book, count), 100)
 
-  if count > 0 {
-    hundred_divides_packs(book, count - 1)
-    multiples_add_up(
-      0,
-      pack_product(book, count - 1),
-      book.ingredients[count - 1].pack.thousandths,
-      100,
-    )
-  }
+  if count > 0 { hundred_divides_packs(book, count - 1) }
 }
 
 proof fn pack_divides_yields(book: Cookbook, index: Int, count: Int) {
@@ -75,12 +56,6 @@ proof fn pack_divides_yields(book: Cookbook, index: Int, count: Int) {
     pack_divides_packs(book, index, book.ingredients.size)
   } else {
     pack_divides_yields(book, index, count - 1)
-    multiples_add_up(
-      0,
-      yield_product(book, count - 1),
-      book.recipes[count - 1].makes.thousandths,
-      100 * book.ingredients[index].pack.thousandths,
-    )
   }
 }
 
@@ -96,7 +71,6 @@ proof fn wanted_is_multiple(book: Cookbook, dish: Int, recipe: Int, outer: Int) 
     makes = book.recipes[outer].makes.thousandths
     wanted_is_multiple(book, dish, recipe, outer + 1)
     wanted_is_multiple(book, dish, outer, outer + 1)
-    divides_out(wanted(book, dish, recipe, outer + 1), rest, makes)
     divides_out(wanted(book, dish, outer, outer + 1), rest, makes)
     multiples_add_up(
       wanted(book, dish, recipe, outer + 1),

@@ -112,15 +112,6 @@ proof fn time_is_added(
 
   count = bulk.batches(book, dish, index)
   fraction.equals_round_alike(batches, rate, count, bulk.order_size(book, dish))
-  prove every portions in 0..=max_diners {
-    charged(Charge { units_per_portion: rate, each: recipe.oven }, portions)
-      == bulk.recipe_minutes(book, dish, index, :oven, portions)
-  }
-
-  prove every portions in 0..=max_diners {
-    charged(Charge { units_per_portion: rate, each: recipe.stove }, portions)
-      == bulk.recipe_minutes(book, dish, index, :stove, portions)
-  }
 }
 
 proof fn line_is_added(book: Cookbook, dish: Int, index: Int, at: Int, batches: Fraction) {

@@ -4,10 +4,6 @@ part of fraction
 proof fn same_ratio(a: Int, b: Int, c: Int, d: Int, e: Int, f: Int) {
   require a * d == c * b, c * f == e * d, d > 0
   claim a * f == e * b
-
-  multiply_both_sides(a * d, c * b, f)
-  multiply_both_sides(c * f, e * d, b)
-  scaling_keeps_order(a * f, e * b, d)
 }
 
 // If `first` is before / whole, multiplying it by times / over gives after / whole.
@@ -30,7 +26,6 @@ pub proof fn product_equals(
     multiply_both_sides(first.top() * whole, before * first.bottom(), factor.top() * over)
     multiply_both_sides(factor.top() * over, times * factor.bottom(), before * first.bottom())
     multiply_both_sides(after * over, before * times, bottom)
-    scaling_keeps_order(top * whole, after * bottom, over)
     same_ratio(product.top(), product.bottom(), top, bottom, after, whole)
   }
 }
@@ -40,8 +35,6 @@ pub proof fn sum_equals(first: Fraction, second: Fraction, a: Int, b: Int, whole
   require first.equals(a, whole), second.equals(b, whole)
   claim if first.plus(second) returns sum { sum.equals(a + b, whole) }
 
-  multiply_both_sides(first.top() * whole, a * first.bottom(), second.bottom())
-  multiply_both_sides(second.top() * whole, b * second.bottom(), first.bottom())
   top = first.top() * second.bottom() + second.top() * first.bottom()
   if first.plus(second) returns sum {
     same_ratio(sum.top(), sum.bottom(), top, first.bottom() * second.bottom(), a + b, whole)
@@ -53,11 +46,8 @@ proof fn rounding_keeps_order(a: Int, b: Int, c: Int, d: Int, count: Int) {
   require b > 0, d > 0, count >= 0, a * d <= c * b
   claim (a * count).ceil_div(b) <= (c * count).ceil_div(d)
 
-  (lower, upper) = ((a * count).ceil_div(b), (c * count).ceil_div(d))
-  mul_monotonic(a * d, c * b, count)
+  upper = (c * count).ceil_div(d)
   mul_monotonic(c * count, upper * d, b)
-  scaling_keeps_order(a * count, upper * b, d)
-  scaling_keeps_order(lower - 1, upper, b)
 }
 
 pub proof fn equals_round_alike(exact: Fraction, rate: Rate, top: Int, bottom: Int) {
@@ -72,15 +62,10 @@ pub proof fn equals_round_alike(exact: Fraction, rate: Rate, top: Int, bottom: I
   }
 }
 
-// A fraction that's strictly between the neighbors a / b and c / d has a denominator of b + d or
-// more.
+// A fraction between the neighbors a / b and c / d has a denominator of at least b + d.
 proof fn between_is_finer(a: Int, b: Int, c: Int, d: Int, top: Int, bottom: Int) {
   require b > 0, d > 0, c * b == a * d + 1, a * bottom < top * b, top * d < c * bottom
   claim bottom >= b + d
-
-  multiply_both_sides(c * b, a * d + 1, bottom)
-  mul_monotonic(a * bottom + 1, top * b, d)
-  mul_monotonic(top * d + 1, c * bottom, b)
 }
 
 // If `above` rounded up to more for some count, then rounded / count would be between the two.
@@ -97,9 +82,9 @@ proof fn neighbors_round_alike(exact: Fraction, below: Rate, above: Rate) {
     rounded = (top * count).ceil_div(bottom)
     rounding_keeps_order(top, bottom, above.numerator, above.denominator, count)
     if count > 0 and rounded * above.denominator < above.numerator * count {
-      scaling_keeps_order(bottom * below.numerator, top * below.denominator, count)
-      mul_monotonic(top * count, rounded * bottom, below.denominator)
       scaling_keeps_order(below.numerator * count, rounded * below.denominator, bottom)
+
+      // That would take a count that's over `max_count`.
       between_is_finer(
         below.numerator, below.denominator, above.numerator, above.denominator, rounded, count,
       )
