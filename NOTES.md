@@ -12,6 +12,10 @@
   often the allergic ones. The owner may want those groups served first.
 - **Is cross-contact in the kitchen covered?** No. Dishes that share an oven or a day aren't thought
   to affect each other.
+- **Should unused entries be reported?** A recipe that has no `meals` line and goes into no other is
+  accepted, since the cook may have shelved it. So is a declaration for something that isn't bought.
+  Either could be a slip. A misspelled name on an ingredient's only row leaves it undeclared, which
+  the plan says, but on a second row for it, that row goes unread.
 
 ## Rules that must always hold
 1. Nobody is served a dish that has something they avoid in it, however deep in its recipes.

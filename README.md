@@ -96,15 +96,33 @@ It's a local search, and may miss the best plan. When the limits are very tight,
 leave fewer gaps. Six weeks of three meals for 12 groups, from 300 dishes, take a few seconds.
 
 ## What's proved, and what's tested
-These are proved for every rotation that the planner can make, given the kitchen as it was read:
+These are proved, given the recipes, prices, declarations and limits as they were read:
 - No group has a dish with something that it avoids at any depth, and no allergic group has one with
-  an undeclared ingredient.
-- The meals' costs add up to the total, and the total is within the budget.
-- Each day's meals fit in that day's oven and stove time.
-- A gap is left only if no dish could be added there, with the rest of the menu as it stands.
+  an undeclared ingredient. A dish is only served at its own meals.
+- A dish's cost and its oven and stove time are just what its recipes and prices give, rounded up to
+  a cent and to whole batches. src/bulk.stet states that arithmetic.
+- Those costs add up to the total, and the total is within the budget. Those times fit in each day's
+  oven and stove time.
+- A gap is left only if no recipe for that meal could be added there, with the rest of the menu as
+  it stands. Each is unsafe, or needs more money or time than is left. Every gap is found.
+- Each step of a trail is a line of a recipe, and there's a trail to every place where an ingredient
+  goes in.
+
+Two steps of reading the files are proved too:
+- A list of allergens that's accepted has only known names, and keeps all that each name stands for.
+  A blank list is told apart from "none".
+- An ingredient is declared only by its own supplier's row, and keeps all of that row's allergens.
+
+The proofs are about the answers that the program gives. They don't show that it always gives one.
+They stop before anything is printed.
 
 These are only tested, by examples and against a slow model on random kitchens:
-- reading the files, which includes matching names and declarations, and refusing mistakes
-- working out a dish's cost and batches per portion from its recipes, which the proofs start from
-- the trails, the reasons for gaps, and that what's printed matches the plan
+- the rest of reading the files: lines and cells, numbers and units, the `[allergens]` section, and
+  matching names
+- that good files are accepted, and that mistakes and quantities that are too large are refused
+- everything that's printed, and the exit code. The model reads the menu from the printed plan, and
+  works out each figure, each trail and each reason for a gap for itself.
+- that a trail is a shortest one
 - how few gaps the search leaves, and how well it spaces repeats
+
+That no recipe contains itself, and that no number overflows, is checked on every run.
