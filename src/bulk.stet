@@ -7,8 +7,7 @@ part proofs/bulk
 import ./cookbook { Cookbook, Part }
 import ./costing { Resource }
 
-// 100 times the product of the first `count` packs' sizes, since a price is in hundredths of a
-// cent.
+// 100 times the product of the first `count` packs' sizes, as prices are in hundredths of a cent.
 spec fn pack_product(book: Cookbook, count: Int) -> Int {
   decreases max(count, 0)
   claim result > 0
@@ -40,8 +39,7 @@ pub spec fn called_for(parts: [Part], inner: Int) -> Int {
   })
 }
 
-// The thousandths of a recipe that are wanted by the order itself, and by the recipes from `outer`
-// on.
+// The thousandths of a recipe that the order itself and the recipes from `outer` on call for.
 pub spec fn wanted(book: Cookbook, dish: Int, recipe: Int, outer: Int) -> Int {
   decreases max(dish + 1 - outer, 0)
   claim result >= 0

@@ -1,5 +1,4 @@
-// For proofs only: each step of `demand_of` keeps its totals at one portion's share of the bulk
-// order.
+// For proofs only: `demand_of` keeps its totals at one portion's share of the bulk order.
 part of costing
 
 // Whether the amount is one portion's share of what the bulk order takes. None stands for zero.
@@ -120,6 +119,7 @@ proof fn line_is_added(book: Cookbook, dish: Int, index: Int, at: Int, batches: 
 
   spec part = book.recipes[index].parts[at]
   spec used = bulk.batches(book, dish, index) * part.thousandths
+  claim if part.food is :recipe(inner) { inner < index }
   claim if Fraction(part.thousandths) returns factor and batches.times(factor) returns share {
     is_share(book, dish, share, used)
   }
