@@ -89,6 +89,28 @@ test "plan exits with 0 if every meal is filled, and with 1 if there's a gap" wi
   })
 }
 
+test "a declaration that matches no ingredient is reported" with scenarios {
+  (name, supplier) = each(("Rcie", "Acme"), ("Rice", "Acme Ltd"), ("ditto", "ditto"))
+  with_tool(() => {
+    write_file("k/declarations.csv", "{samples.declarations_text}\n{name},{supplier},celery,")
+    outcome = run_command(each("plan k", "trace k", "trace k Pilaf"))
+    expect outcome.exit_code == 0 and outcome.stdout.ends_with("""
+
+      Not used, so check these for mistakes:
+        declarations.csv, line 6: prices.csv has no "{name}" from "{supplier}"
+
+      """)
+  })
+}
+
+test "a dish that has lost its meals line is reported" with scenarios {
+  with_tool(() => {
+    write_file("k/recipes.txt", samples.recipes_text.replace("meals: lunch\noven", "oven"))
+    expect run_command("plan k").stdout
+      .ends_with("\n  recipes.txt, line 1: [Pie] has no meals, and isn't in another recipe\n")
+  })
+}
+
 fn unpadded_lines(output: Str) -> List<Text> {
   output.lines().map(line => line.words().list().join(" "))
 }
