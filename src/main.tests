@@ -112,20 +112,23 @@ test "a dish that has lost its meals line is reported" with scenarios {
 }
 
 fn unpadded_lines(output: Str) -> List<Text> {
-  output.lines().map(line => line.words().list().join(" "))
+  output.lines().map(line => model_printout.unpadded(line))
 }
 
 test "the printed plan keeps every rule, and its figures and reasons are true" (seed: u32)
     with scenarios {
   model = Model(varied_world(seed))
-  with_files(files_of(model.world, seed), () => {
+  files = files_of(model.world, seed)
+  with_files(files, () => {
     outcome = run_command("plan k --seed {seed}")
     printed = unpadded_lines(outcome.stdout)
     plans = model_printout.read_plans(model.world, printed)
     expect model.cost_if_allowed(plans) is not none
 
     expect printed
-      == model_printout.plan_lines(model, plans) + model_printout.gap_lines(model, plans)
+      == model_printout.plan_lines(model, plans)
+        + model_printout.gap_lines(model, plans)
+        + model_printout.unused_lines(model.world, files)
 
     has_gap = plans.flatten().has(none)
     expect outcome.exit_code == (if has_gap { 1 } else { 0 }) and outcome.stderr == ""
@@ -134,10 +137,11 @@ test "the printed plan keeps every rule, and its figures and reasons are true" (
 
 test "the printed trails are real, and lead to every allergen" (seed: u32) with scenarios {
   world = varied_world(seed)
-  with_files(files_of(world, seed), () => {
+  files = files_of(world, seed)
+  with_files(files, () => {
     for recipe in 0..world.recipes.size {
       expect unpadded_lines(run_command("trace k r{recipe}").stdout)
-        == model_printout.trace_lines(world, recipe)
+        == model_printout.trace_lines(world, recipe) + model_printout.unused_lines(world, files)
     }
   })
 }

@@ -1,5 +1,7 @@
 // What the slow model says should be printed. It reads who has which dish from the printed plan, as
 // a cook would, and works out all the rest for itself. Its lines have no indents or padding.
+import csv
+import ./kitchen
 import ./model { DayPlan, Model, Needs, declared, harms, meanings, number_in }
 import ./world_files { decimal_text, weekday_names }
 import ./worlds { Word, World, food_name, supplier_name }
@@ -178,7 +180,7 @@ pub fn trace_lines(world: World, recipe: Size) -> List<Text> {
   lines
 }
 
-// The reasons for the gaps, which end what `plan` prints.
+// The reasons for the gaps, which follow the plan.
 pub fn gap_lines(model: Model, plans: [DayPlan]) -> List<Text> {
   world = model.world
   var lines = List<Text>()
@@ -250,5 +252,45 @@ fn shortage_lines(
   }
 
   if explained.size < safe.size { panic("a safe dish would have fitted in the gap") }
+  lines
+}
+
+pub fn unpadded(line: Str) -> Text { line.words().list().join(" ") }
+
+// Both commands end by naming each row and each recipe that has no bearing on anything else.
+pub fn unused_lines(world: World, files: kitchen.Files) -> List<Text> {
+  lines = unused_rows(world, files.declarations) + unused_recipes(world, files.recipes)
+  if lines.is_empty() { return [] }
+  ["", "Not used, so check these for mistakes:"] + lines
+}
+
+fn unused_rows(world: World, text: Str) -> List<Text> {
+  bought = List.filled_by(world.foods.size, food => {
+    "{food_name(world, food)}/{supplier_name(food)}".lower_ascii()
+  })
+
+  var lines = List<Text>(), reader = csv.named_reader(text, csv.guess_separator(text))
+  while reader.next() {
+    name = unpadded(reader.get("ingredient") else panic("the column was written"))
+    supplier = unpadded(reader.get("supplier") else panic("the column was written"))
+    if bought.has("{name}/{supplier}".lower_ascii()) { continue }
+    lines.push(
+      "declarations.csv, line {reader.line}: prices.csv has no \"{name}\" from \"{supplier}\""
+    )
+  }
+
+  lines
+}
+
+fn unused_recipes(world: World, text: Str) -> List<Text> {
+  var lines = List<Text>()
+  for at, line in text.lines() {
+    if not line.starts_with("[") { continue }
+    recipe = number_in(line.trim_chars(ascii_set("[]")))
+    is_inner = world.recipes.any(outer => outer.inner.any(part => part.of == recipe))
+    if is_inner or not world.recipes[recipe].meals.is_empty() { continue }
+    lines.push("recipes.txt, line {at + 1}: {line} has no meals, and isn't in another recipe")
+  }
+
   lines
 }

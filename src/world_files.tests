@@ -134,6 +134,16 @@ fn label_row(name: Str, supplier: Str, label: Label, edit rng: Rng) -> List<Text
   [retyped(name, edit rng), retyped(supplier, edit rng), contains, may_contain]
 }
 
+// A name and a supplier that don't quite match the food's own.
+fn stray_product(name: Str, food: Size, edit rng: Rng) -> (Text, Text) {
+  match rng.below(6) {
+    0 => ("{name}s", supplier_name(food))
+    1 => ("{name}", "{supplier_name(food)} Ltd")
+    2 => ("ditto {food}", "ditto")
+    else => ("{name}", supplier_name(food + 1))
+  }
+}
+
 fn declarations_text(world: World, edit rng: Rng) -> Text {
   var rows = List<List<Text>>()
   for index, food in world.foods {
@@ -142,8 +152,9 @@ fn declarations_text(world: World, edit rng: Rng) -> Text {
       rows.push(label_row(name, supplier_name(index), own, edit rng))
     }
 
-    if food.rival_label is some(other) {
-      rows.push(label_row(name, supplier_name(index + 1), other, edit rng))
+    if food.stray_label is some(other) {
+      (stray_name, stray_supplier) = stray_product(name, index, edit rng)
+      rows.push(label_row(stray_name, stray_supplier, other, edit rng))
     }
   }
 

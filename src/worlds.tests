@@ -25,7 +25,7 @@ pub data Food {
   pack: Amount,
   price: Int,  // in hundredths of a cent
   label: Label?,
-  rival_label: Label? = none,  // from a supplier that this food isn't bought from
+  stray_label: Label? = none,  // from another supplier, or under a mistyped name
   named_as: Word? = none,
 }
 
@@ -155,7 +155,7 @@ fn varied_food(edit rng: Rng) -> Food {
     pack: uneven_amount(Measure.all[rng.below(4)], edit rng),
     price: rng.below(50_000),
     label: varied_label(0.93, edit rng),
-    rival_label: varied_label(0.5, edit rng),
+    stray_label: varied_label(0.5, edit rng),
   }
 }
 
