@@ -12,10 +12,9 @@
   often the allergic ones. The owner may want those groups served first.
 - **Is cross-contact in the kitchen covered?** No. Dishes that share an oven or a day aren't thought
   to affect each other.
-- **Should unused entries be reported?** A recipe that has no `meals` line and goes into no other is
-  accepted, since the cook may have shelved it. So is a declaration for something that isn't bought.
-  Either could be a slip. A misspelled name on an ingredient's only row leaves it undeclared, which
-  the plan says, but on a second row for it, that row goes unread.
+- **Should an unused declaration stop the plan?** It's only listed, under "Not used", so that the
+  file can hold a supplier's whole range. But if it's a mistyped second row for an ingredient, the
+  dish is still served on the word of the first row. Refusing such rows would be safer.
 
 ## Rules that must always hold
 1. Nobody is served a dish that has something they avoid in it, however deep in its recipes.
@@ -31,8 +30,9 @@
   undeclared ingredients from it.
 - A recipe with no ingredients, one that contains itself, and one that shares its name with another
   recipe or an ingredient are all refused.
-- An ingredient has one price, and so one supplier. Declarations for other suppliers, or for
-  ingredients that aren't bought, are checked for mistakes and otherwise ignored.
+- An ingredient has one price, and so one supplier.
+- Unused declarations and recipes are checked for mistakes like any other. Listing them doesn't
+  change the exit code.
 - A declaration has to name its ingredient. It can't leave the supplier blank if prices.csv names one.
 - A recipe's `meals:` can't be blank. A recipe that isn't a dish has no such line.
 - The CSV files may be separated by commas, semicolons or tabs, and have their columns in any order.

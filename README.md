@@ -82,6 +82,10 @@ for it from its own supplier, or `contains` is blank. A declared ingredient whos
     Celery,Hill Farm,celery,
     Potato,Hill Farm,none,
 
+**Check anything under "Not used"**, at the end of a plan or a trace. It lists each declaration that
+matches nothing in prices.csv, and each recipe that has no `meals` and goes into no other. If one of
+those declarations is mistyped, its allergens haven't been counted.
+
 ## How it plans
 Each group gets one dish at each meal. Ingredients are scaled to the portions. Each batch that's
 begun takes its full oven and stove time, and so do the batches of the recipes inside it. Groups that

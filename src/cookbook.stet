@@ -4,7 +4,7 @@ import ./pantry { Ingredient }
 import ./quantity { Quantity, Thousandths }
 import ./sections { Item, Section }
 import ./setup { Minutes }
-import ./source { Place, name_key, split_names }
+import ./source { Mistake, Place, name_key, split_names }
 
 // A position in one of the Cookbook's two lists.
 pub type Food = ingredient(Size) | recipe(Size)
@@ -37,6 +37,18 @@ pub data Cookbook { ingredients: List<Ingredient>, recipes: List<Recipe> }
 pub fn Cookbook.find_recipe(self, name: Str) -> Size? {
   key = name_key(name)
   @recipes.find_where(recipe => name_key(recipe.name) == key)
+}
+
+// Recipes that are neither served nor used, in the file's order. Each is shelved, or is a slip.
+pub fn Cookbook.unused_recipes(self) -> List<Mistake> {
+  used = Set.of(@recipes.flat_map(recipe => recipe.parts.map(part => part.food)))
+  var unused = List<Mistake>()
+  for index, recipe in @recipes {
+    if not recipe.meals.is_empty() or used.has(:recipe(index)) { continue }
+    unused.push(recipe.place.mistake("[{recipe.name}] has no meals, and isn't in another recipe"))
+  }
+
+  unused.sorted_by(mistake => mistake.place.line else panic("a recipe starts on a line"))
 }
 
 // What a name on a recipe's line stands for, and how that food is measured.

@@ -5,6 +5,7 @@ import ./costing { Demand, Portions, Resource }
 import ./pantry
 import ./safety
 import ./setup { Setup }
+import ./source { Mistake }
 
 pub data Files { kitchen: Text, recipes: Text, prices: Text, declarations: Text }
 
@@ -14,8 +15,9 @@ pub data Dish { recipe: Size, demand: Demand }
 pub type Kitchen {
   pub readonly setup: Setup,
   pub readonly book: Cookbook,
-  pub readonly dishes: List<Dish>,  // in order of their names
-  safe: List<List<Bool>>,           // by group, and then by recipe
+  pub readonly dishes: List<Dish>,     // in order of their names
+  pub readonly unused: List<Mistake>,  // entries in the files that have no effect
+  safe: List<List<Bool>>,              // by group, and then by recipe
 }
   claim @safe.size == @setup.groups.size
   claim every group, row in @safe {
@@ -36,10 +38,11 @@ spec fn lists_every_dish(book: Cookbook, dishes: [Dish]) -> Bool {
 
 pub fn load(files: Files) -> Kitchen {
   settings = setup.parse(files.kitchen)
-  ingredients = pantry.parse(files.prices, files.declarations, settings.allergens)
-  book = cookbook.parse(files.recipes, ingredients, settings.meals)
+  supplies = pantry.parse(files.prices, files.declarations, settings.allergens)
+  book = cookbook.parse(files.recipes, supplies.ingredients, settings.meals)
   safe = settings.groups.map(group => safety.safe_recipes(book, group.avoids))
-  Kitchen { setup: settings, book, dishes: dishes_in(book), safe }
+  unused = supplies.unused_rows + book.unused_recipes()
+  Kitchen { setup: settings, book, dishes: dishes_in(book), unused, safe }
 }
 
 fn dishes_in(book: Cookbook) -> List<Dish> {

@@ -45,6 +45,7 @@ fn print_lines(lines: [Text]) {
 fn plan_menu(known: Kitchen, seed: Int) -> u8 {
   menu = search.plan(known, seed)
   print_lines(plan_report.lines(menu) + gap_report.lines(menu))
+  print_unused(known)
   if menu.gaps().is_empty() { 0 } else { 1 }
 }
 
@@ -60,6 +61,15 @@ fn trace_recipes(known: Kitchen, names: [Text]) {
     if position > 0 { Console.print("") }
     print_lines(trace_report.lines(known, recipe))
   }
+
+  print_unused(known)
+}
+
+// These aren't refused, since the files may hold a supplier's whole range, or a shelved recipe.
+fn print_unused(known: Kitchen) {
+  if known.unused.is_empty() { return }
+  print_lines(["", "Not used, so check these for mistakes:"])
+  print_lines(known.unused.map(entry => "  {entry.describe()}"))
 }
 
 fn run(command: Command) -> u8 {

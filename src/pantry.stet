@@ -3,7 +3,7 @@ import csv
 import unicode
 import ./allergens { Allergen, AllergenList }
 import ./quantity { Quantity }
-import ./source { File, Place, name_key }
+import ./source { File, Mistake, Place, name_key }
 
 // A price may be finer than a cent.
 pub type UnitPrice = Decimal(4)
@@ -19,7 +19,9 @@ pub data Ingredient {
   declaration: Declaration?,
 }
 
-pub fn parse(prices: Str, declarations: Str, allergen_list: AllergenList) -> List<Ingredient> {
+pub data Pantry { ingredients: List<Ingredient>, unused_rows: List<Mistake> }
+
+pub fn parse(prices: Str, declarations: Str, allergen_list: AllergenList) -> Pantry {
   listings = read_declarations(declarations, allergen_list)
   var ingredients = List<Ingredient>(), seen = Set<Text>()
   for row in read_rows(:prices, prices, ["ingredient", "supplier", "pack", "price"]) {
@@ -41,7 +43,15 @@ pub fn parse(prices: Str, declarations: Str, allergen_list: AllergenList) -> Lis
     })
   }
 
-  ingredients
+  Pantry { unused_rows: unused_rows(listings, ingredients), ingredients }
+}
+
+// Such a row may be for something that isn't bought. It may also be mistyped, and hold an allergen.
+fn unused_rows(listings: Map<(Text, Text), Listing>, ingredients: [Ingredient]) -> List<Mistake> {
+  bought = Set.of(ingredients.map(each => product_key(each.name, each.supplier)))
+  listings.values()
+    .filter(row => not bought.has(product_key(row.name, row.supplier)))
+    .map(row => row.place.mistake("prices.csv has no \"{row.name}\" from \"{row.supplier}\""))
 }
 
 // Another supplier's declaration says nothing about what this one delivers.
@@ -76,7 +86,7 @@ fn product_key(ingredient: Str, supplier: Str) -> (Text, Text) {
 }
 
 // A row whose "contains" cell is blank isn't a declaration.
-data Listing { place: Place, declaration: Declaration? }
+data Listing { place: Place, name: Text, supplier: Text, declaration: Declaration? }
 
 fn read_declarations(text: Str, allergen_list: AllergenList) -> Map<(Text, Text), Listing> {
   var listings = Map<(Text, Text), Listing>()
@@ -95,7 +105,7 @@ fn read_declarations(text: Str, allergen_list: AllergenList) -> Map<(Text, Text)
     may_contain = allergen_list.parse(row.place, possible) else []
     declaration = allergen_list.parse(row.place, definite)
       .map(contains => Declaration { contains, may_contain })
-    listings[product] = Listing { place: row.place, declaration }
+    listings[product] = Listing { place: row.place, name, supplier, declaration }
   }
 
   listings

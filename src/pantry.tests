@@ -9,7 +9,8 @@ fn listed() -> AllergenList {
 
 // Describes what's known of an ingredient that's bought from Acme.
 fn known_of(name: Str, rows: Str) -> Text {
-  ingredients = parse("{price_header}{name},Acme,1 kg,2", "{declaration_header}{rows}", listed())
+  ingredients =
+    parse("{price_header}{name},Acme,1 kg,2", "{declaration_header}{rows}", listed()).ingredients
   known = ingredients[0].declaration else return "undeclared"
   "{allergens.join_names(known.contains)}|{allergens.join_names(known.may_contain)}"
 }
@@ -21,7 +22,7 @@ fn mistake_in(prices: Str, declarations: Str) -> Text {
 
 test "reads a spreadsheet's export, with its columns in any order" {
   prices = "\u{feff}Price; Pack ;Ingredient;Supplier\r\n0.1234;500 g; Rice, long ;Acme\r\n;;;\r\n"
-  [rice] = parse(prices, declaration_header, listed()) else panic("one ingredient")
+  [rice] = parse(prices, declaration_header, listed()).ingredients else panic("one ingredient")
   expect rice.name == "Rice, long" and rice.price == 0.1234 and rice.pack.thousandths == 500_000
 }
 
@@ -64,7 +65,8 @@ test "a row that carries on the one above can't lose its allergens" {
 }
 
 test "a supplier may be blank in both files" {
-  ingredients = parse("{price_header}Water,,1 l,0", "{declaration_header}Water,,none,", listed())
+  ingredients =
+    parse("{price_header}Water,,1 l,0", "{declaration_header}Water,,none,", listed()).ingredients
   expect ingredients[0].declaration == Declaration { contains: [], may_contain: [] }
 }
 

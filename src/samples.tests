@@ -76,7 +76,9 @@ pub const recipes_text = """
 
 pub fn cookbook_of(recipes: Str) -> Cookbook {
   listed = setup.parse(kitchen_text).allergens
-  cookbook.parse(recipes, pantry.parse(prices_text, declarations_text, listed), ["lunch"])
+  cookbook.parse(recipes, pantry.parse(prices_text, declarations_text, listed).ingredients, [
+    "lunch",
+  ])
 }
 
 pub fn index_of(book: Cookbook, name: Str) -> Size {
