@@ -57,6 +57,26 @@ test "the oven goes to the dish that everyone can eat, even if it costs more" {
   expect meals_of(menu, 0) == ["Dear", "-"] and meals_of(menu, 1) == ["Dear", "-"]
 }
 
+test "nobody goes without on one day when another day with the same equipment feeds them" {
+  settings = roomy(2)
+    .replace("meals: lunch", "meals: breakfast, lunch, supper")
+    .replace("stove: 120", "stove: 90")
+  recipes = [
+    ("Porridge", "breakfast", 0, 30, "1930 g Flour"),
+    ("Pancakes", "breakfast", 30, 30, "1740 g Flour"),
+    ("Pie", "lunch", 60, 15, "1120 g Flour"),
+    ("Flan", "lunch", 30, 20, "850 g Flour"),
+    ("Dumplings", "supper", 0, 45, "1460 g Flour"),
+    ("Soup", "supper", 0, 20, "1 each Celery"),
+  ].map(((name, meal, oven, stove, line)) => {
+    dish(name, "oven: {oven}\nstove: {stove}\n- {line}").replace("lunch", meal)
+  })
+
+  // Only porridge, pie and dumplings feed everyone within a day's oven and stove time.
+  sample = kitchen_of(settings, recipes.join(""))
+  expect plan(sample, each(1, 2, 3)).gaps() == []
+}
+
 test "a group with no safe dish is left with gaps" {
   sample =
     kitchen_of(kitchen_text, dish("Soup", "- 1 each Celery") + dish("Curry", "- 1 g Spice mix"))
