@@ -233,6 +233,23 @@ test "however long it searches, the plan keeps every rule and has no needless ga
   }
 }
 
+test "however long it searches, no day could feed more people with another day's menu" (
+  seed: u32,
+  rounds: Rounds,
+) {
+  for world in [small_world(seed), varied_world(seed)] {
+    model = Model(world)
+    plans = run_planner(world, seed, rounds).plans
+    for day, plan in plans {
+      for other in plans.filter(each => model.missed(each) < model.missed(plan)) {
+        var fuller = copy plans
+        fuller[day] = other
+        expect model.cost_if_allowed(fuller) is none
+      }
+    }
+  }
+}
+
 // If the kitchens all had plenty, or nothing, the tests that use them would pass and show little.
 test "the varied kitchens have full plans, and gaps for every kind of reason" {
   explanations =
