@@ -97,7 +97,8 @@ cost. A group's repeat of a dish scores 1 / (days apart)², counting across week
 turn of the rotation. Each dish that's cooked for a meal scores 1/25, so groups tend to eat together.
 
 It's a local search, and may miss the best plan. When the limits are very tight, another `--seed` may
-leave fewer gaps. Six weeks of three meals for 12 groups, from 300 dishes, take a few seconds.
+leave fewer gaps. But no day keeps a gap if another day's menu would fit there and feed more people.
+Six weeks of three meals for 12 groups, from 300 dishes, take a few seconds.
 
 ## What's proved, and what's tested
 These are proved, given the recipes, prices, declarations and limits as they were read:

@@ -1,8 +1,9 @@
 // Looks for a good rotation. It empties a few meals, fills them again with some luck, and keeps the
 // change unless it's worse. None of this can break a rule, because Rotation refuses what would.
 import random { Rng }
+import ./costing { Resource }
 import ./kitchen { Kitchen }
-import ./rotation { Cell, Rotation }
+import ./rotation { Cell, Day, Rotation }
 import ./variety { Repeats, date_of, dish_penalty }
 
 // Either way, serving more portions comes first. Thrift frees money to fill gaps with.
@@ -37,26 +38,18 @@ pub fn plan(kitchen: Kitchen, seed: Int, rounds_per_meal: Int = usual_rounds_per
     draft.try_change(:thrift, 0, edit rng)
   }
 
+  // Copying now leaves the rounds below to vary the copies.
+  _ = draft.copy_fuller_days()
   for round in 0..rounds {
     // The last quarter of the rounds only keep what's no worse.
     tolerance = max(0, first_tolerance - first_tolerance * 4 * round / (3 * rounds))
     draft.try_change(:variety, tolerance, edit rng)
   }
 
-  fill_gaps(take draft.menu)
-}
+  // Each of these can make room for the other.
+  while draft.copy_fuller_days() or draft.menu.has_fillable_gap() { draft.fill_gaps() }
 
-// The search only samples the dishes, so this tries every dish in every gap.
-fn fill_gaps(take menu: Rotation) -> Rotation {
-  while menu.has_fillable_gap() {
-    for cell in menu.gaps() {
-      for dish in 0..menu.kitchen.dishes.size {
-        if menu.serve(cell, dish) { break }
-      }
-    }
-  }
-
-  menu
+  take draft.menu
 }
 
 fn Draft.new(kitchen: Kitchen) -> Draft {
@@ -89,7 +82,10 @@ fn Draft.is_cooked(self, cell: Cell, dish: Size) -> Bool {
 
 fn Draft.serve(edit self, cell: Cell, dish: Size) {
   if not @is_cooked(cell, dish) { @dishes_cooked += 1 }
-  if not @menu.serve(cell, dish) { panic("the dish was just quoted for, or fitted here before") }
+  if not @menu.serve(cell, dish) {
+    panic("the dish was quoted for, or is part of a menu that fits")
+  }
+
   @repeats.add(cell.group, dish, date_of(@menu.days[cell.day]))
   @missed_portions -= @menu.kitchen.setup.groups[cell.group].diners
 }
@@ -187,4 +183,72 @@ fn Draft.best_of(self, candidates: [Size], cell: Cell, aim: Aim) -> Size? {
   }
 
   best?.2
+}
+
+// The search only samples the dishes, so this tries every dish in every gap.
+fn Draft.fill_gaps(edit self) {
+  for cell in @menu.gaps() {
+    for dish in 0..@menu.kitchen.dishes.size {
+      if @menu.quote(cell, dish) is not none { @serve(cell, dish) }
+    }
+  }
+}
+
+// To feed everyone, a day may need all of its meals changed at once, which luck seldom manages. So
+// where one day has found a way, the others copy it. Returns whether any did.
+fn Draft.copy_fuller_days(edit self) -> Bool {
+  var has_copied = false
+  for day in 0..@menu.days.size {
+    source = @best_day_to_copy(day) else continue
+    cells = @menu.cells().filter(cell => cell.day == day)
+    for cell in cells { @clear(cell) }
+    for cell in cells {
+      if @menu.dish_at(Cell { ..cell, day: source }) is some(dish) { @serve(cell, dish) }
+    }
+
+    has_copied = true
+  }
+
+  has_copied
+}
+
+// Among the days that feed more people, with a menu that would fit in place of this day's, returns
+// the one that feeds the most, and then repeats the least.
+fn Draft.best_day_to_copy(self, day: Size) -> Size? {
+  today = @menu.days[day]
+  missed = @missed_on(today)
+  var ranks = List<(Int, Int, Size)>()
+  for source, other in @menu.days {
+    fits = Resource.all.all(resource => {
+      other.used.of(resource) - today.used.of(resource) <= @menu.left(day, resource)
+    })
+
+    if fits and @missed_on(other) < missed {
+      ranks.push((@missed_on(other), @penalty_for_copy(other, date_of(today)), source))
+    }
+  }
+
+  ranks.min()?.2
+}
+
+fn Draft.missed_on(self, day: Day) -> Int {
+  var portions = 0
+  for meal in day.meals {
+    for group, served in meal {
+      if served is none { portions += @menu.kitchen.setup.groups[group].diners }
+    }
+  }
+
+  portions
+}
+
+fn Draft.penalty_for_copy(self, day: Day, date: Int) -> Int {
+  var penalty = 0
+  for meal in day.meals {
+    for group, served in meal {
+      if served is some(dish) { penalty += @repeats.penalty_for(group, dish, date) }
+    }
+  }
+
+  penalty
 }
