@@ -56,6 +56,29 @@ test "trace takes the name of any recipe" with scenarios {
   })
 }
 
+test "any one space in the files can be a no-break space" with scenarios {
+  all_declared = samples.declarations_text + "\nSpice mix,Market,none,"
+  sample = kitchen.Files {
+    ..samples.files(settings: samples.kitchen_text.replace("oven: 60", "oven: 60 min")),
+    declarations: all_declared,
+  }
+
+  (name, text) = each(
+    ("declarations.csv", sample.declarations),
+    ("prices.csv", sample.prices),
+    ("recipes.txt", sample.recipes),
+    ("kitchen.txt", sample.kitchen),
+  )
+  with_files(sample, () => {
+    expected = run_command("trace k").stdout
+    for at, byte in text.bytes {
+      if byte != ' ' { continue }
+      write_file("k/{name}", "{text[..at]}\u{a0}{text[at + 1..]}")
+      expect run_command("trace k").stdout.replace("\u{a0}", " ") == expected
+    }
+  })
+}
+
 test "a name can't send control characters to the terminal" with scenarios {
   with_tool(() => {
     write_file("k/recipes.txt", samples.recipes_text.replace("Pilaf", "Pi\u{1b}[2Jlaf"))
