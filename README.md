@@ -24,8 +24,8 @@ A day of the plan, and part of a trace:
 It exits with 0, with 1 if the plan has gaps, or with 2 for a mistake in the command or the files.
 
 ## The files
-A kitchen is a folder of four UTF-8 files. Copy [example/](example) to start. Names ignore capitals,
-and in the .txt files a line that starts with `#` is a comment.
+A kitchen is a folder of four UTF-8 files. Copy [example/](example) to start. Names ignore capitals
+and spacing, and in the .txt files a line that starts with `#` is a comment.
 
 **kitchen.txt** has a section for each day that the kitchen is open, and one for each group.
 

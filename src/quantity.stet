@@ -1,4 +1,5 @@
 // Amounts of food, such as "2.5 kg". Weights, volumes and counts are never converted to each other.
+import unicode
 import ./source { Place, name_key }
 
 pub table Measure | units: Str {
@@ -28,7 +29,7 @@ table Unit | measure: Measure | size: Int {
 
 // Reads the quantity at the start of the text, and returns it with the words that follow.
 pub fn parse_leading(place: Place, text: Str) -> (Quantity, Text) {
-  words = text.words().list()
+  words = unicode.words(text)
   [digits, unit_name, ..] =
     words else fail place.mistake("expected a quantity such as 2.5 kg, not \"{text}\"")
   amount = parse_amount(digits)

@@ -1,4 +1,5 @@
 // Reads kitchen.txt: the rotation's length and budget, the days' equipment and the diner groups.
+import unicode
 import ./allergens { Allergen, AllergenList }
 import ./sections { Field, Section }
 import ./source { Place, name_key, split_names }
@@ -51,8 +52,8 @@ pub fn parse(text: Str) -> Setup {
     section.refuse_items()
     if Weekday.from_name(key) is some(weekday) {
       workdays.push(read_workday(section, weekday))
-    } else if section.heading.cut(' ') is (word, some(name)) and name_key(word) == "group" {
-      groups.push(read_group(section, name.trim(), allergen_list))
+    } else if key.starts_with("group ") {
+      groups.push(read_group(section, allergen_list))
     } else {
       fail section.place.mistake("expected [rotation], [allergens], [group NAME] or a weekday")
     }
@@ -88,7 +89,8 @@ fn read_workday(section: Section, weekday: Weekday) -> Workday {
   Workday { weekday, oven, stove: read_minutes(section.field("stove")) }
 }
 
-fn read_group(section: Section, name: Str, allergen_list: AllergenList) -> Group {
+fn read_group(section: Section, allergen_list: AllergenList) -> Group {
+  name = unicode.words(section.heading)[1..].join(" ")
   section.allow_only(["diners", "avoids"])
   avoided = section.field("avoids")
   avoids = allergen_list.parse(avoided.place, avoided.value)
@@ -113,7 +115,7 @@ fn read_budget(field: Field) -> Budget {
 }
 
 pub fn read_minutes(field: Field) -> Minutes {
-  digits = field.value.trim_suffix("min").trim()
+  digits = unicode.trim(field.value.trim_suffix("min"))
   if digits.to_int() is some(number) and Minutes.of(number) is some(minutes) { return minutes }
   fail field.expected("whole minutes such as 45 min, up to a million")
 }

@@ -21,7 +21,7 @@ pub fn Mistake.describe(self) -> Text {
 }
 
 // Two names mean the same thing if their keys are equal, which ignores capitals and spacing.
-pub fn name_key(name: Str) -> Text { unicode.name_key(name.words().list().join(" ")) }
+pub fn name_key(name: Str) -> Text { unicode.name_key(unicode.words(name).join(" ")) }
 
 const list_separators = ascii_set(",;")
 
