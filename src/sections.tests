@@ -11,6 +11,11 @@ test "sections hold their fields and items, with any line ending" {
   expect soup.items == [Item { place: Place { file: :recipes, line: 5 }, text: "1 kg Leek #2" }]
 }
 
+test "a comment can't swallow the line after a line separator" {
+  [soup] = parse(:recipes, "[Soup]\n# To finish\u{2028}- 200 g Pesto") else panic("one section")
+  expect soup.items == [Item { place: Place { file: :recipes, line: 3 }, text: "200 g Pesto" }]
+}
+
 test "no line is skipped" {
   expect mistake_in("- 1 g salt") == "recipes.txt, line 1: expected a [heading] before this"
   expect mistake_in(each("[Soup", "[ ]", "[Soup] 2 l"))
