@@ -16,6 +16,17 @@ test "a comment can't swallow the line after a line separator" {
   expect soup.items == [Item { place: Place { file: :recipes, line: 3 }, text: "200 g Pesto" }]
 }
 
+test "a comment ends at just the characters that break a line" {
+  for code in 0..0x10000 {
+    char = Char.of(u32(code)) else continue
+
+    // Apart from the tab, all of the whitespace that moves the cursor starts a new line.
+    is_break = char.is_space() and char.is_unsafe_to_print() and char != '\t'
+    items = parse(:recipes, "[Soup]\n# a{char}- salt\n- oil")[0].items
+    expect items.map(item => item.place.line) == if is_break { [3, 4] } else { [3] }
+  }
+}
+
 test "no line is skipped" {
   expect mistake_in("- 1 g salt") == "recipes.txt, line 1: expected a [heading] before this"
   expect mistake_in(each("[Soup", "[ ]", "[Soup] 2 l"))
