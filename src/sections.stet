@@ -15,10 +15,8 @@ pub data Section { place: Place, heading: Text, fields: List<Field> = [], items:
 
 pub fn parse(file: File, text: Str) -> List<Section> {
   var sections = List<Section>()
-
-  // A lone CR ends a line too, or a comment could swallow what an editor shows on the next line.
-  lines = text.trim_prefix("\u{feff}").replace("\r\n", "\n").replace("\r", "\n")
-  for index, untrimmed in lines.lines() {
+  plain = text.trim_prefix("\u{feff}").replace("\r\n", "\n")
+  for index, untrimmed in unicode.split_where(plain, char => is_line_break(char)) {
     line = unicode.trim(untrimmed)
     place = Place { file, line: index + 1 }
     if line.is_empty() or line.starts_with("#") { continue }
@@ -34,6 +32,11 @@ pub fn parse(file: File, text: Str) -> List<Section> {
   }
 
   sections
+}
+
+// All of Unicode's line breaks count, or a comment could swallow what an editor shows below it.
+fn is_line_break(char: Char) -> Bool {
+  char is '\n' | '\u{b}' | '\u{c}' | '\r' | '\u{85}' | '\u{2028}' | '\u{2029}'
 }
 
 fn Section.add_line(edit self, place: Place, line: Str) {
