@@ -15,6 +15,11 @@
 - **Should an unused declaration stop the plan?** It's only listed, under "Not used", so that the
   file can hold a supplier's whole range. But if it's a mistyped second row for an ingredient, the
   dish is still served on the word of the first row. Refusing such rows would be safer.
+- **Should an allergen that nobody avoids be pointed out?** If "peanut" and "peanuts" each have a
+  line under `[allergens]`, a group that avoids one is served the other, with no warning. The planner
+  can't tell that from an allergen, such as fish, that no diner happens to have.
+- **Is a row with only "may contain" a declaration?** No. The ingredient is kept from every allergic
+  diner, and its trail says "undeclared" without naming what it may contain.
 
 ## Rules that must always hold
 1. Nobody is served a dish that has something they avoid in it, however deep in its recipes.
@@ -42,6 +47,8 @@
 - A dish's cost at each meal is rounded up to a cent. Packs aren't rounded up to whole ones.
 - A trail is shown for each place where an ingredient goes in. If that recipe is reached in several
   ways, only a shortest one is shown.
+- A file that's a link to somewhere outside the kitchen's folder is refused.
+- The files have no end marker, so one that's cut short is read as it stands if what's left is valid.
 - Only the first mistake in the files is reported, and then nothing is planned or traced.
 - The same files and seed always give the same rotation.
 - The limits are 52 weeks, a million diners, a million for any quantity or number of minutes, and a

@@ -97,7 +97,7 @@ cost. A group's repeat of a dish scores 1 / (days apart)², counting across week
 turn of the rotation. Each dish that's cooked for a meal scores 1/25, so groups tend to eat together.
 
 It's a local search, and may miss the best plan. When the limits are very tight, another `--seed` may
-leave fewer gaps. But no day keeps a gap if another day's menu would fit there and feed more people.
+leave fewer gaps. But a day does take another day's menu if that fits and feeds more people.
 Six weeks of three meals for 12 groups, from 300 dishes, take a few seconds.
 
 ## What's proved, and what's tested
@@ -116,7 +116,8 @@ These are proved, given the recipes, prices, declarations and limits as they wer
 Two steps of reading the files are proved too:
 - A list of allergens that's accepted has only known names, and keeps all that each name stands for.
   A blank list is told apart from "none".
-- An ingredient is declared only by its own supplier's row, and keeps all of that row's allergens.
+- An ingredient is declared only by its own supplier's row. If it's declared, it keeps all the
+  allergens that were read from that row.
 
 The proofs are about the answers that the program gives. They don't show that it always gives one.
 They stop before anything is printed.
@@ -124,10 +125,12 @@ They stop before anything is printed.
 These are only tested, by examples and against a slow model on random kitchens:
 - the rest of reading the files: lines and cells, numbers and units, the `[allergens]` section, and
   matching names
-- that good files are accepted, and that mistakes and quantities that are too large are refused
+- that good files are accepted, that mistakes and quantities that are too large are refused, and
+  that unused declarations and recipes are listed
 - everything that's printed, and the exit code. The model reads the menu from the printed plan, and
   works out each figure, each trail and each reason for a gap for itself.
 - that a trail is a shortest one
-- how few gaps the search leaves, and how well it spaces repeats
+- how few gaps the search leaves, that no day could feed more people with another day's menu, and
+  how well it spaces repeats
 
 That no recipe contains itself, and that no number overflows, is checked on every run.
