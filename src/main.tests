@@ -134,6 +134,42 @@ test "a dish that has lost its meals line is reported" with scenarios {
   })
 }
 
+// A kitchen whose one dish is made of beans. Its first allergen is on line 7.
+fn chilli_kitchen(
+  allergens: Str = "- peanut: peanuts\n- gluten: wheat",
+  row: Str,
+) -> kitchen.Files {
+  kitchen.Files {
+    kitchen: "[rotation]\nweeks: 1\nmeals: lunch\nbudget: 100.00\n\n[allergens]\n{allergens}\n\n"
+      + "[Monday]\noven: 0 min\nstove: 60 min\n\n"
+      + "[group Main hall]\ndiners: 10\navoids: nothing\n\n"
+      + "[group Nut-free]\ndiners: 2\navoids: peanut\n\n"
+      + "[group Coeliac]\ndiners: 3\navoids: gluten\n",
+    recipes: "[Chilli]\nmakes: 10 portions\nmeals: lunch\nstove: 30 min\n- 1 kg Beans\n",
+    prices: "ingredient,supplier,pack,price\nBeans,Mill,1 kg,2.00\n",
+    declarations: "ingredient,supplier,contains,may contain\n{row}\n",
+  }
+}
+
+test "an allergen's plural can't be listed as another allergen" with scenarios {
+  allergens = "- Peanuts\n- gluten: wheat\n- peanut: groundnut"
+  with_files(chilli_kitchen(allergens, "Beans,Mill,none,peanuts"), () => {
+    expect run_command(each("plan k", "trace k")) == refused(
+      `kitchen.txt, line 9: "peanut" differs from "Peanuts" on line 7 only by a final "s" or "es", `
+        + "so they can't be on different lines"
+    )
+  })
+}
+
+test "the cook is told where a new word for an allergen goes" with scenarios {
+  with_files(chilli_kitchen(row: "Beans,Mill,none,groundnut"), () => {
+    expect run_command("trace k") == refused(
+      `declarations.csv, line 2: "groundnut" isn't under [allergens] in kitchen.txt. `
+        + "Another word for a listed allergen goes after that allergen's colon"
+    )
+  })
+}
+
 fn unpadded_lines(output: Str) -> List<Text> {
   output.lines().map(line => model_printout.unpadded(line))
 }
