@@ -15,9 +15,6 @@
 - **Should an unused declaration stop the plan?** It's only listed, under "Not used", so that the
   file can hold a supplier's whole range. But if it's a mistyped second row for an ingredient, the
   dish is still served on the word of the first row. Refusing such rows would be safer.
-- **Should an allergen that nobody avoids be pointed out?** If "peanut" and "peanuts" each have a
-  line under `[allergens]`, a group that avoids one is served the other, with no warning. The planner
-  can't tell that from an allergen, such as fish, that no diner happens to have.
 - **Is a row with only "may contain" a declaration?** No. The ingredient is kept from every allergic
   diner, and its trail says "undeclared" without naming what it may contain.
 
@@ -33,6 +30,8 @@
 ## Other rules that a user would notice
 - A group is allergic if it avoids anything at all, so a dietary rule such as no pork also keeps
   undeclared ingredients from it.
+- An allergen's plural can't follow another allergen's colon, even if it follows its own too. With
+  `- nut: nuts` and `- peanut: nuts`, "nut" would mean less than "nuts" does, so that's refused.
 - A recipe with no ingredients, one that contains itself, and one that shares its name with another
   recipe or an ingredient are all refused.
 - An ingredient has one price, and so one supplier.

@@ -52,6 +52,10 @@ under `[allergens]`, so a misspelling is an error. **When a supplier uses a new 
 add it after that allergen's colon.** On a line of its own it would be a different allergen, which
 nobody avoids. A vague word such as `nuts` can go after several.
 
+The files are refused if the name that begins a line differs only by a final "s" or "es" from any
+name on another line, as with `- peanut` and `- peanuts`. **No other synonym is noticed.** With
+`- peanut` and `- groundnut` on lines of their own, a group that avoids one is served the other.
+
 **recipes.txt** gives each recipe for one batch. A line names an ingredient or another recipe, in
 `g`, `kg`, `ml`, `l`, `each` or `portions`. A recipe with `meals` is a dish, and makes portions.
 

@@ -17,11 +17,13 @@ pub fn read(section: Section) -> AllergenList {
   }
 
   var by_key = Map<Text, List<Allergen>>(), main_keys = Set<Text>()
+  var lines_above = Map<Text, Mention>()
   for item in section.items {
     (before, other_names) = item.text.cut(':')
     [main_name] = split_names(before) else fail item.place.mistake("expected one allergen's name")
     _ = main_keys.add(name_key(main_name))
-    for name in [main_name] + split_names(other_names else "") {
+    names = [main_name] + split_names(other_names else "")
+    for name in names {
       if means_none(name) {
         fail item.place.mistake("\"{name}\" can't be an allergen's name")
       }
@@ -32,11 +34,44 @@ pub fn read(section: Section) -> AllergenList {
         fail item.place.mistake("\"{name}\" is listed twice")
       }
 
+      // With "peanut" and "peanuts" apart, a group that avoids one would be served the other.
+      for twin in singulars_and_plurals(key) {
+        if lines_above.get(twin) is some(other) and (main_keys.has(key) or main_keys.has(twin)) {
+          fail item.place.mistake(too_alike(name, other))
+        }
+      }
+
       by_key.get_or_insert(key, []).push_unique(Allergen { name: main_name })
     }
+
+    line = item.place.line else panic("an item is on a line")
+    for name in names { lines_above[name_key(name)] = Mention { name, line } }
   }
 
   AllergenList { by_key }
+}
+
+data Mention { name: Text, line: Int }
+
+// The keys that differ from this one only by a final "s" or "es".
+fn singulars_and_plurals(key: Str) -> List<Text> {
+  var twins = List<Text>()
+  for ending in ["s", "es"] {
+    twins.push("{key}{ending}")
+    if key.strip_suffix(ending) is some(singular) { twins.push(singular) }
+  }
+
+  twins
+}
+
+fn too_alike(name: Str, other: Mention) -> Text {
+  "\"{name}\" differs from \"{other.name}\" on line {other.line} only by a final \"s\" or \"es\", "
+    + "so they can't be on different lines"
+}
+
+fn not_listed(name: Str) -> Text {
+  "\"{name}\" isn't under [allergens] in kitchen.txt. "
+    + "Another word for a listed allergen goes after that allergen's colon"
 }
 
 fn means_none(text: Str) -> Bool { name_key(text) is "none" | "nothing" }
@@ -61,8 +96,7 @@ pub fn AllergenList.parse(self, place: Place, text: Str) -> List<Allergen>? {
   var found = List<Allergen>()
   if means_none(text) { return found }
   for name in names {
-    meanings =
-      @find(name) else fail place.mistake("\"{name}\" isn't under [allergens] in kitchen.txt")
+    meanings = @find(name) else fail place.mistake(not_listed(name))
     for allergen in meanings { found.push_unique(allergen) }
   }
 

@@ -66,3 +66,20 @@ test "in a list that's accepted, an allergen's singular and plural mean the same
     }
   }
 }
+
+test "a plural may follow its own allergen's colon, and a vague word may follow several" {
+  listed = list_of("- peanut: peanuts, nuts\n- tree nut: tree nuts, nuts, nut")
+  expect listed.find("peanuts") == listed.find("peanut")
+  expect listed.find("nuts").map(found => join_names(found)) == "peanut, tree nut"
+}
+
+test "an allergen's plural can't follow another allergen's colon, even if it follows its own too" {
+  first = each("- peanut", "- peanut: peanuts")
+  _ = list_of("{first}\n- legume: Peanuts") catch mistake {
+    expect mistake.describe()
+      .starts_with(`kitchen.txt, line 3: "Peanuts" differs from "peanut" on line 2 only by`)
+    return
+  }
+
+  panic("the list was accepted")
+}

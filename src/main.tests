@@ -91,8 +91,10 @@ test "a missing file, a mistake in one and a wrong command all exit with 2" with
     expect run_command("trace x") == refused(`"x/kitchen.txt": no such file or folder`)
     expect run_command("cook k").exit_code == 2
     write_file("k/declarations.csv", samples.declarations_text.replace("milk", "mlik"))
-    expect run_command("trace k")
-      == refused(`declarations.csv, line 2: "mlik" isn't under [allergens] in kitchen.txt`)
+    expect run_command("trace k") == refused(
+      `declarations.csv, line 2: "mlik" isn't under [allergens] in kitchen.txt. `
+        + "Another word for a listed allergen goes after that allergen's colon"
+    )
   })
 }
 

@@ -44,7 +44,8 @@ test "an ingredient that's named as an allergen contains it" {
 
 test "a declaration can't be misread or overridden" {
   expect mistake_in(price_header, declaration_header + each("A,B,eggs,", "A,B,,eggs"))
-    == `declarations.csv, line 2: "eggs" isn't under [allergens] in kitchen.txt`
+    == `declarations.csv, line 2: "eggs" isn't under [allergens] in kitchen.txt. `
+      + "Another word for a listed allergen goes after that allergen's colon"
   expect mistake_in(price_header, "{declaration_header}A,B,egg,\na,b,none,")
     == `declarations.csv, line 3: "a" from "b" is listed twice`
   expect mistake_in(price_header, "{declaration_header}A,B,egg,soy,milk")

@@ -39,9 +39,11 @@ test "reads every part of the file" {
 
 test "an allergy can't be lost to a typing mistake" {
   expect mistake_with("DAIRY", "diary")
-    == `kitchen.txt, line 16: "diary" isn't under [allergens] in kitchen.txt`
+    == `kitchen.txt, line 16: "diary" isn't under [allergens] in kitchen.txt. `
+      + "Another word for a listed allergen goes after that allergen's colon"
   expect mistake_with("DAIRY", "nothing")
-    == `kitchen.txt, line 16: "nothing" isn't under [allergens] in kitchen.txt`
+    == `kitchen.txt, line 16: "nothing" isn't under [allergens] in kitchen.txt. `
+      + "Another word for a listed allergen goes after that allergen's colon"
   expect mistake_with("avoids: nothing", "avoids:")
     == `kitchen.txt, line 13: "avoids" should be a list of allergens, or the word nothing, not ""`
   expect mistake_with("avoids: nothing", "")
