@@ -172,6 +172,136 @@ test "the cook is told where a new word for an allergen goes" with scenarios {
   })
 }
 
+test "the stove goes to two allergic diners before twenty others" with scenarios {
+  files = kitchen.Files {
+    kitchen: "[rotation]\nweeks: 1\nmeals: lunch\nbudget: 100.00\n\n"
+      + "[allergens]\n- peanut: peanuts\n- gluten: wheat\n\n"
+      + "[Monday]\noven: 0 min\nstove: 30 min\n\n"
+      + "[group Main hall]\ndiners: 20\navoids: nothing\n\n"
+      + "[group Nut-free]\ndiners: 2\navoids: peanut\n",
+    recipes: "[Satay]\nmakes: 20 portions\nmeals: lunch\nstove: 30 min\n- 1 kg Satay sauce\n\n"
+      + "[Chilli]\nmakes: 10 portions\nmeals: lunch\nstove: 30 min\n- 1 kg Beans\n",
+    prices: "ingredient,supplier,pack,price\nBeans,Mill,1 kg,2.00\nSatay sauce,Mill,1 kg,5.00\n",
+    declarations: "ingredient,supplier,contains,may contain\n"
+      + "Beans,Mill,none,\nSatay sauce,Mill,peanuts,\n",
+  }
+
+  expected = """
+    Week 1, Monday: cost 0.40, oven 0 of 0 min, stove 30 of 30 min
+      lunch  Chilli      2 portions  0.40  for Nut-free
+      lunch  ** GAP **  20 portions        for Main hall
+
+    Week 1    0.40
+    Total     0.40
+    Budget  100.00
+    Left     99.60
+
+    Group      Meals  Gaps  Dishes  Closest repeat
+    Main hall      0     1       0  none
+    Nut-free       1     0       1  none
+
+    No lunch for Main hall on 1 day
+      Week 1, Monday: no safe dish fits beside the rest of the menu.
+        Stove: 0 min left. Satay needs 30 min, and 1 other needs at least that.
+
+    """
+  with_files(files, () => {
+    expect run_command("plan k") == CommandResult { exit_code: 1, stdout: expected }
+  })
+}
+
+// Monday's pie for the hall costs 3.00, and Tuesday's risotto for the coeliac group costs 2.00.
+fn pie_kitchen(budget: Str) -> kitchen.Files {
+  kitchen.Files {
+    kitchen: "[rotation]\nweeks: 1\nmeals: lunch\nbudget: {budget}\n\n"
+      + "[allergens]\n- peanut: peanuts\n- gluten: wheat\n\n"
+      + "[Monday]\noven: 60 min\nstove: 0 min\n\n"
+      + "[Tuesday]\noven: 0 min\nstove: 60 min\n\n"
+      + "[group Main hall]\ndiners: 10\navoids: nothing\n\n"
+      + "[group Coeliac]\ndiners: 2\navoids: gluten\n",
+    recipes: "[Pie]\nmakes: 10 portions\nmeals: lunch\noven: 40 min\n- 1 kg Flour\n\n"
+      + "[Risotto]\nmakes: 10 portions\nmeals: lunch\nstove: 30 min\n- 1 kg Rice\n",
+    prices: "ingredient,supplier,pack,price\nFlour,Mill,1 kg,3.00\nRice,Mill,1 kg,10.00\n",
+    declarations: "ingredient,supplier,contains,may contain\n"
+      + "Flour,Mill,wheat,\nRice,Mill,none,\n",
+  }
+}
+
+test "the money goes to allergic diners first, even on another day" with scenarios {
+  expected = """
+    Week 1, Monday: cost 0.00, oven 0 of 60 min, stove 0 of 0 min
+      lunch  ** GAP **  12 portions    for Main hall, Coeliac
+
+    Week 1, Tuesday: cost 2.00, oven 0 of 0 min, stove 30 of 60 min
+      lunch  Risotto     2 portions  2.00  for Coeliac
+      lunch  ** GAP **  10 portions        for Main hall
+
+    Week 1  2.00
+    Total   2.00
+    Budget  4.99
+    Left    2.99
+
+    Group      Meals  Gaps  Dishes  Closest repeat
+    Main hall      0     2       0  none
+    Coeliac        1     1       1  none
+
+    No lunch for Main hall on 2 days
+      Week 1, Monday: no safe dish fits beside the rest of the menu.
+        Budget: 2.99 left. Pie needs 3.00, and 1 other needs at least that.
+        Stove: 0 min left. Risotto needs 30 min.
+      Week 1, Tuesday: no safe dish fits beside the rest of the menu.
+        Budget: 2.99 left. Pie needs 3.00, and 1 other needs at least that.
+        Oven: 0 min left. Pie needs 40 min.
+
+    No lunch for Coeliac on 1 day
+      Week 1, Monday: no safe dish fits beside the rest of the menu.
+        Stove: 0 min left. Risotto needs 30 min.
+      The other dishes aren't safe for this group:
+        contains gluten: Pie > Flour (Mill)
+
+    """
+  with_files(pie_kitchen("4.99"), () => {
+    expect run_command("plan k") == CommandResult { exit_code: 1, stdout: expected }
+  })
+}
+
+test "the money that's left still feeds the others" with scenarios {
+  expected = """
+    Week 1, Monday: cost 3.00, oven 40 of 60 min, stove 0 of 0 min
+      lunch  Pie        10 portions  3.00  for Main hall
+      lunch  ** GAP **   2 portions        for Coeliac
+
+    Week 1, Tuesday: cost 2.00, oven 0 of 0 min, stove 30 of 60 min
+      lunch  Risotto     2 portions  2.00  for Coeliac
+      lunch  ** GAP **  10 portions        for Main hall
+
+    Week 1  5.00
+    Total   5.00
+    Budget  5.00
+    Left    0.00
+
+    Group      Meals  Gaps  Dishes  Closest repeat
+    Main hall      1     1       1  none
+    Coeliac        1     1       1  none
+
+    No lunch for Main hall on 1 day
+      Week 1, Tuesday: no safe dish fits beside the rest of the menu.
+        Budget: 0.00 left. Pie needs 3.00, and 1 other needs at least that.
+        Oven: 0 min left. Pie needs 40 min.
+
+    No lunch for Coeliac on 1 day
+      Week 1, Monday: no safe dish fits beside the rest of the menu.
+        Budget: 0.00 left. Risotto needs 2.00.
+        Stove: 0 min left. Risotto needs 30 min.
+      The other dishes aren't safe for this group:
+        contains gluten: Pie > Flour (Mill)
+
+    """
+  with_files(pie_kitchen("5.00"), () => {
+    expect run_command("plan k") == CommandResult { exit_code: 1, stdout: expected }
+  })
+}
+
 fn unpadded_lines(output: Str) -> List<Text> {
   output.lines().map(line => model_printout.unpadded(line))
 }

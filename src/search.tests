@@ -1,3 +1,4 @@
+import ./kitchen
 import ./samples { kitchen_of, kitchen_text }
 
 // A kitchen that's open every day, with plenty of everything.
@@ -92,4 +93,41 @@ test "with no recipes, every meal is a gap" {
 test "the same seed gives the same rotation" {
   sample = kitchen_of(roomy(2))
   expect plan(sample, 5).days == plan(sample, 5).days
+}
+
+const example_settings: Str = embed "../example/kitchen.txt"
+const example_recipes: Str = embed "../example/recipes.txt"
+const example_prices: Str = embed "../example/prices.csv"
+const example_declarations: Str = embed "../example/declarations.csv"
+
+// How many meals each group misses. The first group is the main hall, and the rest are allergic.
+fn example_gaps(settings: Str, seed: Int) -> List<Int> {
+  known = kitchen.load(kitchen.Files {
+    kitchen: settings,
+    recipes: example_recipes,
+    prices: example_prices,
+    declarations: example_declarations,
+  })
+
+  gaps = plan(known, seed).gaps()
+  List.filled_by(known.setup.groups.size, group => gaps.count(gap => gap.group == group))
+}
+
+test "the example has no gaps" {
+  expect example_gaps(example_settings, each(1, 2, 3)) == [0, 0, 0, 0]
+}
+
+// To feed everyone costs at least 148.71, and the hall's cheapest meal is 7.49.
+test "a short budget in the example falls on the main hall" {
+  expect example_gaps(example_settings.replace("600.00", "140.00"), each(1, 2, 3)) == [2, 0, 0, 0]
+}
+
+test "an hour of stove a day in the example goes to the allergic groups" {
+  settings = example_settings.lines().map(line => match line.cut(':').0 {
+    "oven" => "oven: 0 min"
+    "stove" => "stove: 60 min"
+    else => "{line}"
+  })
+
+  expect example_gaps(settings.join("\n"), each(1, 2, 3)) == [15, 0, 0, 0]
 }
