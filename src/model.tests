@@ -137,18 +137,27 @@ pub fn Model.cost_if_allowed(self, plans: [DayPlan]) -> Int? {
   if cents <= @world.budget { cents } else { none }
 }
 
-fn Model.missed(self, plan: DayPlan) -> Int {
-  var portions = 0
-  for at, dish in plan {
-    if dish is none { portions += @world.groups[at % @world.groups.size].diners }
+fn Model.group_at(self, at: Size) -> Group { @world.groups[at % @world.groups.size] }
+
+// The portions that allergic groups miss, and then those that the others miss. Less is better.
+type Missed = (Int, Int)
+
+fn Model.missed(self, plans: [DayPlan]) -> Missed {
+  var allergic = 0, others = 0
+  for plan in plans {
+    for at, dish in plan {
+      if dish is not none { continue }
+      group = @group_at(at)
+      if group.avoids.is_empty() { others += group.diners } else { allergic += group.diners }
+    }
   }
 
-  portions
+  (allergic, others)
 }
 
 // Tries every plan for the day, and returns the lowest cost for each number of missed portions.
-fn Model.cheapest(self, day: Size) -> Map<Int, Int> {
-  var lowest = Map<Int, Int>(), choices: List<Size?> = [none]
+fn Model.cheapest(self, day: Size) -> Map<Missed, Int> {
+  var lowest = Map<Missed, Int>(), choices: List<Size?> = [none]
   for index, recipe in @world.recipes {
     if not recipe.meals.is_empty() { choices.push(index) }
   }
@@ -157,7 +166,7 @@ fn Model.cheapest(self, day: Size) -> Map<Int, Int> {
   for code in 0..choices.size.pow(cells) {
     plan: DayPlan = List.filled_by(cells, at => choices[code / choices.size.pow(at) % choices.size])
     cents = @judge(day, plan) else continue
-    edit least = lowest.get_or_insert(@missed(plan), cents)
+    edit least = lowest.get_or_insert(@missed([plan]), cents)
     least = min(least, cents)
   }
 
@@ -233,7 +242,34 @@ test "however long it searches, the plan keeps every rule and has no needless ga
   }
 }
 
-test "however long it searches, no day could feed more people with another day's menu" (
+test "however long it searches, no allergic diner could be fed by the others going without" (
+  seed: u32,
+  rounds: Rounds,
+) {
+  for world in [small_world(seed), varied_world(seed)] {
+    model = Model(world)
+    plans = run_planner(world, seed, rounds).plans.map(plan => {
+      List.filled_by(plan.size, at => if model.group_at(at).avoids.is_empty() {
+        none
+      } else {
+        plan[at]
+      })
+    })
+
+    for day, plan in plans {
+      for at, served in plan {
+        if served is not none or model.group_at(at).avoids.is_empty() { continue }
+        for dish in 0..world.recipes.size {
+          var fuller = copy plans
+          fuller[day][at] = dish
+          expect model.cost_if_allowed(fuller) is none
+        }
+      }
+    }
+  }
+}
+
+test "however long it searches, no day could feed more, allergic first, with another day's menu" (
   seed: u32,
   rounds: Rounds,
 ) {
@@ -241,7 +277,7 @@ test "however long it searches, no day could feed more people with another day's
     model = Model(world)
     plans = run_planner(world, seed, rounds).plans
     for day, plan in plans {
-      for other in plans.filter(each => model.missed(each) < model.missed(plan)) {
+      for other in plans.filter(each => model.missed([each]) < model.missed([plan])) {
         var fuller = copy plans
         fuller[day] = other
         expect model.cost_if_allowed(fuller) is none
@@ -263,17 +299,18 @@ test "the varied kitchens have full plans, and gaps for every kind of reason" {
 
 // The search doesn't promise the best plan, so this is a fixed set of kitchens on which it finds
 // it.
-test "serves as many portions as trying every plan does" {
+test "serves as many allergic portions as trying every plan does, and then as many others" {
   seed = each(0..150)
   model = Model(small_world(seed))
-  var fewest = Int.max_value()
+  var fewest = (Int.max_value(), Int.max_value())
   second_day = model.cheapest(1)
   for missed, cents in model.cheapest(0) {
     for also_missed, more_cents in second_day {
-      if cents + more_cents <= model.world.budget { fewest = min(fewest, missed + also_missed) }
+      both = (missed.0 + also_missed.0, missed.1 + also_missed.1)
+      if cents + more_cents <= model.world.budget and both < fewest { fewest = both }
     }
   }
 
   outcome = run_planner(model.world, seed, search.usual_rounds_per_meal)
-  expect outcome.plans.sum(plan => model.missed(plan)) == fewest
+  expect model.missed(outcome.plans) == fewest
 }

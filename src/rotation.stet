@@ -214,6 +214,16 @@ pub spec fn Rotation.has_no_needless_gap(self) -> Bool {
   }
 }
 
+pub spec fn Rotation.has_no_needless_allergic_gap(self) -> Bool {
+  every day in 0..@days.size {
+    every meal in 0..@kitchen.setup.meals.size {
+      every group in 0..@kitchen.setup.groups.size {
+        @kitchen.setup.groups[group].avoids.is_empty() or not @can_fill(day, meal, group)
+      }
+    }
+  }
+}
+
 // **Every gap has a reason.** A safe dish that can't be added needs more of something than is left.
 pub proof fn something_is_short(menu: Rotation, gap: Cell, dish: Size) {
   require menu.has_no_needless_gap(), menu.has_cell(gap), menu.dish_at(gap) is none
@@ -282,6 +292,13 @@ pub fn Rotation.serve(edit self, cell: Cell, dish: Size) -> Bool {
 }
 
 pub fn Rotation.clear(edit self, cell: Cell) {
+  claim identical(@kitchen, old @kitchen)
+  claim every other: Cell {
+    if @has_cell(other) {
+      @dish_at(other) == if other == cell { none } else { (old self).dish_at(other) }
+    }
+  }
+
   dish = @dish_at(cell) else return
   freed = @extra(cell, dish)
   proof changes_by_serving(@kitchen, @days[cell.day].meals, cell, dish)
@@ -291,6 +308,32 @@ pub fn Rotation.clear(edit self, cell: Cell) {
   day.used.oven -= freed.oven
   day.used.stove -= freed.stove
   @spent -= freed.money
+}
+
+// The same menu, with every meal of the groups that avoid nothing taken off.
+pub fn Rotation.allergic_only(self) -> Rotation {
+  claim identical(result.kitchen, @kitchen)
+  claim every cell: Cell {
+    if @has_cell(cell) {
+      result.dish_at(cell)
+        == if @kitchen.setup.groups[cell.group].avoids.is_empty() { none } else { @dish_at(cell) }
+    }
+  }
+
+  var menu = copy self
+  others = @cells().filter(cell => not @kitchen.setup.groups[cell.group].is_allergic())
+  for at, cell in others {
+    invariant identical(menu.kitchen, @kitchen)
+    invariant every each: Cell {
+      if @has_cell(each) {
+        menu.dish_at(each) == if others[..at].has(each) { none } else { @dish_at(each) }
+      }
+    }
+
+    menu.clear(cell)
+  }
+
+  menu
 }
 
 spec fn with_serving(meals: [Meal], cell: Cell, served: Size?) -> [Meal] {

@@ -29,6 +29,9 @@ const first_tolerance = dish_penalty
 pub fn plan(kitchen: Kitchen, seed: Int, rounds_per_meal: Int = usual_rounds_per_meal) -> Rotation {
   // **No needless gaps.** No dish could be added to any meal that's left empty.
   claim result.has_no_needless_gap()
+
+  // **Allergic diners first.** Nor could one be added for them if the others gave up every meal.
+  claim result.allergic_only().has_no_needless_allergic_gap()
   claim identical(result.kitchen, kitchen)
 
   var draft = Draft(kitchen), rng = random.new(seed)

@@ -25,6 +25,8 @@ pub table Weekday | title: Str {
 pub data Workday { weekday: Weekday, oven: Minutes, stove: Minutes }
 pub data Group { name: Text, diners: Diners, avoids: List<Allergen> }
 
+pub fn Group.is_allergic(self) -> Bool { not @avoids.is_empty() }
+
 pub data Setup {
   weeks: Weeks,
   meals: List<Text>,
