@@ -7,9 +7,6 @@
   allergen has to check those rows again.
 - **Does "may contain" count?** It does, just as "contains" does. There's no way to turn that off.
 - **What period is the budget for?** One whole turn of the rotation.
-- **Who goes without, when not everyone can be fed?** The planner leaves as few portions unserved as
-  it can. So gaps tend to fall on small groups and on those whose safe dishes cost more, which are
-  often the allergic ones. The owner may want those groups served first.
 - **Is cross-contact in the kitchen covered?** No. Dishes that share an oven or a day aren't thought
   to affect each other.
 - **Should an unused declaration stop the plan?** It's only listed, under "Not used", so that the
@@ -26,10 +23,14 @@
 5. A meal is left empty only if no dish can be added there, and the cook is told why.
 6. The cook can follow every allergen from the dish down to the ingredient.
 7. A typing mistake in the files, such as a misspelled allergen, is reported and never skipped.
+8. No allergic diner goes without a meal that could be added if the groups that avoid nothing gave
+   up theirs.
 
 ## Other rules that a user would notice
 - A group is allergic if it avoids anything at all, so a dietary rule such as no pork also keeps
-  undeclared ingredients from it.
+  undeclared ingredients from it, and has it fed first.
+- Among the allergic groups, every portion counts the same. A shortage can fall on just one of them.
+- A gap's reasons say what's left beside the menu as it's printed, with every group's meals on it.
 - An allergen's plural can't follow another allergen's colon, even if it follows its own too. With
   `- nut: nuts` and `- peanut: nuts`, "nut" would mean less than "nuts" does, so that's refused.
 - A recipe with no ingredients, one that contains itself, and one that shares its name with another

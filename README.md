@@ -96,12 +96,15 @@ begun takes its full oven and stove time, and so do the batches of the recipes i
 have the same dish at a meal share its batches. A day's times are simply added up, so for two ovens
 or four burners, give their minutes in total.
 
-The search first serves as many portions as it can, then looks for variety, and then for a lower
-cost. A group's repeat of a dish scores 1 / (days apart)², counting across weekends and into the next
+The search first serves as many portions as it can to the allergic groups, and then as many as it can
+to the groups that avoid nothing. One allergic portion outranks any number of others, since a cook
+can buy those in. Then it looks for variety, and then for a lower cost.
+A group's repeat of a dish scores 1 / (days apart)², counting across weekends and into the next
 turn of the rotation. Each dish that's cooked for a meal scores 1/25, so groups tend to eat together.
 
 It's a local search, and may miss the best plan. When the limits are very tight, another `--seed` may
-leave fewer gaps. But a day does take another day's menu if that fits and feeds more people.
+leave fewer gaps. But a day does take another day's menu if that fits and feeds more allergic
+diners, or as many of them and more of the others.
 Six weeks of three meals for 12 groups, from 300 dishes, take a few seconds.
 
 ## What's proved, and what's tested
@@ -114,6 +117,9 @@ These are proved, given the recipes, prices, declarations and limits as they wer
   oven and stove time.
 - A gap is left only if no recipe for that meal could be added there, with the rest of the menu as
   it stands. Each is unsafe, or needs more money or time than is left. Every gap is found.
+- An allergic group has a gap only if no recipe could be added there even with every meal of the
+  groups that avoid nothing taken off the whole rotation. The allergic groups' other meals are taken
+  as they stand.
 - Each step of a trail is a line of a recipe, and there's a trail to every place where an ingredient
   goes in.
 
@@ -134,7 +140,7 @@ These are only tested, by examples and against a slow model on random kitchens:
 - everything that's printed, and the exit code. The model reads the menu from the printed plan, and
   works out each figure, each trail and each reason for a gap for itself.
 - that a trail is a shortest one
-- how few gaps the search leaves, that no day could feed more people with another day's menu, and
+- how few gaps the search leaves, that no day would do better with another day's menu, and
   how well it spaces repeats
 
 That no recipe contains itself, and that no number overflows, is checked on every run.

@@ -55,5 +55,5 @@ test "a day with too little equipment time" {
 
 test "a budget that runs out" {
   expect explained(kitchen_text.replace("budget: 100", "budget: 5.50"))
-    .contains("\n    Budget: 0.10 left. Plain rice needs 0.60.\n")
+    .contains("\n    Budget: 1.90 left. Plain rice needs 2.40, and 2 others need at least that.")
 }

@@ -278,6 +278,21 @@ pub fn Rotation.has_fillable_gap(self) -> Bool {
   false
 }
 
+pub fn Rotation.has_fillable_allergic_gap(self) -> Bool {
+  claim result == not @has_no_needless_allergic_gap()
+
+  for day in 0..@days.size {
+    for meal in 0..@kitchen.setup.meals.size {
+      for group in 0..@kitchen.setup.groups.size {
+        if not @kitchen.setup.groups[group].is_allergic() { continue }
+        if @is_fillable(Cell { day, meal, group }) { return true }
+      }
+    }
+  }
+
+  false
+}
+
 // Puts the dish in an empty cell. If it can't go there, this returns false and changes nothing.
 pub fn Rotation.serve(edit self, cell: Cell, dish: Size) -> Bool {
   extra = @quote(cell, dish) else return false

@@ -4,19 +4,31 @@ import random { Rng }
 import ./costing { Resource }
 import ./kitchen { Kitchen }
 import ./rotation { Cell, Day, Rotation }
+import ./setup { Group }
 import ./variety { Repeats, date_of, dish_penalty }
 
-// Either way, serving more portions comes first. Thrift frees money to fill gaps with.
-type Aim = thrift | variety
+// Whatever the aim, missing fewer portions comes first. Thrift frees money to fill gaps with, and
+// :allergic is thrift for the allergic groups alone.
+type Aim = allergic | thrift | variety
 
-data Score { missed_portions: Int, monotony: Int, cents: Int }
+// Portions that go unserved. They're compared in this order, so that one allergic portion outranks
+// any number of others.
+data Missed { allergic: Int = 0, others: Int = 0 }
+Missed is Ordered
+
+fn Missed.add(edit self, group: Group, meals: Int) {
+  portions = meals * group.diners
+  if group.is_allergic() { @allergic += portions } else { @others += portions }
+}
+
+data Score { missed: Missed, monotony: Int, cents: Int }
 
 // A rotation in progress, with running totals for its score.
 type Draft {
   menu: Rotation,
   options: List<List<List<Size>>>,  // the safe dishes, by meal and then by group
   repeats: Repeats,
-  missed_portions: Int,
+  missed: Missed,
   dishes_cooked: Int = 0,
 }
 
@@ -36,8 +48,18 @@ pub fn plan(kitchen: Kitchen, seed: Int, rounds_per_meal: Int = usual_rounds_per
 
   var draft = Draft(kitchen), rng = random.new(seed)
   rounds = rounds_per_meal * draft.menu.days.size * kitchen.setup.meals.size
-  for _ in 0..rounds {
-    if draft.missed_portions == 0 { break }
+
+  // The allergic groups have the kitchen to themselves, for up to half of the rounds of thrift.
+  var allergic_rounds = 0
+  while allergic_rounds < rounds / 2 and draft.missed.allergic > 0 {
+    draft.try_change(:allergic, 0, edit rng)
+    allergic_rounds += 1
+  }
+
+  // A copy may only be affordable now, before the others have had any of the money.
+  _ = draft.copy_fuller_days()
+  for _ in allergic_rounds..rounds {
+    if draft.missed == Missed {} { break }
     draft.try_change(:thrift, 0, edit rng)
   }
 
@@ -49,8 +71,12 @@ pub fn plan(kitchen: Kitchen, seed: Int, rounds_per_meal: Int = usual_rounds_per
     draft.try_change(:variety, tolerance, edit rng)
   }
 
-  // Each of these can make room for the other.
-  while draft.copy_fuller_days() or draft.menu.has_fillable_gap() { draft.fill_gaps() }
+  // Each of these can make room for the others. Every pass leaves less missed, so the loop ends.
+  while draft.copy_fuller_days()
+      or draft.menu.has_fillable_gap()
+      or draft.menu.allergic_only().has_fillable_allergic_gap() {
+    draft.fill_gaps()
+  }
 
   take draft.menu
 }
@@ -62,21 +88,26 @@ fn Draft.new(kitchen: Kitchen) -> Draft {
     List.filled_by(groups.size, group => kitchen.safe_dishes(meal, group))
   })
 
-  missed_portions = menu.cells().sum(cell => groups[cell.group].diners)
-  Draft { menu, options, repeats: Repeats(kitchen), missed_portions }
+  var missed = Missed {}
+  for cell in menu.cells() { missed.add(groups[cell.group], 1) }
+  Draft { menu, options, repeats: Repeats(kitchen), missed }
 }
 
 fn Draft.score(self) -> Score {
   monotony = @repeats.penalty + dish_penalty * @dishes_cooked
-  Score { missed_portions: @missed_portions, monotony, cents: @menu.spent }
+  Score { missed: @missed, monotony, cents: @menu.spent }
 }
 
 fn Score.is_no_worse(self, other: Score, aim: Aim, tolerance: Int) -> Bool {
   match aim {
-    :thrift => (@missed_portions, @cents) <= (other.missed_portions, other.cents)
-    :variety => (@missed_portions, @monotony - tolerance, @cents)
-      <= (other.missed_portions, other.monotony, other.cents)
+    :allergic | :thrift => (@missed, @cents) <= (other.missed, other.cents)
+    :variety =>
+      (@missed, @monotony - tolerance, @cents) <= (other.missed, other.monotony, other.cents)
   }
+}
+
+fn Draft.is_allergic(self, cell: Cell) -> Bool {
+  @menu.kitchen.setup.groups[cell.group].is_allergic()
 }
 
 fn Draft.is_cooked(self, cell: Cell, dish: Size) -> Bool {
@@ -90,7 +121,7 @@ fn Draft.serve(edit self, cell: Cell, dish: Size) {
   }
 
   @repeats.add(cell.group, dish, date_of(@menu.days[cell.day]))
-  @missed_portions -= @menu.kitchen.setup.groups[cell.group].diners
+  @missed.add(@menu.kitchen.setup.groups[cell.group], -1)
 }
 
 fn Draft.clear(edit self, cell: Cell) {
@@ -98,11 +129,11 @@ fn Draft.clear(edit self, cell: Cell) {
   @menu.clear(cell)
   if not @is_cooked(cell, dish) { @dishes_cooked -= 1 }
   @repeats.remove(cell.group, dish, date_of(@menu.days[cell.day]))
-  @missed_portions += @menu.kitchen.setup.groups[cell.group].diners
+  @missed.add(@menu.kitchen.setup.groups[cell.group], 1)
 }
 
 fn Draft.try_change(edit self, aim: Aim, tolerance: Int, edit rng: Rng) {
-  cells = @pick_cells(edit rng)
+  cells = @pick_cells(aim, edit rng)
   before = @score()
   previous = cells.map(cell => @menu.dish_at(cell))
   for cell in cells { @clear(cell) }
@@ -124,7 +155,7 @@ fn Draft.try_change(edit self, aim: Aim, tolerance: Int, edit rng: Rng) {
 
 // Picks up to three meals, for some or all of the groups, in a random order. They're often on one
 // day, since those compete for its equipment.
-fn Draft.pick_cells(self, edit rng: Rng) -> List<Cell> {
+fn Draft.pick_cells(self, aim: Aim, edit rng: Rng) -> List<Cell> {
   settings = @menu.kitchen.setup
   var meals = List<(Size, Size)>(), day = rng.below(@menu.days.size)
   for _ in 0..=rng.below(3) {
@@ -135,6 +166,7 @@ fn Draft.pick_cells(self, edit rng: Rng) -> List<Cell> {
   var cells = List<Cell>()
   is_everyone = rng.chance(0.6)
   for group in 0..settings.groups.size {
+    if aim is :allergic and not settings.groups[group].is_allergic() { continue }
     if is_everyone or rng.chance(0.4) {
       for (on, meal) in meals { cells.push(Cell { day: on, meal, group }) }
     }
@@ -174,7 +206,7 @@ fn Draft.best_of(self, candidates: [Size], cell: Cell, aim: Aim) -> Size? {
   var best: (Int, Int, Size)? = none
   for dish in candidates {
     monotony = match aim {
-      :thrift => 0
+      :allergic | :thrift => 0
       :variety => @repeats.penalty_for(cell.group, dish, date_of(@menu.days[cell.day]))
         + if @is_cooked(cell, dish) { 0 } else { dish_penalty }
     }
@@ -188,13 +220,29 @@ fn Draft.best_of(self, candidates: [Size], cell: Cell, aim: Aim) -> Size? {
   best?.2
 }
 
-// The search only samples the dishes, so this tries every dish in every gap.
+// The search only samples the dishes, so this tries every dish in every gap. The other groups give
+// up their meals while the allergic ones are tried, and then get back those that still fit.
 fn Draft.fill_gaps(edit self) {
+  others = @menu.cells().filter(cell => not @is_allergic(cell))
+  previous = others.map(cell => @menu.dish_at(cell))
+  for cell in others { @clear(cell) }
   for cell in @menu.gaps() {
-    for dish in 0..@menu.kitchen.dishes.size {
-      if @menu.quote(cell, dish) is not none { @serve(cell, dish) }
-    }
+    if @is_allergic(cell) { @fill(cell) }
   }
+
+  for position, cell in others {
+    if previous[position] is some(dish) { @serve_if_it_fits(cell, dish) }
+  }
+
+  for cell in @menu.gaps() { @fill(cell) }
+}
+
+fn Draft.fill(edit self, cell: Cell) {
+  for dish in 0..@menu.kitchen.dishes.size { @serve_if_it_fits(cell, dish) }
+}
+
+fn Draft.serve_if_it_fits(edit self, cell: Cell, dish: Size) {
+  if @menu.quote(cell, dish) is not none { @serve(cell, dish) }
 }
 
 // To feed everyone, a day may need all of its meals changed at once, which luck seldom manages. So
@@ -215,12 +263,12 @@ fn Draft.copy_fuller_days(edit self) -> Bool {
   has_copied
 }
 
-// Among the days that feed more people, with a menu that would fit in place of this day's, returns
-// the one that feeds the most, and then repeats the least.
+// Among the days that miss less, with a menu that would fit in place of this day's, returns the one
+// that misses the least, and then repeats the least.
 fn Draft.best_day_to_copy(self, day: Size) -> Size? {
   today = @menu.days[day]
   missed = @missed_on(today)
-  var ranks = List<(Int, Int, Size)>()
+  var ranks = List<(Missed, Int, Size)>()
   for source, other in @menu.days {
     fits = Resource.all.all(resource => {
       other.used.of(resource) - today.used.of(resource) <= @menu.left(day, resource)
@@ -234,15 +282,15 @@ fn Draft.best_day_to_copy(self, day: Size) -> Size? {
   ranks.min()?.2
 }
 
-fn Draft.missed_on(self, day: Day) -> Int {
-  var portions = 0
+fn Draft.missed_on(self, day: Day) -> Missed {
+  var missed = Missed {}
   for meal in day.meals {
     for group, served in meal {
-      if served is none { portions += @menu.kitchen.setup.groups[group].diners }
+      if served is none { missed.add(@menu.kitchen.setup.groups[group], 1) }
     }
   }
 
-  portions
+  missed
 }
 
 fn Draft.penalty_for_copy(self, day: Day, date: Int) -> Int {
