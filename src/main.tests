@@ -172,6 +172,52 @@ test "the cook is told where a new word for an allergen goes" with scenarios {
   })
 }
 
+test "an undeclared ingredient's trail names what it may contain" with scenarios {
+  expected = """
+    Chilli
+      undeclared; may contain peanut: Chilli > Beans (Mill)
+      Safe for: Main hall
+      NOT safe for: Nut-free, Coeliac
+
+    """
+  with_files(chilli_kitchen(row: "Beans,Mill,,peanuts"), () => {
+    expect run_command("trace k chilli") == CommandResult { stdout: expected }
+  })
+}
+
+test "a gap's reasons name what an undeclared ingredient may contain, if it's avoided"
+    with scenarios {
+  expected = """
+    Week 1, Monday: cost 2.00, oven 0 of 0 min, stove 30 of 60 min
+      lunch  Chilli     10 portions  2.00  for Main hall
+      lunch  ** GAP **   5 portions        for Nut-free, Coeliac
+
+    Week 1    2.00
+    Total     2.00
+    Budget  100.00
+    Left     98.00
+
+    Group      Meals  Gaps  Dishes  Closest repeat
+    Main hall      1     0       1  none
+    Nut-free       0     1       0  none
+    Coeliac        0     1       0  none
+
+    Undeclared, so kept from every allergic diner: Beans
+
+    No lunch for Nut-free on 1 day
+      No dish is safe for this group:
+        undeclared; may contain peanut: Chilli > Beans (Mill)
+
+    No lunch for Coeliac on 1 day
+      No dish is safe for this group:
+        undeclared: Chilli > Beans (Mill)
+
+    """
+  with_files(chilli_kitchen(row: "Beans,Mill,,peanuts"), () => {
+    expect run_command("plan k") == CommandResult { exit_code: 1, stdout: expected }
+  })
+}
+
 test "the stove goes to two allergic diners before twenty others" with scenarios {
   files = kitchen.Files {
     kitchen: "[rotation]\nweeks: 1\nmeals: lunch\nbudget: 100.00\n\n"
