@@ -382,3 +382,19 @@ test "the printed trails are real, and lead to every allergen" (seed: u32) with 
     }
   })
 }
+
+test "every allergen in an ingredient's own row shows in the trace of each dish that it's in"
+    with scenarios {
+  seed = each(0..150)
+  world = varied_world(seed)
+  with_files(files_of(world, seed), () => {
+    for recipe in 0..world.recipes.size {
+      printed = unpadded_lines(run_command("trace k r{recipe}").stdout)
+      for (food, allergen) in model_printout.allergens_in_rows(world, recipe) {
+        expect printed.any(line => {
+          line.contains(" > {food} (") and line.cut(':').0.contains(" {allergen}")
+        })
+      }
+    }
+  })
+}

@@ -145,14 +145,14 @@ fn trail_lines(world: World, recipe: Size, words: [Word]) -> List<Text> {
   for way in every_way(world, recipe).sorted_by(way => way.recipes.size) {
     if not places.add((way.recipes.last(), way.food)) { continue }
 
+    food = world.foods[way.food]
     var warnings = List<Text>()
-    if declared(world.foods[way.food]) is some((contains, may_contain)) {
-      for (verb, all) in [("contains", contains), ("may contain", may_contain)] {
-        named = all.filter(allergen => meanings(words).has(allergen))
-        if not named.is_empty() { warnings.push("{verb} {named.join(", ")}") }
-      }
-    } else {
-      warnings.push("undeclared")
+    if declared(food) is none { warnings.push("undeclared") }
+    contains = declared(food)?.0 else []
+    may_contain = food.label.map(label => meanings(label.may_contain)) else []
+    for (verb, all) in [("contains", contains), ("may contain", may_contain)] {
+      named = all.filter(allergen => meanings(words).has(allergen))
+      if not named.is_empty() { warnings.push("{verb} {named.join(", ")}") }
     }
 
     if warnings.is_empty() { continue }
@@ -161,6 +161,19 @@ fn trail_lines(world: World, recipe: Size, words: [Word]) -> List<Text> {
   }
 
   lines
+}
+
+// Each food in the recipe, at any depth, with every allergen that its own row mentions.
+pub fn allergens_in_rows(world: World, recipe: Size) -> List<(Text, Text)> {
+  var found = List<(Text, Text)>()
+  for way in every_way(world, recipe) {
+    row = world.foods[way.food].label else continue
+    for allergen in meanings((row.contains else []) + row.may_contain) {
+      found.push_unique((food_name(world, way.food), allergen))
+    }
+  }
+
+  found
 }
 
 pub fn trace_lines(world: World, recipe: Size) -> List<Text> {

@@ -147,7 +147,7 @@ fn some_words(chance: F64, edit rng: Rng) -> List<Word> {
 fn varied_label(chance: F64, edit rng: Rng) -> Label? {
   if not rng.chance(chance) { return none }
   contains: List<Word>? = if rng.chance(0.07) { none } else { some_words(0.2, edit rng) }
-  Label { contains, may_contain: some_words(0.15, edit rng) }
+  Label { contains, may_contain: some_words(if contains is none { 0.6 } else { 0.15 }, edit rng) }
 }
 
 fn varied_food(edit rng: Rng) -> Food {
