@@ -12,8 +12,6 @@
 - **Should an unused declaration stop the plan?** It's only listed, under "Not used", so that the
   file can hold a supplier's whole range. But if it's a mistyped second row for an ingredient, the
   dish is still served on the word of the first row. Refusing such rows would be safer.
-- **Is a row with only "may contain" a declaration?** No. The ingredient is kept from every allergic
-  diner, and its trail says "undeclared" without naming what it may contain.
 
 ## Rules that must always hold
 1. Nobody is served a dish that has something they avoid in it, however deep in its recipes.
@@ -25,11 +23,15 @@
 7. A typing mistake in the files, such as a misspelled allergen, is reported and never skipped.
 8. No allergic diner goes without a meal that could be added if the groups that avoid nothing gave
    up theirs.
+9. Every allergen in an ingredient's own supplier's row shows in the trace of each dish that it goes
+   into.
 
 ## Other rules that a user would notice
 - A group is allergic if it avoids anything at all, so a dietary rule such as no pork also keeps
   undeclared ingredients from it, and has it fed first.
 - Among the allergic groups, every portion counts the same. A shortage can fall on just one of them.
+- A gap's reasons name only the allergens that the group avoids. With none to name, an undeclared
+  ingredient is plain "undeclared".
 - A gap's reasons say what's left beside the menu as it's printed, with every group's meals on it.
 - An allergen's plural can't follow another allergen's colon, even if it follows its own too. With
   `- nut: nuts` and `- peanut: nuts`, "nut" would mean less than "nuts" does, so that's refused.

@@ -79,7 +79,8 @@ name on another line, as with `- peanut` and `- peanuts`. **No other synonym is 
 
 **declarations.csv** has what the suppliers declare. Write `none` for no allergens, and put `;`
 between several. "May contain" counts as "contains". An ingredient is *undeclared* if there's no row
-for it from its own supplier, or `contains` is blank. A declared ingredient whose whole name is under
+for it from its own supplier, or `contains` is blank. Its trail still names what that row says it may
+contain, as in `undeclared; may contain peanut`. A declared ingredient whose whole name is under
 `[allergens]` contains that allergen, whatever its row says.
 
     ingredient,supplier,contains,may contain
@@ -126,7 +127,7 @@ These are proved, given the recipes, prices, declarations and limits as they wer
 Two steps of reading the files are proved too:
 - A list of allergens that's accepted has only known names, and keeps all that each name stands for.
   A blank list is told apart from "none".
-- An ingredient is declared only by its own supplier's row. If it's declared, it keeps all the
+- An ingredient is declared only by its own supplier's row. Declared or not, it keeps all the
   allergens that were read from that row.
 
 The proofs are about the answers that the program gives. They don't show that it always gives one.
@@ -139,6 +140,7 @@ These are only tested, by examples and against a slow model on random kitchens:
   that unused declarations and recipes are listed
 - everything that's printed, and the exit code. The model reads the menu from the printed plan, and
   works out each figure, each trail and each reason for a gap for itself.
+- that every allergen in an ingredient's own row is named in the trace of each dish that it's in
 - that a trail is a shortest one
 - how few gaps the search leaves, that no day would do better with another day's menu, and
   how well it spaces repeats

@@ -16,7 +16,7 @@ fn unreported(slips_in: fn(Str) -> List<Text>) -> List<Text> {
         changed[file] = lines.join("\n")
         [kitchen, recipes, prices, declarations] = changed
         known = load(Files { kitchen, recipes, prices, declarations }) catch _ { continue }
-        if known.book.ingredients.all(each => each.declaration is not none) { passed.push(slip) }
+        if known.book.ingredients.all(each => each.label.is_declared()) { passed.push(slip) }
       }
     }
   }

@@ -9,14 +9,17 @@ import ./source { File, Mistake, Place, name_key }
 pub type UnitPrice = Decimal(4)
 pub type Price = UnitPrice where 0 <= it <= 1_000_000_000
 
-pub data Declaration { contains: List<Allergen>, may_contain: List<Allergen> }
+// What a supplier says of an ingredient. It's only declared if "contains" has been filled in.
+pub data Label { contains: List<Allergen>? = none, may_contain: List<Allergen> = [] }
+
+pub fn Label.is_declared(self) -> Bool { @contains is not none }
 
 pub data Ingredient {
   name: Text,
   supplier: Text,
   pack: Quantity,
   price: Price,  // of one pack
-  declaration: Declaration?,
+  label: Label,  // blank if its supplier has no row for it
 }
 
 pub data Pantry { ingredients: List<Ingredient>, unused_rows: List<Mistake> }
@@ -39,7 +42,7 @@ pub fn parse(prices: Str, declarations: Str, allergen_list: AllergenList) -> Pan
       supplier,
       pack: quantity.parse(row.place, pack),
       price: parse_price(price) else fail row.place.mistake("\"{price}\" isn't a price like 2.50"),
-      declaration: declaration_of(name, supplier, listings, allergen_list),
+      label: label_of(name, supplier, listings, allergen_list),
     })
   }
 
@@ -55,28 +58,31 @@ fn unused_rows(listings: Map<(Text, Text), Listing>, ingredients: [Ingredient]) 
 }
 
 // Another supplier's declaration says nothing about what this one delivers.
-fn declaration_of(
+fn label_of(
   name: Str,
   supplier: Str,
   listings: Map<(Text, Text), Listing>,
   allergen_list: AllergenList,
-) -> Declaration? {
+) -> Label {
   // **Only its own supplier declares an ingredient,** and nothing in that row is dropped.
-  claim match listings.get((name_key(name), name_key(supplier)))?.declaration {
-    none => result is none
-    some(row) => result is some(kept)
-      and kept.may_contain == row.may_contain
-      and every allergen in row.contains { kept.contains.has(allergen) }
+  claim match listings.get((name_key(name), name_key(supplier)))?.label {
+    none => result.contains is none and result.may_contain.is_empty()
+    some(row) => result.may_contain == row.may_contain and match row.contains {
+      none => result.contains is none
+      some(listed) => result.contains is some(kept)
+        and every allergen in listed { kept.has(allergen) }
+    }
   }
 
-  var declaration = copy try listings.get(product_key(name, supplier))?.declaration
+  listing = listings.get(product_key(name, supplier)) else return Label {}
+  var label = copy listing.label
 
-  // An ingredient that's called "Milk" contains milk, whatever its row says.
-  if allergen_list.find(name) is some(meanings) {
-    for allergen in meanings { declaration.contains.push_unique(allergen) }
+  // A declared ingredient that's called "Milk" contains milk, whatever its row says.
+  if edit label.contains is some(contains) and allergen_list.find(name) is some(meanings) {
+    for allergen in meanings { contains.push_unique(allergen) }
   }
 
-  declaration
+  label
 }
 
 fn parse_price(text: Str) -> Price? { Price.of(try UnitPrice.read(text)) }
@@ -85,8 +91,7 @@ fn product_key(ingredient: Str, supplier: Str) -> (Text, Text) {
   (name_key(ingredient), name_key(supplier))
 }
 
-// A row whose "contains" cell is blank isn't a declaration.
-data Listing { place: Place, name: Text, supplier: Text, declaration: Declaration? }
+data Listing { place: Place, name: Text, supplier: Text, label: Label }
 
 fn read_declarations(text: Str, allergen_list: AllergenList) -> Map<(Text, Text), Listing> {
   var listings = Map<(Text, Text), Listing>()
@@ -103,9 +108,8 @@ fn read_declarations(text: Str, allergen_list: AllergenList) -> Map<(Text, Text)
     }
 
     may_contain = allergen_list.parse(row.place, possible) else []
-    declaration = allergen_list.parse(row.place, definite)
-      .map(contains => Declaration { contains, may_contain })
-    listings[product] = Listing { place: row.place, name, supplier, declaration }
+    label = Label { contains: allergen_list.parse(row.place, definite), may_contain }
+    listings[product] = Listing { place: row.place, name, supplier, label }
   }
 
   listings

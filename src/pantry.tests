@@ -11,8 +11,9 @@ fn listed() -> AllergenList {
 fn known_of(name: Str, rows: Str) -> Text {
   ingredients =
     parse("{price_header}{name},Acme,1 kg,2", "{declaration_header}{rows}", listed()).ingredients
-  known = ingredients[0].declaration else return "undeclared"
-  "{allergens.join_names(known.contains)}|{allergens.join_names(known.may_contain)}"
+  label = ingredients[0].label
+  contains = label.contains.map(known => allergens.join_names(known)) else "undeclared"
+  "{contains}|{allergens.join_names(label.may_contain)}"
 }
 
 fn mistake_in(prices: Str, declarations: Str) -> Text {
@@ -34,12 +35,17 @@ test "a declaration lists what the ingredient contains and may contain" {
 
 test "no row, a blank cell and another supplier's row all leave an ingredient undeclared" {
   expect known_of("Rice", each("", "Rice,Acme,,", "Rice,Acme, ; ,none", "Rice,Other,none,"))
-    == "undeclared"
+    == "undeclared|"
+}
+
+test "an undeclared ingredient keeps what its own supplier says that it may contain" {
+  expect known_of("Rice", "Rice,Acme,,soy;egg") == "undeclared|soy, egg"
+  expect known_of("Rice", "Rice,Other,,soy") == "undeclared|"
 }
 
 test "an ingredient that's named as an allergen contains it" {
   expect known_of("Milk", "Milk,Acme,none,") == "milk|"
-  expect known_of("Milk", "") == "undeclared"
+  expect known_of("Milk", each("", "Milk,Acme,,")) == "undeclared|"
 }
 
 test "a declaration can't be misread or overridden" {
@@ -68,7 +74,7 @@ test "a row that carries on the one above can't lose its allergens" {
 test "a supplier may be blank in both files" {
   ingredients =
     parse("{price_header}Water,,1 l,0", "{declaration_header}Water,,none,", listed()).ingredients
-  expect ingredients[0].declaration == Declaration { contains: [], may_contain: [] }
+  expect ingredients[0].label == Label { contains: some([]), may_contain: [] }
 }
 
 test "each ingredient has a name and one price" {

@@ -115,7 +115,7 @@ fn undeclared_note(kitchen: Kitchen) -> List<Text> {
   for dish in kitchen.dishes {
     for trail in trails.find(kitchen.book, dish.recipe) {
       ingredient = kitchen.book.ingredients[trail.ingredient]
-      if ingredient.declaration is none { _ = names.add(ingredient.name) }
+      if not ingredient.label.is_declared() { _ = names.add(ingredient.name) }
     }
   }
 

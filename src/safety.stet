@@ -17,9 +17,9 @@ pub spec fn is_inside(recipes: [Recipe], recipe: Int, ingredient: Int) -> Bool {
 
 // Whether the supplier has declared the ingredient, and without this allergen.
 pub spec fn is_free_of(ingredient: Ingredient, allergen: Allergen) -> Bool {
-  ingredient.declaration is some(declared)
-    and not declared.contains.has(allergen)
-    and not declared.may_contain.has(allergen)
+  ingredient.label.contains is some(contains)
+    and not contains.has(allergen)
+    and not ingredient.label.may_contain.has(allergen)
 }
 
 pub spec fn is_safe(book: Cookbook, recipe: Int, avoids: [Allergen]) -> Bool {
@@ -33,8 +33,8 @@ pub spec fn is_safe(book: Cookbook, recipe: Int, avoids: [Allergen]) -> Bool {
 pub fn rules_out(ingredient: Ingredient, avoids: [Allergen]) -> Bool {
   claim result == any allergen in avoids { not is_free_of(ingredient, allergen) }
 
-  declared = ingredient.declaration else return not avoids.is_empty()
-  avoids.any(allergen => declared.contains.has(allergen) or declared.may_contain.has(allergen))
+  contains = ingredient.label.contains else return not avoids.is_empty()
+  avoids.any(allergen => contains.has(allergen) or ingredient.label.may_contain.has(allergen))
 }
 
 // Returns, for each recipe, whether it's safe for someone who avoids these allergens.
@@ -70,7 +70,8 @@ pub spec fn leads_to(recipes: [Recipe], chain: [Size], ingredient: Size) -> Bool
 pub proof fn nothing_hides(book: Cookbook, avoids: [Allergen], chain: [Size], ingredient: Size) {
   require leads_to(book.recipes, chain, ingredient), ingredient < book.ingredients.size
   claim if safe_recipes(book, avoids)[chain[0]] and not avoids.is_empty() {
-    book.ingredients[ingredient].declaration is some(declared)
-      and every allergen in declared.contains + declared.may_contain { not avoids.has(allergen) }
+    label = book.ingredients[ingredient].label
+    label.contains is some(contains)
+      and every allergen in contains + label.may_contain { not avoids.has(allergen) }
   }
 }

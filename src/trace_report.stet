@@ -27,18 +27,22 @@ pub fn lines(kitchen: Kitchen, recipe: Size) -> List<Text> {
   report
 }
 
-// Says that the ingredient is undeclared, or which of the allergens that matter it has, if any.
+// Says whether the ingredient is undeclared, and which of the allergens that matter it has, if any.
 pub fn warning(ingredient: Ingredient, matters: fn(Allergen) -> Bool) -> Text? {
   claim (result is none)
-    == (ingredient.declaration is some(known)
-      and not known.contains.any(matters)
-      and not known.may_contain.any(matters))
+    == (ingredient.label.contains is some(known)
+      and not known.any(matters)
+      and not ingredient.label.may_contain.any(matters))
 
-  declared = ingredient.declaration else return "undeclared"
   var phrases = List<Text>()
-  definite = declared.contains.filter(matters)
-  possible = declared.may_contain.filter(matters)
-  if not definite.is_empty() { phrases.push("contains {join_names(definite)}") }
+  if ingredient.label.contains is some(contains) {
+    definite = contains.filter(matters)
+    if not definite.is_empty() { phrases.push("contains {join_names(definite)}") }
+  } else {
+    phrases.push("undeclared")
+  }
+
+  possible = ingredient.label.may_contain.filter(matters)
   if not possible.is_empty() { phrases.push("may contain {join_names(possible)}") }
   if phrases.is_empty() { none } else { phrases.join("; ") }
 }
