@@ -172,6 +172,15 @@ test "the cook is told where a new word for an allergen goes" with scenarios {
   })
 }
 
+test "a group's name can't have a comma" with scenarios {
+  files = chilli_kitchen(row: "Beans,Mill,none,")
+  with_files(files, () => {
+    write_file("k/kitchen.txt", files.kitchen.replace("Nut-free", "No peanut, gluten"))
+    expect run_command(each("trace k", "plan k"))
+      == refused("kitchen.txt, line 18: a group's name can't have a comma")
+  })
+}
+
 test "an undeclared ingredient's trail names what it may contain" with scenarios {
   expected = """
     Chilli
