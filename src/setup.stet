@@ -23,7 +23,11 @@ pub table Weekday | title: Str {
 }
 
 pub data Workday { weekday: Weekday, oven: Minutes, stove: Minutes }
-pub data Group { name: Text, diners: Diners, avoids: List<Allergen> }
+
+// Groups are printed in lists with commas between them, where each has to read as one group.
+pub type GroupName = Text where not it.contains(",")
+
+pub data Group { name: GroupName, diners: Diners, avoids: List<Allergen> }
 
 pub fn Group.is_allergic(self) -> Bool { not @avoids.is_empty() }
 
