@@ -47,10 +47,12 @@ and spacing, and in the .txt files a line that starts with `#` is a comment.
     diners: 4
     avoids: milk
 
-A group with no restrictions says `avoids: nothing`. Every allergen that the files mention has to be
-under `[allergens]`, so a misspelling is an error. **When a supplier uses a new word for an allergen,
-add it after that allergen's colon.** On a line of its own it would be a different allergen, which
-nobody avoids. A vague word such as `nuts` can go after several.
+A group with no restrictions says `avoids: nothing`. A group's name can't have a comma.
+
+Every allergen that the files mention has to be under `[allergens]`, so a misspelling is an error.
+**When a supplier uses a new word for an allergen, add it after that allergen's colon.** On a line
+of its own it would be a different allergen, which nobody avoids. A vague word such as `nuts` can go
+after several.
 
 The files are refused if the name that begins a line differs only by a final "s" or "es" from any
 name on another line, as with `- peanut` and `- peanuts`. **No other synonym is noticed.** With

@@ -96,7 +96,8 @@ fn read_workday(section: Section, weekday: Weekday) -> Workday {
 }
 
 fn read_group(section: Section, allergen_list: AllergenList) -> Group {
-  name = unicode.words(section.heading)[1..].join(" ")
+  name = GroupName.of(unicode.words(section.heading)[1..].join(" "))
+    else fail section.place.mistake("a group's name can't have a comma")
   section.allow_only(["diners", "avoids"])
   avoided = section.field("avoids")
   avoids = allergen_list.parse(avoided.place, avoided.value)
