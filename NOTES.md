@@ -1,17 +1,9 @@
 # Notes
 
 ## Open questions about the spec
-- **Does a declaration speak for allergens that the law doesn't list?** A supplier's "none" usually
-  covers only the regulated ones, and says nothing of kiwi. The planner takes a row of
-  declarations.csv as complete for every allergen that the kitchen lists, so whoever adds an unusual
-  allergen has to check those rows again.
-- **Does "may contain" count?** It does, just as "contains" does. There's no way to turn that off.
-- **What period is the budget for?** One whole turn of the rotation.
-- **Is cross-contact in the kitchen covered?** No. Dishes that share an oven or a day aren't thought
-  to affect each other.
-- **Should an unused declaration stop the plan?** It's only listed, under "Not used", so that the
-  file can hold a supplier's whole range. But if it's a mistyped second row for an ingredient, the
-  dish is still served on the word of the first row. Refusing such rows would be safer.
+- **May a vague word be the plural of an allergen's own name?** With `- nut: nuts` and
+  `- peanut: nuts`, it follows several colons, which is allowed, and it's also a plural on another
+  line, which isn't. The files are refused, since "nut" would mean less than "nuts" does.
 
 ## Rules that must always hold
 1. Nobody is served a dish that has something they avoid in it, however deep in its recipes.
@@ -33,13 +25,11 @@
 - A gap's reasons name only the allergens that the group avoids. With none to name, an undeclared
   ingredient is plain "undeclared".
 - A gap's reasons say what's left beside the menu as it's printed, with every group's meals on it.
-- An allergen's plural can't follow another allergen's colon, even if it follows its own too. With
-  `- nut: nuts` and `- peanut: nuts`, "nut" would mean less than "nuts" does, so that's refused.
 - A recipe with no ingredients, one that contains itself, and one that shares its name with another
   recipe or an ingredient are all refused.
 - An ingredient has one price, and so one supplier.
-- Unused declarations and recipes are checked for mistakes like any other. Listing them doesn't
-  change the exit code.
+- Unused declarations and recipes are checked for mistakes like any other. They're listed, and that
+  doesn't stop the plan or change the exit code.
 - A declaration has to name its ingredient. It can't leave the supplier blank if prices.csv names one.
 - A recipe's `meals:` can't be blank. A recipe that isn't a dish has no such line.
 - The CSV files may be separated by commas, semicolons or tabs, and have their columns in any order.
@@ -50,7 +40,6 @@
 - A trail is shown for each place where an ingredient goes in. If that recipe is reached in several
   ways, only a shortest one is shown.
 - A file that's a link to somewhere outside the kitchen's folder is refused.
-- The files have no end marker, so one that's cut short is read as it stands if what's left is valid.
 - Only the first mistake in the files is reported, and then nothing is planned or traced.
 - The same files and seed always give the same rotation.
 - The limits are 52 weeks, a million diners, a million for any quantity or number of minutes, and a

@@ -47,7 +47,8 @@ and spacing, and in the .txt files a line that starts with `#` is a comment.
     diners: 4
     avoids: milk
 
-A group with no restrictions says `avoids: nothing`. A group's name can't have a comma.
+The budget is for one whole turn of the rotation. A group with no restrictions says
+`avoids: nothing`. A group's name can't have a comma.
 
 Every allergen that the files mention has to be under `[allergens]`, so a misspelling is an error.
 **When a supplier uses a new word for an allergen, add it after that allergen's colon.** On a line
@@ -80,10 +81,10 @@ name on another line, as with `- peanut` and `- peanuts`. **No other synonym is 
     Potato,Hill Farm,25 kg,16.00
 
 **declarations.csv** has what the suppliers declare. Write `none` for no allergens, and put `;`
-between several. "May contain" counts as "contains". An ingredient is *undeclared* if there's no row
-for it from its own supplier, or `contains` is blank. Its trail still names what that row says it may
-contain, as in `undeclared; may contain peanut`. A declared ingredient whose whole name is under
-`[allergens]` contains that allergen, whatever its row says.
+between several. "May contain" always counts as "contains". An ingredient is *undeclared* if there's
+no row for it from its own supplier, or `contains` is blank. Its trail still names what that row says
+it may contain, as in `undeclared; may contain peanut`. A declared ingredient whose whole name is
+under `[allergens]` contains that allergen, whatever its row says.
 
     ingredient,supplier,contains,may contain
     Celery,Hill Farm,celery,
@@ -91,7 +92,16 @@ contain, as in `undeclared; may contain peanut`. A declared ingredient whose who
 
 **Check anything under "Not used"**, at the end of a plan or a trace. It lists each declaration that
 matches nothing in prices.csv, and each recipe that has no `meals` and goes into no other. If one of
-those declarations is mistyped, its allergens haven't been counted.
+those declarations is mistyped, its allergens haven't been counted, and the plan goes ahead.
+
+## What it can't know
+- **A row speaks for every allergen that's listed.** If you add one under `[allergens]`, check the
+  rows of declarations.csv again. A supplier's "none" usually covers only what the law lists, but
+  it's taken to cover the new one too.
+- **Cross-contact isn't covered.** Dishes that share an oven or a day aren't thought to affect each
+  other.
+- **A file that's cut short is read as it stands,** if what's left is valid. A row that ends early
+  can lose an allergen that way.
 
 ## How it plans
 Each group gets one dish at each meal. Ingredients are scaled to the portions. Each batch that's
@@ -101,9 +111,9 @@ or four burners, give their minutes in total.
 
 The search first serves as many portions as it can to the allergic groups, and then as many as it can
 to the groups that avoid nothing. One allergic portion outranks any number of others, since a cook
-can buy those in. Then it looks for variety, and then for a lower cost.
-A group's repeat of a dish scores 1 / (days apart)², counting across weekends and into the next
-turn of the rotation. Each dish that's cooked for a meal scores 1/25, so groups tend to eat together.
+can buy those in. Then it looks for variety, and then for a lower cost. A group's repeat of a dish
+scores 1 / (days apart)², counting across weekends and into the next turn of the rotation. Each dish
+that's cooked for a meal scores 1/25, so groups tend to eat together.
 
 It's a local search, and may miss the best plan. When the limits are very tight, another `--seed` may
 leave fewer gaps. But a day does take another day's menu if that fits and feeds more allergic
@@ -122,7 +132,7 @@ These are proved, given the recipes, prices, declarations and limits as they wer
   it stands. Each is unsafe, or needs more money or time than is left. Every gap is found.
 - An allergic group has a gap only if no recipe could be added there even with every meal of the
   groups that avoid nothing taken off the whole rotation. The allergic groups' other meals are taken
-  as they stand.
+  as they stand, and the search checks this before it ends.
 - Each step of a trail is a line of a recipe, and there's a trail to every place where an ingredient
   goes in.
 
