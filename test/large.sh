@@ -49,3 +49,7 @@ code=0
 [ "$code" = 1 ]
 grep -q '^    Budget: ' out
 awk '$1 == "Total" { is_within = $2 > 8900 && $2 <= 9000 } END { exit !is_within }' out
+
+# The shortage falls on the group that avoids nothing. None of the 11 allergic groups has a gap.
+grep -q '^No m[0-2] for All on ' out
+[ "$(grep -Ec '^G[0-9]+ +126 +0 ' out)" = 11 ]
