@@ -20,22 +20,26 @@ pub fn days_apart(first: Int, second: Int, weeks: Int) -> Int {
 
 // The dates on which each group has each dish, and what those repeats add up to.
 pub type Repeats {
-  weeks: Int,
+  penalties: List<Int>,          // for two servings, by the difference between their dates
   dates: List<List<List<Int>>>,  // by group, and then by dish
   pub readonly penalty: Int = 0,
 }
 
 pub fn Repeats.new(kitchen: Kitchen) -> Repeats {
   by_dish = List.filled(kitchen.dishes.size, List<Int>())
-  Repeats { weeks: kitchen.setup.weeks, dates: List.filled(kitchen.setup.groups.size, by_dish) }
-}
 
-// How much one more serving would add to the penalty. Twice in a day counts as half a day apart.
-pub fn Repeats.penalty_for(self, group: Size, dish: Size, date: Int) -> Int {
-  @dates[group][dish].sum(other => {
-    distance = days_apart(date, other, @weeks)
+  // Twice in a day counts as half a day apart.
+  penalties = List.filled_by(7 * kitchen.setup.weeks, difference => {
+    distance = days_apart(0, difference, kitchen.setup.weeks)
     if distance == 0 { 4 * repeat_penalty } else { repeat_penalty / (distance * distance) }
   })
+
+  Repeats { penalties, dates: List.filled(kitchen.setup.groups.size, by_dish) }
+}
+
+// How much one more serving would add to the penalty.
+pub fn Repeats.penalty_for(self, group: Size, dish: Size, date: Int) -> Int {
+  @dates[group][dish].sum(other => @penalties[(date - other).abs()])
 }
 
 pub fn Repeats.add(edit self, group: Size, dish: Size, date: Int) {
