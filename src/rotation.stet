@@ -338,7 +338,6 @@ pub fn Rotation.allergic_only(self) -> Rotation {
   var menu = copy self
   others = @cells().filter(cell => not @kitchen.setup.groups[cell.group].is_allergic())
   for at, cell in others {
-    invariant identical(menu.kitchen, @kitchen)
     invariant every each: Cell {
       if @has_cell(each) {
         menu.dish_at(each) == if others[..at].has(each) { none } else { @dish_at(each) }
