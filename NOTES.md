@@ -1,9 +1,8 @@
 # Notes
 
 ## Open questions about the spec
-- **May a vague word be the plural of an allergen's own name?** With `- nut: nuts` and
-  `- peanut: nuts`, it follows several colons, which is allowed, and it's also a plural on another
-  line, which isn't. The files are refused, since "nut" would mean less than "nuts" does.
+- **Should `--save` write over an empty file?** It has no header, so it's refused like any other
+  file that isn't a menu.
 
 ## Rules that must always hold
 1. Nobody is served a dish that has something they avoid in it, however deep in its recipes.
@@ -17,11 +16,19 @@
    up theirs.
 9. Every allergen in an ingredient's own supplier's row shows in the trace of each dish that it goes
    into.
+10. A check passes just when every group has a safe dish for every meal, within the budget and
+    equipment.
+11. A menu that passes the check is kept whole by `--keep`, whatever the seed.
+12. No kept row is changed if its dish could be put back, with the rest of the new menu as it stands.
+13. `--save` never writes over a file whose header isn't a menu's. A mistake, a refusal or a failed
+    save exits with 2, prints no answer and leaves the file as it was.
 
 ## Other rules that a user would notice
 - A group is allergic if it avoids anything at all, so a dietary rule such as no pork also keeps
   undeclared ingredients from it, and has it fed first.
 - Among the allergic groups, every portion counts the same. A shortage can fall on just one of them.
+- A vague word can't be the plural of an allergen's own name. `- nut: nuts` with `- peanut: nuts` is
+  refused, since "nut" would mean less than "nuts" does.
 - A gap's reasons name only the allergens that the group avoids. With none to name, an undeclared
   ingredient is plain "undeclared".
 - A gap's reasons say what's left beside the menu as it's printed, with every group's meals on it.
@@ -41,6 +48,14 @@
   ways, only a shortest one is shown.
 - A file that's a link to somewhere outside the kitchen's folder is refused.
 - Only the first mistake in the files is reported, and then nothing is planned or traced.
+- `--save` looks only at the header of the file that it replaces, so a menu with mistakes in its rows
+  is written over. The new one always has commas, and its columns in the usual order.
+- A row of a menu with a blank dish still has to name a real week, day, meal and group, and still
+  counts as that meal's one row.
+- In a check, a dish at the wrong meal is only reported as that, even if it's unsafe too. A name
+  that's no recipe is spelled as in the menu's file, even if it's an ingredient's.
+- Serving more portions outranks keeping rows, so mending a menu that has gaps can change its other
+  rows even if the kitchen's files are the same.
 - The same files and seed always give the same rotation.
 - The limits are 52 weeks, a million diners, a million for any quantity or number of minutes, and a
   billion for the budget or a price.
