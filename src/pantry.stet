@@ -1,9 +1,8 @@
 // Reads the ingredients: what each costs from prices.csv, and what's in it from declarations.csv.
-import csv
-import unicode
 import ./allergens { Allergen, AllergenList }
+import ./csv_rows
 import ./quantity { Quantity }
-import ./source { File, Mistake, Place, name_key }
+import ./source { Mistake, Place, name_key }
 
 // A price may be finer than a cent.
 pub type UnitPrice = Decimal(4)
@@ -27,7 +26,7 @@ pub data Pantry { ingredients: List<Ingredient>, unused_rows: List<Mistake> }
 pub fn parse(prices: Str, declarations: Str, allergen_list: AllergenList) -> Pantry {
   listings = read_declarations(declarations, allergen_list)
   var ingredients = List<Ingredient>(), seen = Set<Text>()
-  for row in read_rows(:prices, prices, ["ingredient", "supplier", "pack", "price"]) {
+  for row in csv_rows.parse(:prices, prices, ["ingredient", "supplier", "pack", "price"]) {
     [name, supplier, pack, price] = row.cells else panic("a row has a cell for each column")
     if name.is_empty() { fail row.place.mistake("the ingredient has no name") }
     if not seen.add(name_key(name)) { fail row.place.mistake("\"{name}\" already has a price") }
@@ -96,7 +95,7 @@ data Listing { place: Place, name: Text, supplier: Text, label: Label }
 fn read_declarations(text: Str, allergen_list: AllergenList) -> Map<(Text, Text), Listing> {
   var listings = Map<(Text, Text), Listing>()
   columns = ["ingredient", "supplier", "contains", "may contain"]
-  for row in read_rows(:declarations, text, columns) {
+  for row in csv_rows.parse(:declarations, text, columns) {
     [name, supplier, definite, possible] = row.cells else panic("a row has a cell for each column")
 
     // Such a row may be meant to carry on the one above, with more of its allergens.
@@ -113,33 +112,4 @@ fn read_declarations(text: Str, allergen_list: AllergenList) -> Map<(Text, Text)
   }
 
   listings
-}
-
-data Row { place: Place, cells: List<Text> }
-
-// Returns each row's cells in the order of `columns`. The file can have no other column, because
-// one such as "traces" could hold an allergen that would go unread.
-fn read_rows(file: File, text: Str, columns: [Str]) -> List<Row> {
-  var rows = List<Row>()
-  {
-    var reader = csv.named_reader(text, csv.guess_separator(text))
-    reader.rename_columns(name => name_key(name))
-    if reader.names.size != columns.size or not columns.all(column => reader.names.has(column)) {
-      fail Place { file }.mistake("the first row should name the columns: {columns.join(", ")}")
-    }
-
-    while reader.next() {
-      cells = columns.map(column => {
-        copy unicode.trim(reader.get(column) else panic("the columns were checked"))
-      })
-
-      // Spreadsheets write an empty row as a line of commas.
-      if cells.all(cell => cell.is_empty()) { continue }
-      rows.push(Row { place: Place { file, line: reader.line }, cells })
-    }
-  } catch csv.ParseError(error) {
-    fail Place { file, line: error.line }.mistake("{error.kind.message()}")
-  }
-
-  rows
 }

@@ -1,0 +1,33 @@
+// Reads the layout that the CSV files share: a row that names the columns, and then the others.
+import csv
+import unicode
+import ./source { File, Place, name_key }
+
+pub data Row { place: Place, cells: List<Text> }
+
+// Returns each row's cells in the order of `columns`. The file can have no other column, because
+// one such as "traces" could hold an allergen that would go unread.
+pub fn parse(file: File, text: Str, columns: [Str]) -> List<Row> {
+  var rows = List<Row>()
+  {
+    var reader = csv.named_reader(text, csv.guess_separator(text))
+    reader.rename_columns(name => name_key(name))
+    if reader.names.size != columns.size or not columns.all(column => reader.names.has(column)) {
+      fail Place { file }.mistake("the first row should name the columns: {columns.join(", ")}")
+    }
+
+    while reader.next() {
+      cells = columns.map(column => {
+        copy unicode.trim(reader.get(column) else panic("the columns were checked"))
+      })
+
+      // Spreadsheets write an empty row as a line of commas.
+      if cells.all(cell => cell.is_empty()) { continue }
+      rows.push(Row { place: Place { file, line: reader.line }, cells })
+    }
+  } catch csv.ParseError(error) {
+    fail Place { file, line: error.line }.mistake("{error.kind.message()}")
+  }
+
+  rows
+}
