@@ -10,12 +10,9 @@ pub data Row { place: Place, cells: List<Text> }
 pub fn parse(file: File, text: Str, columns: [Str]) -> List<Row> {
   var rows = List<Row>()
   {
-    var reader = csv.named_reader(text, csv.guess_separator(text))
-    reader.rename_columns(name => name_key(name))
-    if reader.names.size != columns.size or not columns.all(column => reader.names.has(column)) {
-      fail Place { file }.mistake("the first row should name the columns: {columns.join(", ")}")
-    }
-
+    var reader = reader_for(text, columns) else fail Place { file }.mistake(
+      "the first row should name the columns: {columns.join(", ")}"
+    )
     while reader.next() {
       cells = columns.map(column => {
         copy unicode.trim(reader.get(column) else panic("the columns were checked"))
@@ -30,4 +27,20 @@ pub fn parse(file: File, text: Str, columns: [Str]) -> List<Row> {
   }
 
   rows
+}
+
+// Whether the first row names just these columns, whatever is in the rows below it.
+pub fn has_header(text: Str, columns: [Str]) -> Bool {
+  lines = text.trim_prefix("\u{feff}").lines()
+  header = lines.first_where(line => not line.is_empty()) else return false
+  reader = reader_for(header, columns) catch csv.ParseError(_) { return false }
+  reader is not none
+}
+
+// Returns none if the first row doesn't name just these columns.
+fn reader_for(text: Str, columns: [Str]) -> csv.Reader? {
+  var reader = csv.named_reader(text, csv.guess_separator(text))
+  reader.rename_columns(name => name_key(name))
+  is_match = reader.names.size == columns.size and columns.all(column => reader.names.has(column))
+  if is_match { reader } else { none }
 }

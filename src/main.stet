@@ -5,7 +5,9 @@ import printf
 import system
 import ./gap_report
 import ./kitchen { Kitchen }
+import ./menu_file
 import ./plan_report
+import ./rotation { Rotation }
 import ./search
 import ./source { File, Mistake }
 import ./trace_report
@@ -17,13 +19,15 @@ type Command =
   | trace(folder: cli.File, recipes: List<Text>)  // show where allergens come from
 
 data PlanOptions {
-  seed: Int = 1,  // another number gives another rotation
+  seed: Int = 1,    // another number gives another rotation
+  save: cli.File?,  // also write the menu to FILE, as CSV
 }
 
 Command is cli.Cli
-PlanOptions is cli.Cli
+PlanOptions is cli.Cli { save as "--save FILE" }
 
 data NoSuchRecipe { name: Text }
+data NotAMenu { name: Text }
 
 fn read_file(folder: Path, file: File) -> Text { io.read_text("{folder}/{file.file_name}") }
 
@@ -36,14 +40,29 @@ fn read_kitchen(folder: Path) -> Kitchen {
   })
 }
 
+// A slip on the command line mustn't cost the cook another file, such as prices.csv.
+fn save_menu(file: cli.File, menu: Rotation) {
+  text = menu_file.text_of(menu)
+  io.update(file.path(), existing => {
+    if existing is some(contents) and not menu_file.is_menu(contents) {
+      fail NotAMenu { name: file.text() }
+    }
+
+    copy text.bytes
+  })
+}
+
 // Names come from suppliers' files, so they mustn't be able to move the cursor and hide a warning.
 fn print_lines(lines: [Text]) {
   for line in lines { Console.print(printf.replace_control_chars(line)) }
 }
 
 // Returns the exit code, which is 1 if the rotation has gaps.
-fn plan_menu(known: Kitchen, seed: Int) -> u8 {
-  menu = search.plan(known, seed)
+fn plan_menu(known: Kitchen, options: PlanOptions) -> u8 {
+  menu = search.plan(known, options.seed)
+
+  // This comes before any printing, so that a failed save gives no answer.
+  if options.save is some(file) { save_menu(file, menu) }
   print_lines(plan_report.lines(menu) + gap_report.lines(menu))
   print_unused(known)
   if menu.gaps().is_empty() { 0 } else { 1 }
@@ -74,7 +93,7 @@ fn print_unused(known: Kitchen) {
 
 fn run(command: Command) -> u8 {
   match command {
-    :plan(folder, options) => plan_menu(read_kitchen(folder.path()), options.seed)
+    :plan(folder, options) => plan_menu(read_kitchen(folder.path()), options)
     :trace(folder, names) => {
       trace_recipes(read_kitchen(folder.path()), names)
       0
@@ -88,6 +107,7 @@ fn main() -> u8 {
     message = match failure {
       Mistake(mistake) => mistake.describe()
       NoSuchRecipe(missing) => "there's no recipe called \"{missing.name}\""
+      NotAMenu(other) => "{other.name} doesn't have a menu's header, so it wasn't written over"
       io.Error(error) => "{error}"
     }
 

@@ -407,3 +407,118 @@ test "every allergen in an ingredient's own row shows in the trace of each dish 
     }
   })
 }
+
+// Chilli needs the stove, and flan and cod bake need the oven, which is off on Tuesday.
+fn flan_kitchen(budget: Str = "50.00", flour_may_contain: Str = "") -> kitchen.Files {
+  kitchen.Files {
+    kitchen: "[rotation]\nweeks: 1\nmeals: lunch\nbudget: {budget}\n\n"
+      + "[allergens]\n- gluten\n- peanut\n\n"
+      + "[Monday]\noven: 90 min\nstove: 90 min\n\n"
+      + "[Tuesday]\noven: 0 min\nstove: 90 min\n\n"
+      + "[group Main hall]\ndiners: 20\navoids: nothing\n\n"
+      + "[group Nut-free]\ndiners: 2\navoids: peanut\n",
+    recipes: "[Chilli]\nmakes: 10 portions\nmeals: lunch\nstove: 30 min\n- 1000 g Beans\n\n"
+      + "[Flan]\nmakes: 10 portions\nmeals: lunch\noven: 30 min\n- 1000 g Pastry\n\n"
+      + "[Cod bake]\nmakes: 10 portions\nmeals: lunch\noven: 20 min\n- 1000 g Cod\n\n"
+      + "[Pastry]\nmakes: 2000 g\n- 2000 g Flour\n",
+    prices: "ingredient,supplier,pack,price\n"
+      + "Beans,Mill,1 kg,2.00\nFlour,Mill,1 kg,3.00\nCod,Mill,1 kg,10.00\n",
+    declarations: "ingredient,supplier,contains,may contain\n"
+      + "Beans,Mill,none,\nFlour,Mill,gluten,{flour_may_contain}\nCod,Mill,none,\n",
+  }
+}
+
+const menu_header = "week,day,meal,group,dish\n"
+
+const flan_menu = """
+  week,day,meal,group,dish
+  1,Monday,lunch,Main hall,Flan
+  1,Monday,lunch,Nut-free,Flan
+  1,Tuesday,lunch,Main hall,Chilli
+  1,Tuesday,lunch,Nut-free,Chilli
+
+  """
+
+const flan_plan = """
+  Week 1, Monday: cost 6.60, oven 90 of 90 min, stove 0 of 90 min
+    lunch  Flan  22 portions  6.60  for Main hall, Nut-free
+
+  Week 1, Tuesday: cost 4.40, oven 0 of 0 min, stove 90 of 90 min
+    lunch  Chilli  22 portions  4.40  for Main hall, Nut-free
+
+  Week 1  11.00
+  Total   11.00
+  Budget  50.00
+  Left    39.00
+
+  Group      Meals  Gaps  Dishes  Closest repeat
+  Main hall      2     0       2  none
+  Nut-free       2     0       2  none
+
+  """
+
+test "a plan is saved with a row for each group's meal" with scenarios {
+  with_files(flan_kitchen(), () => {
+    expect run_command("plan k --save menu.csv") == CommandResult { stdout: flan_plan }
+    expect scenarios.read_file("menu.csv") == flan_menu
+  })
+}
+
+test "a gap is saved as a blank dish" with scenarios {
+  with_files(pie_kitchen("4.99"), () => {
+    expect run_command("plan k --save menu.csv").exit_code == 1
+    expect scenarios.read_file("menu.csv")
+      == menu_header
+        + "1,Monday,lunch,Main hall,\n1,Monday,lunch,Coeliac,\n"
+        + "1,Tuesday,lunch,Main hall,\n1,Tuesday,lunch,Coeliac,Risotto\n"
+  })
+}
+
+test "a file that isn't a menu is never saved over" with scenarios {
+  files = flan_kitchen()
+  (name, text) = each(
+    ("k/prices.csv", files.prices),
+    ("k/kitchen.txt", files.kitchen),
+    ("empty.csv", ""),
+    ("fewer.csv", "week,day,meal,group\n"),
+    ("more.csv", "week,day,meal,group,dish,notes\n"),
+    ("titled.csv", "Spring term\n{flan_menu}"),
+    ("quote.csv", "\"{flan_menu}"),
+  )
+  with_files(files, () => {
+    write_file(name, text)
+    expect run_command("plan k --save {name}")
+      == refused("{name} doesn't have a menu's header, so it wasn't written over")
+    expect scenarios.read_file(name) == text
+  })
+}
+
+test "a file with a menu's header is saved over, whatever its rows are" with scenarios {
+  earlier = each(
+    concat(["\u{feff}\r\nGroup; DISH ;week;day;meal\r\n"]),
+    concat([menu_header, "9,Sunday,tea,Staff,\"Scones"]),
+    concat([menu_header, "1,Monday,lunch,Main hall,Cr", [0xe8], "me\n"]),
+  )
+  with_files(flan_kitchen(), () => {
+    write_file("menu.csv", earlier)
+    expect run_command("plan k --save menu.csv").exit_code == 0
+    expect scenarios.read_file("menu.csv") == flan_menu
+  })
+}
+
+test "a save that fails prints no plan, and leaves the file as it was" with scenarios {
+  with_files(flan_kitchen(), () => {
+    write_file("menu.csv", menu_header)
+    scenarios.main_host().edit_disk(disk => { disk.free_bytes = 0 })
+    outcome = run_command("plan k --save {each("menu.csv", "missing/menu.csv", "k")}")
+    expect outcome.exit_code == 2 and outcome.stdout == "" and outcome.stderr.starts_with("menu: ")
+    expect scenarios.read_file("menu.csv") == menu_header
+  })
+}
+
+test "a crash or a failing disk leaves the old menu or the new one" with scenarios {
+  with_files(flan_kitchen(), () => {
+    write_file("menu.csv", menu_header)
+    scenarios.check_all_or_nothing("plan k --save menu.csv")
+  })
+}
