@@ -29,7 +29,7 @@ PlanOptions is cli.Cli { save as "--save FILE" }
 data NoSuchRecipe { name: Text }
 data NotAMenu { name: Text }
 
-fn read_file(folder: Path, file: File) -> Text { io.read_text("{folder}/{file.file_name}") }
+fn read_file(folder: Path, file: File) -> Text { io.read_text("{folder}/{file.file_name()}") }
 
 fn read_kitchen(folder: Path) -> Kitchen {
   kitchen.load(kitchen.Files {

@@ -1,7 +1,10 @@
 // The CSV file that a menu is saved in, with a row for each group's meal.
 import csv
-import ./csv_rows
-import ./rotation { Rotation }
+import ./csv_rows { Row }
+import ./kitchen { Kitchen }
+import ./rotation { Cell, Rotation }
+import ./saved_menu { SavedMenu }
+import ./source { name_key }
 
 const columns = ["week", "day", "meal", "group", "dish"]
 
@@ -25,3 +28,56 @@ pub fn text_of(menu: Rotation) -> Text {
 
 // Only the header counts, since an old menu's rows may no longer suit the kitchen.
 pub fn is_menu(contents: [u8]) -> Bool { csv_rows.has_header(contents.utf8_lossy(), columns) }
+
+// A row that's left out is the same as one with a blank dish.
+pub fn parse(file_name: Str, text: Str, kitchen: Kitchen) -> SavedMenu {
+  settings = kitchen.setup
+  days = names_of("days", settings.workdays.map(day => copy day.weekday.title))
+  meals = names_of("meals", settings.meals)
+  groups = names_of("groups", settings.groups.map(group => group.name))
+  recipes = names_of("recipes", kitchen.book.recipes.map(recipe => recipe.name))
+
+  var saved = SavedMenu.blank(kitchen), lines = Map<Cell, Int>()
+  for row in csv_rows.parse(:menu(file_name), text, columns) {
+    [week, day, meal, group, dish] = row.cells else panic("a row has a cell for each column")
+    cell = Cell {
+      day: read_week(row, week, settings.weeks) * settings.workdays.size + days.position(row, day),
+      meal: meals.position(row, meal),
+      group: groups.position(row, group),
+    }
+
+    if lines.get(cell) is some(first) {
+      fail row.place.mistake("this group's meal already has a row, on line {first}")
+    }
+
+    lines[cell] = row.place.line else panic("a row starts on a line")
+    if dish.is_empty() { continue }
+    match recipes.find(dish) {
+      some(recipe) => saved.add_recipe(cell, recipe)
+      none => saved.add_unknown(cell, dish)
+    }
+  }
+
+  saved
+}
+
+// Returns the week counting from 0.
+fn read_week(row: Row, text: Str, weeks: Int) -> Size {
+  if text.to_int() is some(number) and 1 <= number <= weeks { return number - 1 }
+  fail row.place.mistake("\"{text}\" isn't a week from 1 to {weeks}")
+}
+
+// The positions of the kitchen's names of one kind, by their keys.
+data Names { kind: Text, positions: Map<Text, Size> }
+
+fn names_of(kind: Str, names: [Text]) -> Names {
+  var positions = Map<Text, Size>()
+  for position, name in names { positions[name_key(name)] = position }
+  Names { kind, positions }
+}
+
+fn Names.find(self, name: Str) -> Size? { @positions.get(name_key(name)) }
+
+fn Names.position(self, row: Row, name: Str) -> Size {
+  @find(name) else fail row.place.mistake("\"{name}\" isn't one of the {@kind} in kitchen.txt")
+}

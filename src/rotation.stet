@@ -68,7 +68,7 @@ spec fn has_true_totals(kitchen: Kitchen, day: Day) -> Bool {
     and day.used.stove == tally.day_uses(kitchen, day.meals, :stove)
 }
 
-spec fn is_for_meal(kitchen: Kitchen, dish: Size, meal: Int) -> Bool {
+pub spec fn is_for_meal(kitchen: Kitchen, dish: Size, meal: Int) -> Bool {
   dish < kitchen.dishes.size
     and kitchen.book.recipes.get(kitchen.dishes[dish].recipe) is some(recipe)
     and any listed in recipe.meals { listed == meal }

@@ -1,11 +1,17 @@
 // What the readers of the kitchen's files share: places, mistakes and names.
 import unicode
 
-pub table File | file_name: Str {
-  kitchen      | "kitchen.txt"
-  recipes      | "recipes.txt"
-  prices       | "prices.csv"
-  declarations | "declarations.csv"
+// A menu's file has whatever name the cook gave it.
+pub type File = kitchen | recipes | prices | declarations | menu(Text)
+
+pub fn File.file_name(self) -> Str {
+  match self {
+    :kitchen => "kitchen.txt"
+    :recipes => "recipes.txt"
+    :prices => "prices.csv"
+    :declarations => "declarations.csv"
+    :menu(name) => name
+  }
 }
 
 // A mistake that has no line is about the whole file.
@@ -16,8 +22,8 @@ pub data Mistake { place: Place, message: Text }
 pub fn Place.mistake(self, message: Str) -> Mistake { Mistake { place: self, message } }
 
 pub fn Mistake.describe(self) -> Text {
-  line = @place.line else return "{@place.file.file_name}: {@message}"
-  "{@place.file.file_name}, line {line}: {@message}"
+  line = @place.line else return "{@place.file.file_name()}: {@message}"
+  "{@place.file.file_name()}, line {line}: {@message}"
 }
 
 // Two names mean the same thing if their keys are equal, which ignores capitals and spacing.

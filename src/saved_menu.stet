@@ -1,0 +1,47 @@
+// A menu as the cook has written it down. Unlike a Rotation, it may be unsafe or over its limits.
+import ./kitchen { Kitchen }
+import ./rotation { Cell, Meal, is_for_meal }
+
+pub type SavedMenu {
+  pub readonly kitchen: read Kitchen,
+  pub readonly days: List<List<Meal>>,
+  misfits: Map<Cell, Text>,  // names that aren't dishes for their meal, which `days` leaves out
+}
+  claim @days.size == @kitchen.setup.weeks * @kitchen.setup.workdays.size
+  claim every day in @days {
+    day.size == @kitchen.setup.meals.size
+      and every meal in day { meal.size == @kitchen.setup.groups.size }
+  }
+
+  claim every day in @days {
+    every index, meal in day {
+      every served in meal {
+        if served is some(dish) { is_for_meal(@kitchen, dish, index) }
+      }
+    }
+  }
+
+pub fn SavedMenu.blank(kitchen: Kitchen) -> SavedMenu {
+  settings = kitchen.setup
+  meal: Meal = List.filled(settings.groups.size, none)
+  day = List.filled(settings.meals.size, meal)
+  days = List.filled(settings.weeks * settings.workdays.size, day)
+  SavedMenu { kitchen, days, misfits: Map() }
+}
+
+pub fn SavedMenu.dish_at(self, cell: Cell) -> Size? { @days[cell.day][cell.meal][cell.group] }
+
+pub fn SavedMenu.misfit_at(self, cell: Cell) -> Text? { @misfits.get(cell) }
+
+// Fills in a blank cell.
+pub fn SavedMenu.add_recipe(edit self, cell: Cell, recipe: Size) {
+  found = @kitchen.dishes.find_where(dish => dish.recipe == recipe)
+  if found is some(dish) and @kitchen.is_for_meal(dish, cell.meal) {
+    @days[cell.day][cell.meal][cell.group] = dish
+  } else {
+    @misfits[cell] = @kitchen.book.recipes[recipe].name
+  }
+}
+
+// Fills in a blank cell with a name that's no recipe.
+pub fn SavedMenu.add_unknown(edit self, cell: Cell, name: Str) { @misfits[cell] = name }
