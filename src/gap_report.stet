@@ -32,7 +32,8 @@ fn explain(menu: Rotation, meal: Size, group: Size, gaps: [Cell]) -> List<Text> 
 
   var report = List<Text>()
   for gap in gaps {
-    report.push("  {day_name(menu.days[gap.day])}: no safe dish fits beside the rest of the menu.")
+    day = day_name(menu.kitchen.setup, gap.day)
+    report.push("  {day}: no safe dish fits beside the rest of the menu.")
     for resource in Resource.all {
       if shortage(menu, gap, safe, resource) is some(words) { report.push("    {words}") }
     }
@@ -81,19 +82,27 @@ fn amount(resource: Resource, count: Int) -> Text {
   }
 }
 
-// A line for each ingredient that keeps one of the meal's dishes from the group.
+// The trails that keep each of the meal's unsafe dishes from the group.
 fn unsafe_trails(kitchen: Kitchen, meal: Size, group: Size) -> List<Text> {
-  avoids = kitchen.setup.groups[group].avoids
   var report = List<Text>()
   for index, dish in kitchen.dishes {
     if not kitchen.is_for_meal(index, meal) or kitchen.is_safe(dish.recipe, group) { continue }
-    for trail in trails.find(kitchen.book, dish.recipe) {
-      ingredient = kitchen.book.ingredients[trail.ingredient]
-      if not safety.rules_out(ingredient, avoids) { continue }
-      words = trace_report.warning(ingredient, allergen => avoids.has(allergen))
-        else panic("an ingredient is ruled out for being undeclared, or for an avoided allergen")
-      report.push("    {words}: {trail.describe(kitchen.book)}")
-    }
+    for trail in why_unsafe(kitchen, index, group) { report.push("    {trail}") }
+  }
+
+  report
+}
+
+// A line for each ingredient that keeps the dish from the group.
+pub fn why_unsafe(kitchen: Kitchen, dish: Size, group: Size) -> List<Text> {
+  avoids = kitchen.setup.groups[group].avoids
+  var report = List<Text>()
+  for trail in trails.find(kitchen.book, kitchen.dishes[dish].recipe) {
+    ingredient = kitchen.book.ingredients[trail.ingredient]
+    if not safety.rules_out(ingredient, avoids) { continue }
+    words = trace_report.warning(ingredient, allergen => avoids.has(allergen))
+      else panic("an ingredient is ruled out for being undeclared, or for an avoided allergen")
+    report.push("{words}: {trail.describe(kitchen.book)}")
   }
 
   report

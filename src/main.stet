@@ -3,11 +3,14 @@ import cli
 import io
 import printf
 import system
+import ./audit
+import ./check_report
 import ./gap_report
 import ./kitchen { Kitchen }
 import ./menu_file
 import ./plan_report
 import ./rotation { Rotation }
+import ./saved_menu { SavedMenu }
 import ./search
 import ./source { File, Mistake }
 import ./trace_report
@@ -16,6 +19,7 @@ import ./trace_report
 // FOLDER holds kitchen.txt, recipes.txt, prices.csv and declarations.csv.
 type Command =
   | plan(folder: cli.File, PlanOptions)           // print a rotation with its costs
+  | check(folder: cli.File, file: cli.File)       // list the problems in a saved menu
   | trace(folder: cli.File, recipes: List<Text>)  // show where allergens come from
 
 data PlanOptions {
@@ -38,6 +42,10 @@ fn read_kitchen(folder: Path) -> Kitchen {
     prices: read_file(folder, :prices),
     declarations: read_file(folder, :declarations),
   })
+}
+
+fn read_menu(file: cli.File, known: Kitchen) -> SavedMenu {
+  menu_file.parse(file.text(), io.read_text(file.path()), known)
 }
 
 // A slip on the command line mustn't cost the cook another file, such as prices.csv.
@@ -68,6 +76,14 @@ fn plan_menu(known: Kitchen, options: PlanOptions) -> u8 {
   if menu.gaps().is_empty() { 0 } else { 1 }
 }
 
+// Returns the exit code, which is 1 if the menu has problems.
+fn check_menu(known: Kitchen, file: cli.File) -> u8 {
+  verdict = audit.judge(read_menu(file, known))
+  print_lines(check_report.lines(known, verdict))
+  print_unused(known)
+  if verdict.problems.is_empty() { 0 } else { 1 }
+}
+
 // With no names, this traces every dish.
 fn trace_recipes(known: Kitchen, names: [Text]) {
   chosen = if names.is_empty() {
@@ -94,6 +110,7 @@ fn print_unused(known: Kitchen) {
 fn run(command: Command) -> u8 {
   match command {
     :plan(folder, options) => plan_menu(read_kitchen(folder.path()), options)
+    :check(folder, file) => check_menu(read_kitchen(folder.path()), file)
     :trace(folder, names) => {
       trace_recipes(read_kitchen(folder.path()), names)
       0

@@ -2,6 +2,7 @@
 import server/scenarios { CommandResult, run_command, write_file }
 import ./kitchen
 import ./model { Model }
+import ./model_menus
 import ./model_printout
 import ./samples
 import ./world_files { files_of }
@@ -520,5 +521,100 @@ test "a crash or a failing disk leaves the old menu or the new one" with scenari
   with_files(flan_kitchen(), () => {
     write_file("menu.csv", menu_header)
     scenarios.check_all_or_nothing("plan k --save menu.csv")
+  })
+}
+
+test "a menu that was just saved passes the check" with scenarios {
+  with_files(flan_kitchen(), () => {
+    expect run_command("plan k --save menu.csv").exit_code == 0
+    expect run_command("check k menu.csv")
+      == CommandResult { stdout: "Problems: 0. Cost 11.00 of 50.00.\n" }
+  })
+}
+
+test "a check lists every problem, day by day" with scenarios {
+  files = flan_kitchen("10.00", flour_may_contain: "peanut")
+  settings = files.kitchen
+      .replace("oven: 90 min", "oven: 60 min")
+      .replace("oven: 0 min\nstove: 90", "oven: 0 min\nstove: 30")
+    + "\n[group Coeliac]\ndiners: 3\navoids: gluten\n"
+  menu = """
+    group;dish;week;day;meal
+    main HALL;chilli;1;tuesday;lunch
+    Coeliac;Pastry;1;Tuesday;lunch
+    Coeliac;Stew;1;Monday;lunch
+    Nut-free;FLAN;1;Monday;lunch
+    Main hall;Flan;1;Monday;lunch
+
+    """
+  expected = """
+    Week 1, Monday, lunch, Nut-free: Flan is not safe
+      may contain peanut: Flan > Pastry > Flour (Mill)
+    Week 1, Monday, lunch, Coeliac: Stew is not a dish for this meal
+    Week 1, Monday: oven 90 of 60 min
+    Week 1, Tuesday, lunch, Nut-free: no dish
+    Week 1, Tuesday, lunch, Coeliac: Pastry is not a dish for this meal
+    Week 1, Tuesday: stove 60 of 30 min
+    Over budget by 0.60
+    Problems: 7. Cost 10.60 of 10.00.
+
+    """
+  with_files(kitchen.Files { ..files, kitchen: settings }, () => {
+    write_file("menu.csv", menu)
+    expect run_command("check k menu.csv") == CommandResult { exit_code: 1, stdout: expected }
+  })
+}
+
+test "a checked menu can spend the budget to the last cent" with scenarios {
+  (budget, exit_code, stdout) = each(
+    ("11.00", u8(0), "Problems: 0. Cost 11.00 of 11.00.\n"),
+    ("10.99", u8(1), "Over budget by 0.01\nProblems: 1. Cost 11.00 of 10.99.\n"),
+  )
+  with_files(flan_kitchen(budget), () => {
+    write_file("menu.csv", flan_menu)
+    expect run_command("check k menu.csv") == CommandResult { exit_code, stdout }
+  })
+}
+
+test "a check adds up a day's time exactly, even past the range of an Int" with scenarios {
+  files = flan_kitchen()
+  slowest = kitchen.Files {
+    ..files,
+    kitchen: files.kitchen.replace("lunch", "a, b, c").replace("diners: 20", "diners: 900000"),
+    recipes: "[Flan]\nmakes: 1 portion\nmeals: a, b, c\n- 4 kg Pastry\n"
+      + "[Pastry]\nmakes: 0.001 g\noven: 1000000\n- 0.001 g Flour\n",
+  }
+
+  rows = ["a", "b", "c"].map(meal => "1,Monday,{meal},Main hall,Flan\n").join("")
+  with_files(slowest, () => {
+    write_file("menu.csv", menu_header + rows)
+    expect run_command("check k menu.csv").stdout
+      .contains("\nWeek 1, Monday: oven 10800000000000000000 of 90 min\n")
+  })
+}
+
+test "a mistake in a menu, or a missing one, gives no answer" with scenarios {
+  with_files(flan_kitchen(), () => {
+    expect run_command("check k menu.csv") == refused(`"menu.csv": no such file or folder`)
+    write_file(
+      "menu.csv",
+      "{menu_header}1,Monday,lunch,Main hall,Flan\n1,Monday,lunch,Nutfree,Flan\n",
+    )
+    expect run_command("check k menu.csv")
+      == refused(`menu.csv, line 3: "Nutfree" isn't one of the groups in kitchen.txt`)
+  })
+}
+
+test "a check prints just the model's problems, and passes just a sound menu" (seed: u32)
+    with scenarios {
+  model = Model(varied_world(seed))
+  files = files_of(model.world, seed)
+  saved = model_menus.earlier_menu(model.world, seed)
+  with_files(files, () => {
+    write_file("menu.csv", model_menus.menu_text(model.world, saved, seed))
+    outcome = run_command("check k menu.csv")
+    expect unpadded_lines(outcome.stdout)
+      == model_menus.check_lines(model, saved) + model_printout.unused_lines(model.world, files)
+    expect outcome.exit_code == (if model_menus.is_sound(model, saved) { 0 } else { 1 })
   })
 }

@@ -4,6 +4,7 @@ import big { Integer }
 import ./costing { Resource }
 import ./gap_report
 import ./kitchen
+import ./rotation { Rotation }
 import ./search
 import ./world_files { files_of }
 import ./worlds { Food, Group, Word, World, small_world, varied_world }
@@ -176,15 +177,17 @@ fn Model.cheapest(self, day: Size) -> Map<Missed, Int> {
 // The number in a name such as R2 or G0.
 pub fn number_in(name: Str) -> Size { name[1..].to_int() else panic("the names are numbered") }
 
+pub fn plans_of(menu: Rotation) -> List<DayPlan> {
+  menu.days.map(day => day.meals.flatten()
+    .map(served => { served.map(dish => number_in(menu.kitchen.dish_name(dish))) }))
+}
+
 data Outcome { plans: List<DayPlan>, spent: Int, explanation: List<Text> }
 
 fn run_planner(world: World, seed: Int, rounds_per_meal: Int) -> Outcome {
   known = kitchen.load(files_of(world, seed))
   menu = search.plan(known, 1, rounds_per_meal)
-  plans = menu.days.map(
-    day => day.meals.flatten().map(served => served.map(dish => number_in(known.dish_name(dish))))
-  )
-  Outcome { plans, spent: menu.spent, explanation: gap_report.lines(menu) }
+  Outcome { plans: plans_of(menu), spent: menu.spent, explanation: gap_report.lines(menu) }
 }
 
 test "a dish's cost and time are exact, in any units and for any number of portions" (seed: u32) {

@@ -35,13 +35,13 @@ pub fn plan_lines(model: Model, plans: [DayPlan]) -> List<Text> {
     + undeclared_lines(world)
 }
 
-fn money(cents: Int) -> Text { decimal_text(cents, 2) }
+pub fn money(cents: Int) -> Text { decimal_text(cents, 2) }
 
 fn counted(count: Int, noun: Str) -> Text {
   if count == 1 { "1 {noun}" } else { "{count} {noun}s" }
 }
 
-fn day_name(world: World, day: Size) -> Text {
+pub fn day_name(world: World, day: Size) -> Text {
   "Week {world.week_of(day) + 1}, {weekday_names[world.workday(day).weekday]}"
 }
 
@@ -140,7 +140,7 @@ fn undeclared_lines(world: World) -> List<Text> {
 }
 
 // A line for each place where an undeclared food goes in, or one with any of these allergens.
-fn trail_lines(world: World, recipe: Size, words: [Word]) -> List<Text> {
+pub fn trail_lines(world: World, recipe: Size, words: [Word]) -> List<Text> {
   var lines = List<Text>(), places = Set<(Size?, Size)>()
   for way in every_way(world, recipe).sorted_by(way => way.recipes.size) {
     if not places.add((way.recipes.last(), way.food)) { continue }

@@ -2,8 +2,8 @@
 import unicode
 import ./costing { Portions }
 import ./kitchen { Kitchen }
-import ./rotation { Day, Meal, Rotation }
-import ./setup { Money }
+import ./rotation { Cell, Meal, Rotation }
+import ./setup { Setup }
 import ./trails
 import ./variety
 
@@ -11,9 +11,19 @@ pub fn lines(menu: Rotation) -> List<Text> {
   schedule(menu) + totals(menu) + [""] + variety_table(menu) + undeclared_note(menu.kitchen)
 }
 
-pub fn day_name(day: Day) -> Text { "Week {day.week + 1}, {day.workday.weekday.title}" }
+pub fn day_name(settings: Setup, day: Size) -> Text {
+  "Week {day / settings.workdays.size + 1}, {settings.workday(day).weekday.title}"
+}
 
-pub fn money(cents: Int) -> Text { Money.units(cents).text() }
+pub fn cell_name(settings: Setup, cell: Cell) -> Text {
+  "{day_name(settings, cell.day)}, {settings.meals[cell.meal]}, {settings.groups[cell.group].name}"
+}
+
+pub fn money(cents: i128) -> Text {
+  require cents >= 0
+
+  "{cents / 100}.{Int(cents % 100).zero_pad(2)}"
+}
 
 fn table_lines(rows: [List<Text>], alignments: [unicode.Align]) -> List<Text> {
   unicode.format_table(rows, alignments).lines().map(line => copy line)
@@ -21,10 +31,11 @@ fn table_lines(rows: [List<Text>], alignments: [unicode.Align]) -> List<Text> {
 
 fn schedule(menu: Rotation) -> List<Text> {
   var report = List<Text>()
-  for day in menu.days {
+  for at, day in menu.days {
+    name = day_name(menu.kitchen.setup, at)
     oven = "oven {day.used.oven} of {day.workday.oven} min"
     stove = "stove {day.used.stove} of {day.workday.stove} min"
-    report.push("{day_name(day)}: cost {money(day.used.money)}, {oven}, {stove}")
+    report.push("{name}: cost {money(day.used.money)}, {oven}, {stove}")
 
     var rows = List<List<Text>>()
     for index, meal in day.meals { rows.append(meal_rows(menu.kitchen, index, meal)) }

@@ -40,6 +40,9 @@ pub data Setup {
   allergens: AllergenList,
 }
 
+// Days count on from week to week, and leave out those when the kitchen is closed.
+pub fn Setup.workday(self, day: Size) -> Workday { @workdays[day % @workdays.size] }
+
 const whole_file = Place { file: :kitchen }
 
 pub fn parse(text: Str) -> Setup {

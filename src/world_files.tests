@@ -44,7 +44,7 @@ fn amount_text(amount: Amount, edit rng: Rng) -> Text {
 }
 
 // Capitals and spacing make no difference to a name.
-fn retyped(name: Str, edit rng: Rng) -> Text {
+pub fn retyped(name: Str, edit rng: Rng) -> Text {
   match rng.below(4) {
     0 => name.upper_ascii()
     1 => " {name.replace(" ", "  ")} "
@@ -62,9 +62,9 @@ fn words_text(words: [Word], edit rng: Rng) -> Text {
 }
 
 // The columns come in any order, and so do the rows.
-fn csv_text(header: List<Text>, take rows: List<List<Text>>, edit rng: Rng) -> Text {
+pub fn csv_text(header: List<Text>, take rows: List<List<Text>>, edit rng: Rng) -> Text {
   separator = [",", ";", "\t"][rng.below(3)]
-  var columns = [0, 1, 2, 3], text = ""
+  var columns = List.filled_by(header.size, at => at), text = ""
   rng.shuffle(edit columns)
   rng.shuffle(edit rows)
   for row in [header] + rows {

@@ -1,0 +1,120 @@
+// Saved menus for the random kitchens, and what the slow model says should be printed about them.
+// In a saved menu, a number past the last recipe stands for a name that's no recipe.
+import random
+import ./kitchen
+import ./model { DayPlan, Model, Needs, plans_of }
+import ./model_printout { day_name, money, trail_lines }
+import ./search
+import ./world_files { csv_text, files_of, retyped, weekday_names }
+import ./worlds { World }
+
+// A menu that was planned under other limits, and perhaps edited since.
+pub fn earlier_menu(world: World, seed: Int) -> List<DayPlan> {
+  var rng = random.new(seed), earlier = copy world
+  if rng.chance(0.5) { earlier.budget *= 3 }
+  if rng.chance(0.3) {
+    for edit day in earlier.workdays { day.minutes = [500, 500] }
+  }
+
+  known = kitchen.load(files_of(earlier, seed))
+  edits = [0.0, 0.0, 0.1, 0.5][rng.below(4)]
+  plans_of(search.plan(known, seed, 5)).map(plan => plan.map(served => {
+    if not rng.chance(edits) { return served }
+    if rng.chance(0.3) { none } else { rng.below(world.recipes.size + 1) }
+  }))
+}
+
+// A gap is written as a blank, or left out.
+pub fn menu_text(world: World, saved: [DayPlan], seed: Int) -> Text {
+  var rng = random.new(seed), rows = List<List<Text>>()
+  for day, plan in saved {
+    for at, served in plan {
+      if served is none and rng.chance(0.5) { continue }
+      rows.push([
+        "{world.week_of(day) + 1}",
+        retyped(weekday_names[world.workday(day).weekday], edit rng),
+        retyped("m{at / world.groups.size}", edit rng),
+        retyped("g{at % world.groups.size}", edit rng),
+        served.map(dish => if dish < world.recipes.size { "r{dish}" } else { "R{dish}" }) else "",
+      ])
+    }
+  }
+
+  csv_text(["week", "day", "meal", "group", "dish"], rows, edit rng)
+}
+
+fn row_name(world: World, day: Size, at: Size) -> Text {
+  "{day_name(world, day)}, m{at / world.groups.size}, G{at % world.groups.size}"
+}
+
+fn is_for_meal(world: World, dish: Size, at: Size) -> Bool {
+  dish < world.recipes.size and world.recipes[dish].meals.has(at / world.groups.size)
+}
+
+// Unsafe dishes count, and those that aren't for their meal don't.
+fn saved_needs(model: Model, plan: DayPlan) -> Needs {
+  groups = model.world.groups
+  var portions = Map<(Size, Size), Int>(), total = [0, 0, 0]
+  for at, served in plan {
+    if served is some(dish) and is_for_meal(model.world, dish, at) {
+      portions.get_or_insert((at / groups.size, dish), 0) += groups[at % groups.size].diners
+    }
+  }
+
+  for (_, dish), count in portions {
+    for kind in 0..3 { total[kind] += model.needs[dish][count][kind] }
+  }
+
+  total
+}
+
+fn row_problem(model: Model, day: Size, at: Size, served: Size?) -> List<Text> {
+  world = model.world
+  (name, group) = (row_name(world, day, at), at % world.groups.size)
+  dish = served else return ["{name}: no dish"]
+  if not is_for_meal(world, dish, at) { return ["{name}: R{dish} is not a dish for this meal"] }
+  if not model.harmed[dish][group] { return [] }
+  ["{name}: R{dish} is not safe"] + trail_lines(world, dish, world.groups[group].avoids)
+}
+
+// All that `check` prints before "Not used".
+pub fn check_lines(model: Model, saved: [DayPlan]) -> List<Text> {
+  world = model.world
+  var problems = List<List<Text>>(), cents = 0
+  for day, plan in saved {
+    for at, served in plan { problems.push(row_problem(model, day, at, served)) }
+    needs = saved_needs(model, plan)
+    cents += needs[0]
+    for kind, label in ["oven", "stove"] {
+      (used, limit) = (needs[1 + kind], world.workday(day).minutes[kind])
+      if used > limit {
+        problems.push(["{day_name(world, day)}: {label} {used} of {limit} min"])
+      }
+    }
+  }
+
+  if cents > world.budget {
+    problems.push(["Over budget by {money(cents - world.budget)}"])
+  }
+
+  count = problems.count(lines => not lines.is_empty())
+  problems.flatten() + ["Problems: {count}. Cost {money(cents)} of {money(world.budget)}."]
+}
+
+// Whether everyone is fed, by the same rules that judge a plan.
+pub fn is_sound(model: Model, saved: [DayPlan]) -> Bool {
+  saved.flatten().all(served => served is some(dish) and dish < model.world.recipes.size)
+    and model.cost_if_allowed(saved) is not none
+}
+
+// If the menus all passed, or all failed alike, the tests that use them would show little.
+test "the earlier menus include sound ones, and every kind of problem" {
+  reports = List.filled_by(150, seed => {
+    world = worlds.varied_world(seed)
+    check_lines(Model(world), earlier_menu(world, seed)).join("\n")
+  })
+
+  for words in ["Problems: 0", "no dish", "not safe", "not a dish", ": oven", ": stove", "Over"] {
+    expect reports.count(text => text.contains(words)) >= 5
+  }
+}
