@@ -39,7 +39,7 @@ fn dish_problems(saved: SavedMenu, day: Size) -> List<Problem> {
   problems
 }
 
-pub fn dish_problem(saved: SavedMenu, cell: Cell) -> Problem? {
+fn dish_problem(saved: SavedMenu, cell: Cell) -> Problem? {
   if saved.dish_at(cell) is some(dish) {
     is_safe = saved.kitchen.is_safe(saved.kitchen.dishes[dish].recipe, cell.group)
     return if is_safe { none } else { :unsafe(cell, dish) }

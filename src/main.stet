@@ -4,6 +4,7 @@ import io
 import printf
 import system
 import ./audit
+import ./change_report
 import ./check_report
 import ./gap_report
 import ./kitchen { Kitchen }
@@ -24,11 +25,12 @@ type Command =
 
 data PlanOptions {
   seed: Int = 1,    // another number gives another rotation
+  keep: cli.File?,  // change as few rows as possible of the menu in FILE
   save: cli.File?,  // also write the menu to FILE, as CSV
 }
 
 Command is cli.Cli
-PlanOptions is cli.Cli { save as "--save FILE" }
+PlanOptions is cli.Cli { keep as "--keep FILE", save as "--save FILE" }
 
 data NoSuchRecipe { name: Text }
 data NotAMenu { name: Text }
@@ -67,11 +69,17 @@ fn print_lines(lines: [Text]) {
 
 // Returns the exit code, which is 1 if the rotation has gaps.
 fn plan_menu(known: Kitchen, options: PlanOptions) -> u8 {
-  menu = search.plan(known, options.seed)
+  kept = options.keep.map(file => read_menu(file, known))
+  menu = if kept is some(saved) {
+    search.mend(saved, options.seed)
+  } else {
+    search.plan(known, options.seed)
+  }
 
   // This comes before any printing, so that a failed save gives no answer.
   if options.save is some(file) { save_menu(file, menu) }
   print_lines(plan_report.lines(menu) + gap_report.lines(menu))
+  if kept is some(saved) { print_lines(change_report.lines(saved, menu)) }
   print_unused(known)
   if menu.gaps().is_empty() { 0 } else { 1 }
 }

@@ -138,7 +138,7 @@ pub fn Model.cost_if_allowed(self, plans: [DayPlan]) -> Int? {
   if cents <= @world.budget { cents } else { none }
 }
 
-fn Model.group_at(self, at: Size) -> Group { @world.groups[at % @world.groups.size] }
+pub fn Model.group_at(self, at: Size) -> Group { @world.groups[at % @world.groups.size] }
 
 // The portions that allergic groups miss, and then those that the others miss. Less is better.
 type Missed = (Int, Int)
@@ -212,7 +212,7 @@ test "a recipe is safe for just the groups that its declarations allow" (seed: u
   }
 }
 
-type Rounds = Int where 0 <= it <= 30
+pub type Rounds = Int where 0 <= it <= 30
 
 test "however long it searches, the plan keeps every rule and has no needless gap" (
   seed: u32,

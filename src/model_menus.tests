@@ -2,11 +2,12 @@
 // In a saved menu, a number past the last recipe stands for a name that's no recipe.
 import random
 import ./kitchen
-import ./model { DayPlan, Model, Needs, plans_of }
+import ./menu_file
+import ./model { DayPlan, Model, Needs, Rounds, plans_of }
 import ./model_printout { day_name, money, trail_lines }
 import ./search
 import ./world_files { csv_text, files_of, retyped, weekday_names }
-import ./worlds { World }
+import ./worlds { World, small_world, varied_world }
 
 // A menu that was planned under other limits, and perhaps edited since.
 pub fn earlier_menu(world: World, seed: Int) -> List<DayPlan> {
@@ -101,6 +102,43 @@ pub fn check_lines(model: Model, saved: [DayPlan]) -> List<Text> {
   problems.flatten() + ["Problems: {count}. Cost {money(cents)} of {money(world.budget)}."]
 }
 
+// What `plan --keep` prints after the reasons for gaps.
+pub fn change_lines(model: Model, kept: [DayPlan], plans: [DayPlan]) -> List<Text> {
+  world = model.world
+  var lines = List<Text>()
+  for day, plan in plans {
+    for at, served in plan {
+      dish = kept[day][at] else continue
+      if served == dish { continue }
+      reason = if not is_for_meal(world, dish, at) {
+        "not a dish for this meal"
+      } else if model.harmed[dish][at % world.groups.size] {
+        "not safe"
+      } else {
+        "no room"
+      }
+
+      after = served.map(other => "R{other}") else "** GAP **"
+      lines.push("{row_name(world, day, at)}: R{dish} -> {after} ({reason})")
+    }
+  }
+
+  ["", "Changes: {lines.size}"] + lines
+}
+
+// What `--save` writes.
+pub fn saved_text(world: World, plans: [DayPlan]) -> Text {
+  var text = "week,day,meal,group,dish\n"
+  for day, plan in plans {
+    for at, served in plan {
+      place = row_name(world, day, at).trim_prefix("Week ").replace(", ", ",")
+      text.add("{place},{served.map(dish => "R{dish}") else ""}\n")
+    }
+  }
+
+  text
+}
+
 // Whether everyone is fed, by the same rules that judge a plan.
 pub fn is_sound(model: Model, saved: [DayPlan]) -> Bool {
   saved.flatten().all(served => served is some(dish) and dish < model.world.recipes.size)
@@ -110,11 +148,76 @@ pub fn is_sound(model: Model, saved: [DayPlan]) -> Bool {
 // If the menus all passed, or all failed alike, the tests that use them would show little.
 test "the earlier menus include sound ones, and every kind of problem" {
   reports = List.filled_by(150, seed => {
-    world = worlds.varied_world(seed)
+    world = varied_world(seed)
     check_lines(Model(world), earlier_menu(world, seed)).join("\n")
   })
 
   for words in ["Problems: 0", "no dish", "not safe", "not a dish", ": oven", ": stove", "Over"] {
     expect reports.count(text => text.contains(words)) >= 5
   }
+}
+
+fn run_mender(world: World, kept: [DayPlan], seed: Int, rounds_per_meal: Int) -> List<DayPlan> {
+  known = kitchen.load(files_of(world, seed))
+  saved = menu_file.parse("menu.csv", menu_text(world, kept, seed), known)
+  plans_of(search.mend(saved, seed, rounds_per_meal))
+}
+
+test "however long it mends, a sound menu is kept whole, and no changed row could be put back" (
+  seed: u32,
+  rounds: Rounds,
+) {
+  for world in [small_world(seed), varied_world(seed)] {
+    model = Model(world)
+    kept = earlier_menu(world, seed)
+    plans = run_mender(world, kept, seed, rounds)
+    expect model.cost_if_allowed(plans) is not none
+    if is_sound(model, kept) { expect plans == kept }
+
+    for day, plan in plans {
+      for at, served in plan {
+        dish = kept[day][at] else continue
+        if served == dish or not is_for_meal(world, dish, at) { continue }
+        var restored = copy plans
+        restored[day][at] = dish
+        expect model.cost_if_allowed(restored) is none
+      }
+    }
+  }
+}
+
+test "however long it mends, no gap could be filled, nor an allergic one by the others going without" (
+  seed: u32,
+  rounds: Rounds,
+) {
+  for world in [small_world(seed), varied_world(seed)] {
+    model = Model(world)
+    plans = run_mender(world, earlier_menu(world, seed), seed, rounds)
+    expect not model.can_fill_a_gap(plans, _ => true)
+    expect not model.can_fill_a_gap(
+      model.allergic_only(plans),
+      group => not group.avoids.is_empty(),
+    )
+  }
+}
+
+fn Model.allergic_only(self, plans: [DayPlan]) -> List<DayPlan> {
+  plans.map(plan => List.filled_by(plan.size, at => {
+    if @group_at(at).avoids.is_empty() { none } else { plan[at] }
+  }))
+}
+
+fn Model.can_fill_a_gap(self, plans: List<DayPlan>, counts: fn(worlds.Group) -> Bool) -> Bool {
+  for day, plan in plans {
+    for at, served in plan {
+      if served is not none or not counts(@group_at(at)) { continue }
+      for dish in 0..@world.recipes.size {
+        var fuller = copy plans
+        fuller[day][at] = dish
+        if @cost_if_allowed(fuller) is not none { return true }
+      }
+    }
+  }
+
+  false
 }

@@ -7,6 +7,8 @@ import ./setup { Setup }
 import ./trails
 import ./variety
 
+pub const gap_mark = "** GAP **"
+
 pub fn lines(menu: Rotation) -> List<Text> {
   schedule(menu) + totals(menu) + [""] + variety_table(menu) + undeclared_note(menu.kitchen)
 }
@@ -60,7 +62,7 @@ fn meal_rows(kitchen: Kitchen, index: Size, meal: Meal) -> List<List<Text>> {
 
     (title, cost) = match choice {
       some(dish) => ("{kitchen.dish_name(dish)}", money(kitchen.need(dish, :money, portions)))
-      none => ("** GAP **", "")
+      none => (copy gap_mark, "")
     }
 
     count = portions.with_noun("portion ", "portions")

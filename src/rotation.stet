@@ -254,6 +254,20 @@ pub fn Rotation.quote(self, cell: Cell, dish: Size) -> Usage? {
   if fits { extra } else { none }
 }
 
+// Returns how many more cents it would cost to serve the dish in place of whatever is in the cell,
+// or none if that would break a rule.
+pub fn Rotation.quote_swap(self, cell: Cell, dish: Size) -> Int? {
+  if not @kitchen.is_for_meal(dish, cell.meal) { return none }
+  if not @kitchen.is_safe(@kitchen.dishes[dish].recipe, cell.group) { return none }
+
+  extra = @extra(cell, dish)
+  freed = if @dish_at(cell) is some(served) { @extra(cell, served) } else { Usage {} }
+  fits = extra.money - freed.money <= @left(cell.day, :money)
+    and extra.oven - freed.oven <= @left(cell.day, :oven)
+    and extra.stove - freed.stove <= @left(cell.day, :stove)
+  if fits { extra.money - freed.money } else { none }
+}
+
 fn Rotation.is_fillable(self, cell: Cell) -> Bool {
   claim result == @can_fill(cell.day, cell.meal, cell.group)
 

@@ -1,6 +1,6 @@
 // A menu as the cook has written it down. Unlike a Rotation, it may be unsafe or over its limits.
 import ./kitchen { Kitchen }
-import ./rotation { Cell, Meal, is_for_meal }
+import ./rotation { Cell, Meal, Rotation, is_for_meal }
 
 pub type SavedMenu {
   pub readonly kitchen: read Kitchen,
@@ -45,3 +45,23 @@ pub fn SavedMenu.add_recipe(edit self, cell: Cell, recipe: Size) {
 
 // Fills in a blank cell with a name that's no recipe.
 pub fn SavedMenu.add_unknown(edit self, cell: Cell, name: Str) { @misfits[cell] = name }
+
+// Serves each row that's safe and still fits, with the allergic groups' first.
+pub fn SavedMenu.what_fits(self) -> Rotation {
+  var menu = Rotation.empty(@kitchen)
+  for cell in menu.cells().sorted_by(cell => not @kitchen.setup.groups[cell.group].is_allergic()) {
+    if @dish_at(cell) is some(dish) { _ = menu.serve(cell, dish) }
+  }
+
+  menu
+}
+
+// Returns what it would cost to put the row's dish back, or none if it's there or can't be.
+pub fn SavedMenu.quote_return(self, menu: Rotation, cell: Cell) -> Int? {
+  dish = try @dish_at(cell)
+  if menu.dish_at(cell) == dish { none } else { menu.quote_swap(cell, dish) }
+}
+
+pub fn SavedMenu.has_needless_change(self, menu: Rotation) -> Bool {
+  menu.cells().any(cell => @quote_return(menu, cell) is not none)
+}

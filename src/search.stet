@@ -4,12 +4,14 @@ import random { Rng }
 import ./costing { Resource }
 import ./kitchen { Kitchen }
 import ./rotation { Cell, Day, Rotation }
+import ./saved_menu { SavedMenu }
 import ./setup { Group }
 import ./variety { Repeats, date_of, dish_penalty }
 
 // Whatever the aim, missing fewer portions comes first. Thrift frees money to fill gaps with, and
-// :allergic is thrift for the allergic groups alone.
-type Aim = allergic | thrift | variety
+// :allergic is thrift for the allergic groups alone. The other two put fewer changes next, and
+// then :keep frees money to undo changes with.
+type Aim = allergic | thrift | keep | variety
 
 // Portions that go unserved. They're compared in this order, so that one allergic portion outranks
 // any number of others.
@@ -21,14 +23,16 @@ fn Missed.add(edit self, group: Group, meals: Int) {
   if group.is_allergic() { @allergic += portions } else { @others += portions }
 }
 
-data Score { missed: Missed, monotony: Int, cents: Int }
+data Score { missed: Missed, changes: Int, monotony: Int, cents: Int }
 
 // A rotation in progress, with running totals for its score.
 type Draft {
   menu: Rotation,
+  kept: SavedMenu,                  // blank, unless a menu is being mended
   options: List<List<List<Size>>>,  // the safe dishes, by meal and then by group
   repeats: Repeats,
   missed: Missed,
+  changes: Int,  // kept rows that are safe, and aren't being served
   dishes_cooked: Int = 0,
 }
 
@@ -46,64 +50,115 @@ pub fn plan(kitchen: Kitchen, seed: Int, rounds_per_meal: Int = usual_rounds_per
   claim result.allergic_only().has_no_needless_allergic_gap()
   claim identical(result.kitchen, kitchen)
 
-  var draft = Draft(kitchen), rng = random.new(seed)
+  var draft = Draft(SavedMenu.blank(kitchen)), rng = random.new(seed)
   rounds = rounds_per_meal * draft.menu.days.size * kitchen.setup.meals.size
-
-  // The allergic groups have the kitchen to themselves, for up to half of the rounds of thrift.
-  var allergic_rounds = 0
-  while allergic_rounds < rounds / 2 and draft.missed.allergic > 0 {
-    draft.try_change(:allergic, 0, edit rng)
-    allergic_rounds += 1
-  }
-
-  // A copy may only be affordable now, before the others have had any of the money.
-  _ = draft.copy_fuller_days()
-  for _ in allergic_rounds..rounds {
-    if draft.missed == Missed {} { break }
-    draft.try_change(:thrift, 0, edit rng)
-  }
-
-  // Copying now leaves the rounds below to vary the copies.
-  _ = draft.copy_fuller_days()
-  for round in 0..rounds {
-    // The last quarter of the rounds only keep what's no worse.
-    tolerance = max(0, first_tolerance - first_tolerance * 4 * round / (3 * rounds))
-    draft.try_change(:variety, tolerance, edit rng)
-  }
-
-  // Each of these can make room for the others. Every pass leaves less missed, so the loop ends.
-  while draft.copy_fuller_days()
-      or draft.menu.has_fillable_gap()
-      or draft.menu.allergic_only().has_fillable_allergic_gap() {
-    draft.fill_gaps()
-  }
-
-  take draft.menu
+  draft.feed(rounds, edit rng)
+  draft.vary(rounds, edit rng)
+  draft.finish()
 }
 
-fn Draft.new(kitchen: Kitchen) -> Draft {
+// Plans around a saved menu, and changes few of its rows.
+pub fn mend(kept: SavedMenu, seed: Int, rounds_per_meal: Int = usual_rounds_per_meal) -> Rotation {
+  start = kept.what_fits()
+  if start.gaps().is_empty() { return start }
+
+  var draft = Draft(kept), rng = random.new(seed)
+  rounds = rounds_per_meal * start.days.size * kept.kitchen.setup.meals.size
+  for cell in start.cells() {
+    if start.dish_at(cell) is some(dish) { draft.serve(cell, dish) }
+  }
+
+  draft.keep_more(rounds / 2, edit rng)
+  draft.vary(rounds, edit rng)
+  draft.finish()
+}
+
+fn Draft.new(take kept: SavedMenu) -> Draft {
+  kitchen = kept.kitchen
   menu = Rotation.empty(kitchen)
   groups = kitchen.setup.groups
   options = List.filled_by(kitchen.setup.meals.size, meal => {
     List.filled_by(groups.size, group => kitchen.safe_dishes(meal, group))
   })
 
-  var missed = Missed {}
-  for cell in menu.cells() { missed.add(groups[cell.group], 1) }
-  Draft { menu, options, repeats: Repeats(kitchen), missed }
+  var missed = Missed {}, changes = 0
+  for cell in menu.cells() {
+    missed.add(groups[cell.group], 1)
+    if kept.dish_at(cell) is some(dish) and options[cell.meal][cell.group].has(dish) {
+      changes += 1
+    }
+  }
+
+  Draft { menu, kept, options, repeats: Repeats(kitchen), missed, changes }
+}
+
+// Serves as many portions as it can, with no regard for variety or for the kept rows.
+fn Draft.feed(edit self, rounds: Int, edit rng: Rng) {
+  // The allergic groups have the kitchen to themselves, for up to half of the rounds.
+  var allergic_rounds = 0
+  while allergic_rounds < rounds / 2 and @missed.allergic > 0 {
+    @try_change(:allergic, 0, edit rng)
+    allergic_rounds += 1
+  }
+
+  // A copy may only be affordable now, before the others have had any of the money.
+  _ = @copy_fuller_days()
+  for _ in allergic_rounds..rounds {
+    if @missed == Missed {} { break }
+    @try_change(:thrift, 0, edit rng)
+  }
+
+  // Copying now leaves the later rounds to vary the copies.
+  _ = @copy_fuller_days()
+}
+
+// Fills gaps and brings back kept rows, and saves money to do that with.
+fn Draft.keep_more(edit self, rounds: Int, edit rng: Rng) {
+  for _ in 0..rounds {
+    if @missed == Missed {} and @changes == 0 { break }
+    @try_change(:keep, 0, edit rng)
+  }
+}
+
+fn Draft.vary(edit self, rounds: Int, edit rng: Rng) {
+  for round in 0..rounds {
+    // The last quarter of the rounds only keep what's no worse.
+    tolerance = max(0, first_tolerance - first_tolerance * 4 * round / (3 * rounds))
+    @try_change(:variety, tolerance, edit rng)
+  }
+}
+
+// Takes the gains that luck has missed.
+fn Draft.finish(take self) -> Rotation {
+  // Each of these can make room for the others. Every pass leaves less missed, or as much and fewer
+  // changes, so the loop ends.
+  while @copy_fuller_days()
+      or @menu.has_fillable_gap()
+      or @menu.allergic_only().has_fillable_allergic_gap()
+      or @kept.has_needless_change(@menu) {
+    @put_back(@menu.cells())
+    @fill_gaps()
+  }
+
+  take @menu
 }
 
 fn Draft.score(self) -> Score {
   monotony = @repeats.penalty + dish_penalty * @dishes_cooked
-  Score { missed: @missed, monotony, cents: @menu.spent }
+  Score { missed: @missed, changes: @changes, monotony, cents: @menu.spent }
 }
 
 fn Score.is_no_worse(self, other: Score, aim: Aim, tolerance: Int) -> Bool {
   match aim {
     :allergic | :thrift => (@missed, @cents) <= (other.missed, other.cents)
-    :variety =>
-      (@missed, @monotony - tolerance, @cents) <= (other.missed, other.monotony, other.cents)
+    :keep => (@missed, @changes, @cents) <= (other.missed, other.changes, other.cents)
+    :variety => (@missed, @changes, @monotony - tolerance, @cents)
+      <= (other.missed, other.changes, other.monotony, other.cents)
   }
+}
+
+fn Draft.is_as_kept(self, cell: Cell) -> Bool {
+  @kept.dish_at(cell) is some(dish) and @menu.dish_at(cell) == dish
 }
 
 fn Draft.is_allergic(self, cell: Cell) -> Bool {
@@ -122,6 +177,7 @@ fn Draft.serve(edit self, cell: Cell, dish: Size) {
 
   @repeats.add(cell.group, dish, date_of(@menu.days[cell.day]))
   @missed.add(@menu.kitchen.setup.groups[cell.group], -1)
+  if @kept.dish_at(cell) == dish { @changes -= 1 }
 }
 
 fn Draft.clear(edit self, cell: Cell) {
@@ -130,10 +186,16 @@ fn Draft.clear(edit self, cell: Cell) {
   if not @is_cooked(cell, dish) { @dishes_cooked -= 1 }
   @repeats.remove(cell.group, dish, date_of(@menu.days[cell.day]))
   @missed.add(@menu.kitchen.setup.groups[cell.group], 1)
+  if @kept.dish_at(cell) == dish { @changes += 1 }
 }
 
 fn Draft.try_change(edit self, aim: Aim, tolerance: Int, edit rng: Rng) {
   cells = @pick_cells(aim, edit rng)
+  minds_kept = aim is :keep | :variety and cells.any(cell => @kept.dish_at(cell) is not none)
+
+  // Nothing could be gained by changing these.
+  if minds_kept and cells.all(cell => @is_as_kept(cell)) { return }
+
   before = @score()
   previous = cells.map(cell => @menu.dish_at(cell))
   for cell in cells { @clear(cell) }
@@ -144,7 +206,12 @@ fn Draft.try_change(edit self, aim: Aim, tolerance: Int, edit rng: Rng) {
     for dish in previous.filter_map(dish => dish) { offered.push_unique(dish) }
   }
 
-  @refill(cells, offered, aim, edit rng)
+  if minds_kept {
+    @refill_around_kept(cells, offered, aim, edit rng)
+  } else {
+    @refill(cells, offered, aim, edit rng)
+  }
+
   if @score().is_no_worse(before, aim, tolerance) { return }
 
   for cell in cells { @clear(cell) }
@@ -201,12 +268,35 @@ fn Draft.refill(edit self, cells: [Cell], offered: [Size], aim: Aim, edit rng: R
   }
 }
 
+// Some of the kept rows go first. The rest wait for what's left, so that they can't starve a cell.
+fn Draft.refill_around_kept(edit self, cells: [Cell], offered: [Size], aim: Aim, edit rng: Rng) {
+  share_first = [0.0, 0.5, 0.8, 1.0][rng.below(4)]
+  for cell in cells {
+    if @kept.dish_at(cell) is some(dish) and rng.chance(share_first) {
+      @serve_if_it_fits(cell, dish)
+    }
+  }
+
+  @refill(cells.filter(cell => @menu.dish_at(cell) is none), offered, aim, edit rng)
+  @put_back(cells)
+}
+
+// Brings back the kept dishes that fit, cheapest first so that the most do.
+fn Draft.put_back(edit self, cells: [Cell]) {
+  quotes = cells.filter_map(cell => (try @kept.quote_return(@menu, cell), cell))
+  for (_, cell) in quotes.sorted_by(quote => quote.0) {
+    if @kept.quote_return(@menu, cell) is none { continue }
+    @clear(cell)
+    @serve(cell, @kept.dish_at(cell) else panic("only a row with a dish is quoted for"))
+  }
+}
+
 // Returns the candidate that suits the aim best, among those that can be served.
 fn Draft.best_of(self, candidates: [Size], cell: Cell, aim: Aim) -> Size? {
   var best: (Int, Int, Size)? = none
   for dish in candidates {
     monotony = match aim {
-      :allergic | :thrift => 0
+      :allergic | :thrift | :keep => 0
       :variety => @repeats.penalty_for(cell.group, dish, date_of(@menu.days[cell.day]))
         + if @is_cooked(cell, dish) { 0 } else { dish_penalty }
     }
