@@ -141,9 +141,9 @@ pub fn Model.cost_if_allowed(self, plans: [DayPlan]) -> Int? {
 pub fn Model.group_at(self, at: Size) -> Group { @world.groups[at % @world.groups.size] }
 
 // The portions that allergic groups miss, and then those that the others miss. Less is better.
-type Missed = (Int, Int)
+pub type Missed = (Int, Int)
 
-fn Model.missed(self, plans: [DayPlan]) -> Missed {
+pub fn Model.missed(self, plans: [DayPlan]) -> Missed {
   var allergic = 0, others = 0
   for plan in plans {
     for at, dish in plan {
@@ -156,9 +156,9 @@ fn Model.missed(self, plans: [DayPlan]) -> Missed {
   (allergic, others)
 }
 
-// Tries every plan for the day, and returns the lowest cost for each number of missed portions.
-fn Model.cheapest(self, day: Size) -> Map<Missed, Int> {
-  var lowest = Map<Missed, Int>(), choices: List<Size?> = [none]
+// Every plan for the day that keeps the rules about safety, meals and equipment, with its cost.
+pub fn Model.allowed_plans(self, day: Size) -> List<(DayPlan, Int)> {
+  var allowed = List<(DayPlan, Int)>(), choices: List<Size?> = [none]
   for index, recipe in @world.recipes {
     if not recipe.meals.is_empty() { choices.push(index) }
   }
@@ -166,7 +166,16 @@ fn Model.cheapest(self, day: Size) -> Map<Missed, Int> {
   cells = @world.meal_count * @world.groups.size
   for code in 0..choices.size.pow(cells) {
     plan: DayPlan = List.filled_by(cells, at => choices[code / choices.size.pow(at) % choices.size])
-    cents = @judge(day, plan) else continue
+    if @judge(day, plan) is some(cents) { allowed.push((plan, cents)) }
+  }
+
+  allowed
+}
+
+// Tries every plan for the day, and returns the lowest cost for each number of missed portions.
+fn Model.cheapest(self, day: Size) -> Map<Missed, Int> {
+  var lowest = Map<Missed, Int>()
+  for (plan, cents) in @allowed_plans(day) {
     edit least = lowest.get_or_insert(@missed([plan]), cents)
     least = min(least, cents)
   }

@@ -69,6 +69,19 @@ pub fn mend(kept: SavedMenu, seed: Int, rounds_per_meal: Int = usual_rounds_per_
   }
 
   draft.keep_more(rounds / 2, edit rng)
+
+  // A gap may take more changes to fill than a round can make. So this sees how many a new plan
+  // would feed, and if that's more, it works back from there toward the kept rows.
+  if draft.missed != (Missed {}) {
+    var fresh = Draft(kept), fresh_rng = random.new(seed)
+    fresh.feed(rounds, edit fresh_rng)
+    if fresh.missed < draft.missed {
+      draft = fresh
+      draft.put_back(start.cells())
+      draft.keep_more(rounds / 2, edit rng)
+    }
+  }
+
   draft.vary(rounds, edit rng)
   draft.finish()
 }

@@ -1,4 +1,5 @@
 import ./kitchen
+import ./menu_file
 import ./samples { kitchen_of, kitchen_text }
 
 // A kitchen that's open every day, with plenty of everything.
@@ -100,15 +101,18 @@ const example_recipes: Str = embed "../example/recipes.txt"
 const example_prices: Str = embed "../example/prices.csv"
 const example_declarations: Str = embed "../example/declarations.csv"
 
-// How many meals each group misses. The first group is the main hall, and the rest are allergic.
-fn example_gaps(settings: Str, seed: Int) -> List<Int> {
-  known = kitchen.load(kitchen.Files {
-    kitchen: settings,
+fn example_files() -> kitchen.Files {
+  kitchen.Files {
+    kitchen: example_settings,
     recipes: example_recipes,
     prices: example_prices,
     declarations: example_declarations,
-  })
+  }
+}
 
+// How many meals each group misses. The first group is the main hall, and the rest are allergic.
+fn example_gaps(settings: Str, seed: Int) -> List<Int> {
+  known = kitchen.load(kitchen.Files { ..example_files(), kitchen: settings })
   gaps = plan(known, seed).gaps()
   List.filled_by(known.setup.groups.size, group => gaps.count(gap => gap.group == group))
 }
@@ -130,4 +134,18 @@ test "an hour of stove a day in the example goes to the allergic groups" {
   })
 
   expect example_gaps(settings.join("\n"), each(1, 2, 3)) == [15, 0, 0, 0]
+}
+
+// Plans the example, and mends that menu for these files. Returns its gaps and its changed rows.
+fn mend_example(files: kitchen.Files, seed: Int) -> (Int, Int) {
+  before = kitchen.load(example_files())
+  after = kitchen.load(files)
+  kept = menu_file.parse("menu.csv", menu_file.text_of(plan(before, 1)), after)
+  menu = mend(kept, seed)
+  (menu.gaps().size, menu.cells().count(cell => menu.dish_at(cell) != kept.dish_at(cell)))
+}
+
+test "a kept menu gives way, however many rows it takes to feed everyone" {
+  files = kitchen.Files { ..example_files(), kitchen: example_settings.replace("600.00", "148.71") }
+  expect mend_example(files, each(1, 2, 3)).0 == 0
 }
