@@ -68,17 +68,17 @@ pub fn mend(kept: SavedMenu, seed: Int, rounds_per_meal: Int = usual_rounds_per_
     if start.dish_at(cell) is some(dish) { draft.serve(cell, dish) }
   }
 
-  draft.keep_more(rounds / 2, edit rng)
+  draft.keep_more(rounds / 4, edit rng)
 
-  // A gap may take more changes to fill than a round can make. So this sees how many a new plan
-  // would feed, and if that's more, it works back from there toward the kept rows.
-  if draft.missed != (Missed {}) {
+  // A gap may take more changes to fill than a round can make, and the first changes that made room
+  // may not be the fewest. So a second draft feeds as many as a new plan would, and works back.
+  if not draft.is_fed_and_kept() {
     var fresh = Draft(kept), fresh_rng = random.new(seed)
     fresh.feed(rounds, edit fresh_rng)
-    if fresh.missed < draft.missed {
-      draft = fresh
-      draft.put_back(start.cells())
-      draft.keep_more(rounds / 2, edit rng)
+    if fresh.missed <= draft.missed {
+      fresh.put_back(start.cells())
+      fresh.keep_more(3 * rounds / 4, edit rng)
+      if fresh.score().is_no_worse(draft.score(), :keep, 0) { draft = fresh }
     }
   }
 
@@ -128,7 +128,7 @@ fn Draft.feed(edit self, rounds: Int, edit rng: Rng) {
 // Fills gaps and brings back kept rows, and saves money to do that with.
 fn Draft.keep_more(edit self, rounds: Int, edit rng: Rng) {
   for _ in 0..rounds {
-    if @missed == Missed {} and @changes == 0 { break }
+    if @is_fed_and_kept() { break }
     @try_change(:keep, 0, edit rng)
   }
 }
@@ -169,6 +169,8 @@ fn Score.is_no_worse(self, other: Score, aim: Aim, tolerance: Int) -> Bool {
       <= (other.missed, other.changes, other.monotony, other.cents)
   }
 }
+
+fn Draft.is_fed_and_kept(self) -> Bool { @missed == Missed {} and @changes == 0 }
 
 fn Draft.is_as_kept(self, cell: Cell) -> Bool {
   @kept.dish_at(cell) is some(dish) and @menu.dish_at(cell) == dish

@@ -149,3 +149,24 @@ test "a kept menu gives way, however many rows it takes to feed everyone" {
   files = kitchen.Files { ..example_files(), kitchen: example_settings.replace("600.00", "148.71") }
   expect mend_example(files, each(1, 2, 3)).0 == 0
 }
+
+// These counts are the fewest possible, by an exact solver.
+test "dearer cod or a new warning on cheddar changes the fewest rows of the example" {
+  files = example_files()
+  (prices, declarations, fewest) = each(
+    (files.prices.replace("11.00", "11.50"), files.declarations, 1),
+    (
+      files.prices,
+      files.declarations.replace("Cheddar,Vale Dairy,milk,", "Cheddar,Vale Dairy,milk,peanut"),
+      2,
+    ),
+  )
+  expect mend_example(kitchen.Files { ..files, prices, declarations }, each(1, 2)) == (0, fewest)
+}
+
+test "less money or oven time changes the fewest rows of the example" {
+  (before, after, fewest) =
+    each(("600.00", "400.00", 6), ("600.00", "200.00", 19), ("oven: 180", "oven: 100", 8))
+  files = kitchen.Files { ..example_files(), kitchen: example_settings.replace(before, after) }
+  expect mend_example(files, each(1, 2)) == (0, fewest)
+}
