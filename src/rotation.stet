@@ -74,7 +74,7 @@ pub spec fn is_for_meal(kitchen: Kitchen, dish: Size, meal: Int) -> Bool {
     and any listed in recipe.meals { listed == meal }
 }
 
-spec fn is_safe_for(kitchen: Kitchen, dish: Int, group: Int) -> Bool {
+pub spec fn is_safe_for(kitchen: Kitchen, dish: Int, group: Int) -> Bool {
   0 <= dish < kitchen.dishes.size
     and 0 <= group < kitchen.setup.groups.size
     and safety.is_safe(

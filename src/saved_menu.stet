@@ -1,6 +1,7 @@
 // A menu as the cook has written it down. Unlike a Rotation, it may be unsafe or over its limits.
 import ./kitchen { Kitchen }
-import ./rotation { Cell, Meal, Rotation, is_for_meal }
+import ./rotation { Cell, Meal, Rotation, is_for_meal, is_safe_for }
+import ./tally
 
 pub type SavedMenu {
   pub readonly kitchen: read Kitchen,
@@ -30,6 +31,29 @@ pub fn SavedMenu.blank(kitchen: Kitchen) -> SavedMenu {
 }
 
 pub fn SavedMenu.dish_at(self, cell: Cell) -> Size? { @days[cell.day][cell.meal][cell.group] }
+
+// Whether every group has a safe dish for every meal, within the equipment and the budget.
+pub spec fn SavedMenu.is_sound(self) -> Bool {
+  (every day in 0..@days.size { @feeds_everyone(day) and @fits_equipment(day) })
+    and @cost() <= @kitchen.setup.budget.units
+}
+
+pub spec fn SavedMenu.feeds_everyone(self, day: Int) -> Bool {
+  0 <= day < @days.size and every meal in @days[day] {
+    every group, served in meal { served is some(dish) and is_safe_for(@kitchen, dish, group) }
+  }
+}
+
+pub spec fn SavedMenu.fits_equipment(self, day: Int) -> Bool {
+  if not 0 <= day < @days.size { return false }
+  workday = @kitchen.setup.workdays[day % @kitchen.setup.workdays.size]
+  tally.day_uses(@kitchen, @days[day], :oven) <= workday.oven
+    and tally.day_uses(@kitchen, @days[day], :stove) <= workday.stove
+}
+
+pub spec fn SavedMenu.cost(self) -> Int {
+  @days.sum(meals => tally.day_uses(@kitchen, meals, :money))
+}
 
 pub fn SavedMenu.misfit_at(self, cell: Cell) -> Text? { @misfits.get(cell) }
 
