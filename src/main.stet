@@ -81,7 +81,7 @@ fn plan_menu(known: Kitchen, options: PlanOptions) -> u8 {
   print_lines(plan_report.lines(menu) + gap_report.lines(menu))
   if kept is some(saved) { print_lines(change_report.lines(saved, menu)) }
   print_unused(known)
-  if menu.gaps().is_empty() { 0 } else { 1 }
+  if menu.is_full() { 0 } else { 1 }
 }
 
 // Returns the exit code, which is 1 if the menu has problems.

@@ -110,7 +110,7 @@ pub fn Rotation.empty(kitchen: Kitchen) -> Rotation {
 
 pub fn Rotation.dish_at(self, cell: Cell) -> Size? { @days[cell.day].meals[cell.meal][cell.group] }
 
-spec fn Rotation.has_cell(self, cell: Cell) -> Bool {
+pub spec fn Rotation.has_cell(self, cell: Cell) -> Bool {
   cell.day < @days.size
     and cell.meal < @kitchen.setup.meals.size
     and cell.group < @kitchen.setup.groups.size
@@ -149,6 +149,16 @@ pub fn Rotation.gaps(self) -> List<Cell> {
   @cells().filter(cell => @dish_at(cell) is none)
 }
 
+pub fn Rotation.is_full(self) -> Bool {
+  claim result == every cell: Cell {
+    if @has_cell(cell) { @dish_at(cell) is not none }
+  }
+
+  gaps = @gaps()
+  prove if gaps.size > 0 { gaps.has(gaps[0]) }
+  gaps.is_empty()
+}
+
 // What remains of the day's oven or stove time, or of the whole rotation's budget.
 pub fn Rotation.left(self, day: Size, resource: Resource) -> Int {
   match resource {
@@ -181,8 +191,8 @@ pub fn Rotation.extra(self, cell: Cell, dish: Size) -> Usage {
   }
 }
 
-// Whether the cell is a gap, and the menu would still keep every rule with this dish in it.
-pub spec fn Rotation.can_add(self, day: Int, meal: Int, group: Int, dish: Int) -> Bool {
+// Whether the menu would still keep every rule with this dish in place of whatever is in the cell.
+pub spec fn Rotation.can_have(self, day: Int, meal: Int, group: Int, dish: Int) -> Bool {
   if not 0 <= day < @days.size or not 0 <= meal < @days[day].meals.size { return false }
   today = @days[day]
   if not 0 <= group < today.meals[meal].size or not is_safe_for(@kitchen, dish, group) {
@@ -192,13 +202,17 @@ pub spec fn Rotation.can_add(self, day: Int, meal: Int, group: Int, dish: Int) -
   recipes = @kitchen.book.recipes
   recipe = @kitchen.dishes[dish].recipe
   fuller = with_serving(today.meals, Cell { day, meal, group }, dish)
-  today.meals[meal][group] is none
-    and recipe < recipes.size
+  recipe < recipes.size
     and recipes[recipe].meals.has(meal)
     and tally.day_uses(@kitchen, fuller, :oven) <= today.workday.oven
     and tally.day_uses(@kitchen, fuller, :stove) <= today.workday.stove
     and @spent - today.used.money + tally.day_uses(@kitchen, fuller, :money)
       <= @kitchen.setup.budget.units
+}
+
+// The same, for a cell that's a gap.
+pub spec fn Rotation.can_add(self, day: Int, meal: Int, group: Int, dish: Int) -> Bool {
+  @can_have(day, meal, group, dish) and @days[day].meals[meal][group] is none
 }
 
 spec fn Rotation.can_fill(self, day: Int, meal: Int, group: Int) -> Bool {
@@ -222,6 +236,47 @@ pub spec fn Rotation.has_no_needless_allergic_gap(self) -> Bool {
       }
     }
   }
+}
+
+// A full menu has no gap to fill, and nor have its allergic groups on their own.
+pub proof fn full_needs_nothing(menu: Rotation) {
+  require every cell: Cell {
+    if menu.has_cell(cell) { menu.dish_at(cell) is not none }
+  }
+
+  claim menu.has_no_needless_gap()
+  claim if menu.allergic_only() returns allergic { allergic.has_no_needless_allergic_gap() }
+
+  served_are_no_gaps(menu, true)
+  if menu.allergic_only() returns allergic { served_are_no_gaps(allergic, false) }
+}
+
+proof fn served_are_no_gaps(menu: Rotation, has_everyone: Bool) {
+  require every cell: Cell {
+    if menu.has_cell(cell)
+        and (has_everyone or not menu.kitchen.setup.groups[cell.group].avoids.is_empty()) {
+      menu.dish_at(cell) is not none
+    }
+  }
+
+  claim if has_everyone { menu.has_no_needless_gap() } else { menu.has_no_needless_allergic_gap() }
+
+  prove every day in 0..menu.days.size {
+    every meal in 0..menu.kitchen.setup.meals.size {
+      every group in 0..menu.kitchen.setup.groups.size {
+        if has_everyone or not menu.kitchen.setup.groups[group].avoids.is_empty() {
+          not menu.can_fill(day, meal, group)
+        }
+      }
+    }
+  } by {
+    served_is_no_gap(menu, Cell { day, meal, group })
+  }
+}
+
+proof fn served_is_no_gap(menu: Rotation, cell: Cell) {
+  require menu.has_cell(cell)
+  claim if menu.dish_at(cell) is not none { not menu.can_fill(cell.day, cell.meal, cell.group) }
 }
 
 // **Every gap has a reason.** A safe dish that can't be added needs more of something than is left.
@@ -257,11 +312,18 @@ pub fn Rotation.quote(self, cell: Cell, dish: Size) -> Usage? {
 // Returns how many more cents it would cost to serve the dish in place of whatever is in the cell,
 // or none if that would break a rule.
 pub fn Rotation.quote_swap(self, cell: Cell, dish: Size) -> Int? {
+  claim (result is not none) == @can_have(cell.day, cell.meal, cell.group, dish)
+
   if not @kitchen.is_for_meal(dish, cell.meal) { return none }
   if not @kitchen.is_safe(@kitchen.dishes[dish].recipe, cell.group) { return none }
 
   extra = @extra(cell, dish)
   freed = if @dish_at(cell) is some(served) { @extra(cell, served) } else { Usage {} }
+  proof changes_by_serving(@kitchen, @days[cell.day].meals, cell, dish)
+  if @dish_at(cell) is some(served) {
+    proof changes_by_serving(@kitchen, @days[cell.day].meals, cell, served)
+  }
+
   fits = extra.money - freed.money <= @left(cell.day, :money)
     and extra.oven - freed.oven <= @left(cell.day, :oven)
     and extra.stove - freed.stove <= @left(cell.day, :stove)
@@ -309,6 +371,14 @@ pub fn Rotation.has_fillable_allergic_gap(self) -> Bool {
 
 // Puts the dish in an empty cell. If it can't go there, this returns false and changes nothing.
 pub fn Rotation.serve(edit self, cell: Cell, dish: Size) -> Bool {
+  claim result == (old self).can_add(cell.day, cell.meal, cell.group, dish)
+  claim identical(@kitchen, old @kitchen)
+  claim every other: Cell {
+    if @has_cell(other) {
+      @dish_at(other) == if result and other == cell { dish } else { (old self).dish_at(other) }
+    }
+  }
+
   extra = @quote(cell, dish) else return false
   proof changes_by_serving(@kitchen, @days[cell.day].meals, cell, dish)
   edit day = @days[cell.day]
@@ -364,7 +434,7 @@ pub fn Rotation.allergic_only(self) -> Rotation {
   menu
 }
 
-spec fn with_serving(meals: [Meal], cell: Cell, served: Size?) -> [Meal] {
+pub spec fn with_serving(meals: [Meal], cell: Cell, served: Size?) -> [Meal] {
   require cell.meal < meals.size, cell.group < meals[cell.meal].size
 
   meals.with_item_at(cell.meal, meals[cell.meal].with_item_at(cell.group, served))

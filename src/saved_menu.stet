@@ -1,6 +1,9 @@
 // A menu as the cook has written it down. Unlike a Rotation, it may be unsafe or over its limits.
+part proofs/saved_menu
+
+import ./costing { Resource }
 import ./kitchen { Kitchen }
-import ./rotation { Cell, Meal, Rotation, is_for_meal, is_safe_for }
+import ./rotation { Cell, Meal, Rotation, is_for_meal, is_safe_for, with_serving }
 import ./tally
 
 pub type SavedMenu {
@@ -55,6 +58,11 @@ pub spec fn SavedMenu.cost(self) -> Int {
   @days.sum(meals => tally.day_uses(@kitchen, meals, :money))
 }
 
+// The same as `dish_at`, but for any cell at all.
+pub spec fn SavedMenu.row(self, cell: Cell) -> Size? {
+  try (try (try @days.get(cell.day)).get(cell.meal)).get(cell.group)
+}
+
 pub fn SavedMenu.misfit_at(self, cell: Cell) -> Text? { @misfits.get(cell) }
 
 // Fills in a blank cell.
@@ -72,12 +80,37 @@ pub fn SavedMenu.add_unknown(edit self, cell: Cell, name: Str) { @misfits[cell] 
 
 // Serves each row that's safe and still fits, with the allergic groups' first.
 pub fn SavedMenu.what_fits(self) -> Rotation {
+  claim identical(result.kitchen, @kitchen)
+  claim @covers(result)
+  claim if @is_sound() {
+    every cell: Cell {
+      if result.has_cell(cell) { result.dish_at(cell) is not none }
+    }
+  }
+
   var menu = Rotation.empty(@kitchen)
-  for cell in menu.cells().sorted_by(cell => not @kitchen.setup.groups[cell.group].is_allergic()) {
-    if @dish_at(cell) is some(dish) { _ = menu.serve(cell, dish) }
+  cells = menu.cells().sorted_by(cell => not @kitchen.setup.groups[cell.group].is_allergic())
+  for at, cell in cells {
+    invariant identical(menu.kitchen, @kitchen) and @covers(menu)
+    invariant if @is_sound() {
+      every done in cells[..at] { menu.dish_at(done) is not none }
+    }
+
+    dish = @dish_at(cell) else continue
+    proof sound_row_fits(self, menu, cell, dish)
+    _ = menu.serve(cell, dish)
   }
 
   menu
+}
+
+// Whether the menu has nothing but this one's rows.
+pub spec fn SavedMenu.covers(self, menu: Rotation) -> Bool {
+  every cell: Cell {
+    if menu.has_cell(cell) {
+      menu.dish_at(cell) is none or menu.dish_at(cell) == @row(cell)
+    }
+  }
 }
 
 // Returns what it would cost to put the row's dish back, or none if it's there or can't be.
@@ -86,6 +119,17 @@ pub fn SavedMenu.quote_return(self, menu: Rotation, cell: Cell) -> Int? {
   if menu.dish_at(cell) == dish { none } else { menu.quote_swap(cell, dish) }
 }
 
+// Whether every row's dish is either still there, or can't be with the rest of the menu as it is.
+pub spec fn SavedMenu.is_kept_where_possible(self, menu: Rotation) -> Bool {
+  every cell: Cell {
+    if menu.has_cell(cell) and @row(cell) is some(dish) and menu.dish_at(cell) != dish {
+      not menu.can_have(cell.day, cell.meal, cell.group, dish)
+    }
+  }
+}
+
 pub fn SavedMenu.has_needless_change(self, menu: Rotation) -> Bool {
+  claim result == not @is_kept_where_possible(menu)
+
   menu.cells().any(cell => @quote_return(menu, cell) is not none)
 }

@@ -59,8 +59,34 @@ pub fn plan(kitchen: Kitchen, seed: Int, rounds_per_meal: Int = usual_rounds_per
 
 // Plans around a saved menu, and changes few of its rows.
 pub fn mend(kept: SavedMenu, seed: Int, rounds_per_meal: Int = usual_rounds_per_meal) -> Rotation {
+  claim result.has_no_needless_gap()
+  claim if result.allergic_only() returns allergic { allergic.has_no_needless_allergic_gap() }
+  claim identical(result.kitchen, kept.kitchen)
+
+  // **No needless changes.** No row's dish could be put back, with the rest of the menu as it
+  // stands.
+  claim kept.is_kept_where_possible(result)
+
+  // **A menu that passes the check is kept whole.**
+  claim if kept.is_sound() {
+    every cell: Cell {
+      if result.has_cell(cell) { result.dish_at(cell) == kept.row(cell) }
+    }
+  }
+
   start = kept.what_fits()
-  if start.gaps().is_empty() { return start }
+  if start.is_full() {
+    proof rotation.full_needs_nothing(start)
+    return start
+  }
+
+  search_from(start, kept, seed, rounds_per_meal)
+}
+
+fn search_from(start: Rotation, kept: SavedMenu, seed: Int, rounds_per_meal: Int) -> Rotation {
+  claim result.has_no_needless_gap() and result.allergic_only().has_no_needless_allergic_gap()
+  claim identical(result.kitchen, kept.kitchen) and kept.is_kept_where_possible(result)
+  from kept
 
   var draft = Draft(kept), rng = random.new(seed)
   rounds = rounds_per_meal * start.days.size * kept.kitchen.setup.meals.size

@@ -121,3 +121,67 @@ pub proof fn empty_meal_uses_nothing(kitchen: Kitchen, meal: [Size?], resource: 
     bulk.none_needs_nothing(kitchen.book, kitchen.dishes[dish].recipe, resource)
   }
 }
+
+// Whether the part is the whole meal, with some groups' dishes taken off.
+pub spec fn is_part_of(part: [Size?], whole: [Size?]) -> Bool {
+  part.size == whole.size
+    and every group, served in part { served is none or served == whole[group] }
+}
+
+proof fn part_has_fewer_portions(
+  groups: [Group],
+  part: [Size?],
+  whole: [Size?],
+  dish: Int,
+  count: Int,
+) {
+  require is_part_of(part, whole)
+  decreases max(count, 0)
+  claim portions(groups, part, dish, count) <= portions(groups, whole, dish, count)
+
+  if count > 0 {
+    part_has_fewer_portions(groups, part, whole, dish, count - 1)
+  }
+}
+
+proof fn part_of_meal_uses_less(
+  kitchen: Kitchen,
+  part: [Size?],
+  whole: [Size?],
+  resource: Resource,
+) {
+  require is_part_of(part, whole)
+  claim meal_uses(kitchen, part, resource) <= meal_uses(kitchen, whole, resource)
+
+  groups = kitchen.setup.groups
+  prove every dish in 0..kitchen.dishes.size {
+    dish_uses(kitchen, part, resource, dish) <= dish_uses(kitchen, whole, resource, dish)
+  } by {
+    part_has_fewer_portions(groups, part, whole, dish, groups.size)
+    bulk.more_never_needs_less(
+      kitchen.book,
+      kitchen.dishes[dish].recipe,
+      resource,
+      portions(groups, part, dish, groups.size),
+      portions(groups, whole, dish, groups.size),
+    )
+  }
+}
+
+// Taking dishes off a day never makes it use more.
+pub proof fn part_of_day_uses_less(
+  kitchen: Kitchen,
+  part: [Meal],
+  whole: [Meal],
+  resource: Resource,
+) {
+  require part.size == whole.size, every at in 0..part.size { is_part_of(part[at], whole[at]) }
+  decreases part.size
+  claim day_uses(kitchen, part, resource) <= day_uses(kitchen, whole, resource)
+
+  if part.size > 0 {
+    last = part.size - 1
+    part_of_day_uses_less(kitchen, part[..last], whole[..last], resource)
+    part_of_meal_uses_less(kitchen, part[last], whole[last], resource)
+  }
+}
