@@ -154,9 +154,7 @@ pub fn Rotation.is_full(self) -> Bool {
     if @has_cell(cell) { @dish_at(cell) is not none }
   }
 
-  gaps = @gaps()
-  prove if gaps.size > 0 { gaps.has(gaps[0]) }
-  gaps.is_empty()
+  @gaps().is_empty()
 }
 
 // What remains of the day's oven or stove time, or of the whole rotation's budget.

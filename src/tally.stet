@@ -128,22 +128,6 @@ pub spec fn is_part_of(part: [Size?], whole: [Size?]) -> Bool {
     and every group, served in part { served is none or served == whole[group] }
 }
 
-proof fn part_has_fewer_portions(
-  groups: [Group],
-  part: [Size?],
-  whole: [Size?],
-  dish: Int,
-  count: Int,
-) {
-  require is_part_of(part, whole)
-  decreases max(count, 0)
-  claim portions(groups, part, dish, count) <= portions(groups, whole, dish, count)
-
-  if count > 0 {
-    part_has_fewer_portions(groups, part, whole, dish, count - 1)
-  }
-}
-
 proof fn part_of_meal_uses_less(
   kitchen: Kitchen,
   part: [Size?],
@@ -157,7 +141,6 @@ proof fn part_of_meal_uses_less(
   prove every dish in 0..kitchen.dishes.size {
     dish_uses(kitchen, part, resource, dish) <= dish_uses(kitchen, whole, resource, dish)
   } by {
-    part_has_fewer_portions(groups, part, whole, dish, groups.size)
     bulk.more_never_needs_less(
       kitchen.book,
       kitchen.dishes[dish].recipe,
