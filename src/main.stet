@@ -52,14 +52,23 @@ fn read_menu(file: cli.File, known: Kitchen) -> SavedMenu {
 
 // A slip on the command line mustn't cost the cook another file, such as prices.csv.
 fn save_menu(file: cli.File, menu: Rotation) {
-  text = menu_file.text_of(menu)
-  io.update(file.path(), existing => {
+  (path, text) = (file.path(), menu_file.text_of(menu))
+  var before: List<u8>? = none, is_changing = false
+  io.update(path, existing => {
     if existing is some(contents) and not menu_file.is_menu(contents) {
       fail NotAMenu { name: file.text() }
     }
 
+    (before, is_changing) = (existing, existing != text.bytes)
     copy text.bytes
-  })
+  }) catch io.Error(error) {
+    // The disk can fail a save's last step, when the new file is already in place.
+    if is_changing and io.exists(path) and io.read(path) == text.bytes {
+      if before is some(contents) { io.save(path, contents) } else { io.remove(path) }
+    }
+
+    fail error
+  }
 }
 
 // Names come from suppliers' files, so they mustn't be able to move the cursor and hide a warning.

@@ -772,3 +772,20 @@ test "a mended plan keeps every rule, lists just its changes, and is saved as it
     expect scenarios.read_file("menu.csv") == model_menus.saved_text(model.world, plans)
   })
 }
+
+test "whichever step of a save the disk fails, an exit with 2 leaves the file as it was"
+    with scenarios {
+  step = each(0..12)
+  (name, before) = each(("menu.csv", some(menu_header)), ("new.csv", none))
+  with_files(flan_kitchen(), () => {
+    write_file("menu.csv", menu_header)
+    scenarios.main_host().edit_disk(disk => { disk.failing_changes = [step] })
+    outcome = run_command("plan k --keep menu.csv --save {name}")
+    if outcome.exit_code == 0 {
+      expect scenarios.read_file(name) == flan_menu
+    } else {
+      expect outcome.exit_code == 2 and outcome.stdout == ""
+      expect scenarios.read_file(name) == before
+    }
+  })
+}
