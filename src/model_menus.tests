@@ -186,7 +186,7 @@ test "however long it mends, a sound menu is kept whole, and no changed row coul
   }
 }
 
-test "however long it mends, no gap could be filled, nor an allergic one by the others going without" (
+test "however long it mends, no gap is needless, and allergic diners come first" (
   seed: u32,
   rounds: Rounds,
 ) {
@@ -265,4 +265,19 @@ test "mends with as many portions, and then as few changes, as trying every plan
 
   plans = run_mender(model.world, kept, seed, search.usual_rounds_per_meal)
   expect model.rank(kept, plans) == ranks.min()
+}
+
+test "however long it mends, no day could feed more, allergic first, with another day's menu" (
+  seed: u32,
+  rounds: Rounds,
+) {
+  model = Model(varied_world(seed))
+  plans = run_mender(model.world, earlier_menu(model.world, seed), seed, rounds)
+  for day, plan in plans {
+    for other in plans.filter(each => model.missed([each]) < model.missed([plan])) {
+      var fuller = copy plans
+      fuller[day] = other
+      expect model.cost_if_allowed(fuller) is none
+    }
+  }
 }

@@ -34,13 +34,29 @@ write_kitchen() {
 }
 
 write_kitchen 6 40000 480
-"$PROGRAM" plan . > out
+"$PROGRAM" plan . --save menu.csv > out
 [ "$(grep -c '^Week .*: cost ' out)" = 42 ]
+
+# The saved menu passes its check, and is kept whole.
+"$PROGRAM" check . menu.csv | grep -q '^Problems: 0\. '
+"$PROGRAM" plan . --seed 2 --keep menu.csv --save again.csv > out
+grep -q '^Changes: 0$' out
+cmp menu.csv again.csv
 
 # G1 avoids a1, which is only in B96 by way of the last base in the chain.
 "$PROGRAM" trace . B96 > out
 grep -q '^  contains a1: B96 > B95 > .* > B1 > B0 > I1 (S)$' out
 grep -q '^  NOT safe for: G1,' out
+
+# A tenth off the cost takes a change to few of the 1,512 rows, and then the menu passes again.
+write_kitchen 6 11000 480
+code=0
+"$PROGRAM" check . menu.csv > out || code=$?
+[ "$code" = 1 ]
+grep -q '^Over budget by ' out
+"$PROGRAM" plan . --keep menu.csv --save menu.csv > out
+awk '$1 == "Changes:" { is_few = $2 > 0 && $2 <= 33 } END { exit !is_few }' out
+"$PROGRAM" check . menu.csv | grep -q '^Problems: 0\. '
 
 # With too little money and time, it leaves gaps, explains them and stays within the budget.
 write_kitchen 6 9000 120
