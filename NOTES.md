@@ -19,7 +19,8 @@
 10. A check passes just when every group has a safe dish for every meal, within the budget and
     equipment.
 11. A menu that passes the check is kept whole by `--keep`, whatever the seed.
-12. No kept row is changed if its dish could be put back, with the rest of the new menu as it stands.
+12. No kept row is changed if its dish could be put back, with the rest of the new menu as it
+    stands.
 13. `--save` never writes over a file whose header isn't a menu's. A mistake, a refusal or a failed
     save exits with 2, prints no answer and leaves the file as it was.
 
@@ -48,8 +49,8 @@
   ways, only a shortest one is shown.
 - A file that's a link to somewhere outside the kitchen's folder is refused.
 - Only the first mistake in the files is reported, and then nothing is planned or traced.
-- `--save` looks only at the header of the file that it replaces, so a menu with mistakes in its rows
-  is written over. The new one always has commas, and its columns in the usual order.
+- `--save` looks only at the header of the file that it replaces, so a menu with mistakes in its
+  rows is written over. The new one always has commas, and its columns in the usual order.
 - A row of a menu with a blank dish still has to name a real week, day, meal and group, and still
   counts as that meal's one row.
 - In a check, a dish at the wrong meal is only reported as that, even if it's unsafe too. A name

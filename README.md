@@ -7,6 +7,9 @@ allergic diner. If it can't fill a meal, it leaves a gap and says why.
     stet build -o menu
     ./menu plan example                   # the rotation, its costs and any gaps
     ./menu plan example --seed 2          # another rotation
+    ./menu plan example --save menu.csv   # also write the menu as CSV
+    ./menu check example menu.csv         # is that menu still safe, and within the limits?
+    ./menu plan example --keep menu.csv   # mend it, with few changes
     ./menu trace example "chicken pie"    # where a recipe's allergens come from
     ./menu trace example                  # the same for every dish
 
@@ -21,7 +24,8 @@ A day of the plan, and part of a trace:
       Safe for: Main hall, Nut-free
       NOT safe for: Coeliac, No milk or egg
 
-It exits with 0, with 1 if the plan has gaps, or with 2 for a mistake in the command or the files.
+It exits with 0, with 1 if the plan has gaps or the check finds problems, or with 2 for a mistake in
+the command or the files, or a save that's refused or fails.
 
 ## The files
 A kitchen is a folder of four UTF-8 files. Copy [example/](example) to start. Names ignore capitals
@@ -94,6 +98,34 @@ under `[allergens]` contains that allergen, whatever its row says.
 matches nothing in prices.csv, and each recipe that has no `meals` and goes into no other. If one of
 those declarations is mistyped, its allergens haven't been counted, and the plan goes ahead.
 
+## Saving, checking and mending a menu
+`--save FILE` writes a row for each group's meal, with a blank dish for a gap. It won't write over a
+file whose header isn't a menu's. You can edit the file, reorder its rows or leave some out.
+
+    week,day,meal,group,dish
+    1,Monday,lunch,Coeliac,Bean chilli
+
+A week, day, meal or group that the kitchen doesn't have is a mistake, and so is a second row for
+the same group's meal.
+
+`menu check FOLDER FILE` judges the menu by today's files, and prints every problem. An unsafe
+dish's cost and time count. A name that's no recipe, or isn't for that meal, counts for nothing.
+
+    Week 1, Monday, lunch, Main hall: no dish
+    Week 1, Monday, lunch, Nut-free: Flan is not safe
+      may contain peanut: Flan > Pastry > Flour (Mill)
+    Week 1, Monday, lunch, Coeliac: Stew is not a dish for this meal
+    Week 1, Monday: oven 90 of 60 min
+    Over budget by 2.40
+    Problems: 5. Cost 12.40 of 10.00.
+
+`--keep FILE` plans around the menu, and lists the rows that it changed. A blank or missing row is
+simply planned, so a file of a few rows pins those dishes. `--save` may name the same file.
+
+    Changes: 2
+      Week 1, Monday, lunch, Main hall: Cod bake -> ** GAP ** (no room)
+      Week 1, Monday, lunch, Nut-free: Flan -> Chilli (not safe)
+
 ## What it can't know
 - **A row speaks for every allergen that's listed.** If you add one under `[allergens]`, check the
   rows of declarations.csv again. A supplier's "none" usually covers only what the law lists, but
@@ -111,14 +143,16 @@ or four burners, give their minutes in total.
 
 The search first serves as many portions as it can to the allergic groups, and then as many as it can
 to the groups that avoid nothing. One allergic portion outranks any number of others, since a cook
-can buy those in. Then it looks for variety, and then for a lower cost. A group's repeat of a dish
-scores 1 / (days apart)², counting across weekends and into the next turn of the rotation. Each dish
-that's cooked for a meal scores 1/25, so groups tend to eat together.
+can buy those in. With `--keep`, it next changes as few rows as it can. Then it looks for variety,
+and then for a lower cost. A group's repeat of a dish scores 1 / (days apart)², counting across
+weekends and into the next turn of the rotation. Each dish that's cooked for a meal scores 1/25, so
+groups tend to eat together.
 
 It's a local search, and may miss the best plan. When the limits are very tight, another `--seed` may
-leave fewer gaps. But a day does take another day's menu if that fits and feeds more allergic
-diners, or as many of them and more of the others.
-Six weeks of three meals for 12 groups, from 300 dishes, take a few seconds.
+leave fewer gaps or change fewer rows. But a day does take another day's menu if that fits and feeds
+more allergic diners, or as many of them and more of the others.
+Six weeks of three meals for 12 groups, from 300 dishes, take a few seconds. Mending is often
+quicker than planning, and takes about half as long again when the limits are very tight.
 
 ## What's proved, and what's tested
 These are proved, given the recipes, prices, declarations and limits as they were read:
@@ -136,6 +170,13 @@ These are proved, given the recipes, prices, declarations and limits as they wer
 - Each step of a trail is a line of a recipe, and there's a trail to every place where an ingredient
   goes in.
 
+The rules above hold for a mended plan too. These are proved, given a saved menu as it was read:
+- A check finds no problem just when every group has a safe dish for every meal, within the budget
+  and each day's equipment. Its cost is that of all the dishes that are at their own meals.
+- Such a menu is kept whole, whatever the seed.
+- No row is changed if its dish could be put back, with the rest of the new menu as it stands. The
+  search checks this before it ends.
+
 Two steps of reading the files are proved too:
 - A list of allergens that's accepted has only known names, and keeps all that each name stands for.
   A blank list is told apart from "none".
@@ -152,9 +193,13 @@ These are only tested, by examples and against a slow model on random kitchens:
   that unused declarations and recipes are listed
 - everything that's printed, and the exit code. The model reads the menu from the printed plan, and
   works out each figure, each trail and each reason for a gap for itself.
+- writing a menu's file and reading it back, which problems a check lists, and the list of changes
+- that a save never replaces a file that isn't a menu, and that one that fails leaves the file as it
+  was. If the disk fails a save's last step, the old file is put back, which a disk that goes on
+  failing can prevent.
 - that every allergen in an ingredient's own row is named in the trace of each dish that it's in
 - that a trail is a shortest one
-- how few gaps the search leaves, that no day would do better with another day's menu, and
-  how well it spaces repeats
+- how few gaps the search leaves, how few rows it changes, that no day would do better with another
+  day's menu, and how well it spaces repeats
 
 That no recipe contains itself, and that no number overflows, is checked on every run.
