@@ -1,8 +1,12 @@
 # Notes
 
 ## Open questions about the spec
-- **Should `--save` write over an empty file?** It has no header, so it's refused like any other
-  file that isn't a menu.
+- **Should a lock hold even if an allergic diner then goes without?** The ticket says that a locked
+  row keeps its dish "even if that leaves a gap", but doesn't name rule 8. So that rule stands: if
+  the best plan found around the locks would break it, a lock of a group that avoids nothing gives
+  way.
+- **Should a lock that can't be kept stand out?** Rules 1 to 4 outrank a lock too. The output keeps
+  its form, so the row is listed like any other change, and the exit code is 0 if there's no gap.
 
 ## Rules that must always hold
 1. Nobody is served a dish that has something they avoid in it, however deep in its recipes.
@@ -23,6 +27,11 @@
     stands.
 13. `--save` never writes over a file whose header isn't a menu's. A mistake, a refusal or a failed
     save exits with 2, prints no answer and leaves the file as it was.
+14. A locked row keeps its dish, unless that's no dish for its meal, or rule 1, 2, 3, 4 or 8 is in
+    the way. It's never changed just so that unlocked rows can keep their dishes.
+15. Mending and saving never drops the lock from a dish that stays, and never locks one that the
+    cook didn't.
+16. A menu with no locked row is mended just as it was before there were locks.
 
 ## Other rules that a user would notice
 - A group is allergic if it avoids anything at all, so a dietary rule such as no pork also keeps
@@ -57,6 +66,11 @@
   that's no recipe is spelled as in the menu's file, even if it's an ingredient's.
 - Serving more portions outranks keeping rows, so mending a menu that has gaps can change its other
   rows even if the kitchen's files are the same.
+- If the locked rows don't all fit together, the allergic groups' come first, and then as many of
+  the others as the search can keep.
+- A dish that takes the place of a locked one is saved unlocked.
+- Locks come only from the `--keep` file. Without one, `--save` writes five columns, even over a
+  menu that has locks.
 - The same files and seed always give the same rotation.
 - The limits are 52 weeks, a million diners, a million for any quantity or number of minutes, and a
   billion for the budget or a price.
