@@ -33,7 +33,12 @@ pub fn parse(file: File, text: Str, columns: [Str]) -> List<Row> {
 pub fn has_header(text: Str, columns: [Str]) -> Bool {
   lines = text.trim_prefix("\u{feff}").lines()
   header = lines.first_where(line => not line.is_empty()) else return false
-  reader = reader_for(header, columns) catch csv.ParseError(_) { return false }
+  starts_with_header(header, columns)
+}
+
+// Whether `parse` would accept the text's first row.
+pub fn starts_with_header(text: Str, columns: [Str]) -> Bool {
+  reader = reader_for(text, columns) catch csv.ParseError(_) { return false }
   reader is not none
 }
 

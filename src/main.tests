@@ -497,6 +497,7 @@ test "a file that isn't a menu is never saved over" with scenarios {
 test "a file with a menu's header is saved over, whatever its rows are" with scenarios {
   earlier = each(
     concat(["\u{feff}\r\nGroup; DISH ;week;day;meal\r\n"]),
+    concat([cod_menu]),
     concat([menu_header, "9,Sunday,tea,Staff,\"Scones"]),
     concat([menu_header, "1,Monday,lunch,Main hall,Cr", [0xe8], "me\n"]),
   )
@@ -787,5 +788,45 @@ test "whichever step of a save the disk fails, an exit with 2 leaves the file as
       expect outcome.exit_code == 2 and outcome.stdout == ""
       expect scenarios.read_file(name) == before
     }
+  })
+}
+
+// The same kitchen, with the oven on for both days.
+fn cod_kitchen(budget: Str, flour_may_contain: Str = "") -> kitchen.Files {
+  files = flan_kitchen(budget, flour_may_contain)
+  kitchen.Files { ..files, kitchen: files.kitchen.replace("oven: 0 min", "oven: 90 min") }
+}
+
+const lock_header = "week,day,meal,group,dish,locked\n"
+
+const cod_menu = """
+  week,day,meal,group,dish,locked
+  1,Monday,lunch,Main hall,Cod bake,yes
+  1,Monday,lunch,Nut-free,Cod bake,
+  1,Tuesday,lunch,Main hall,Flan,
+  1,Tuesday,lunch,Nut-free,Flan,
+
+  """
+
+test "a check judges a locked row like any other" with scenarios {
+  stdout = "Over budget by 3.10\nProblems: 1. Cost 28.60 of 25.50.\n"
+  with_files(cod_kitchen("25.50"), () => {
+    write_file("menu.csv", cod_menu)
+    expect run_command("check k menu.csv") == CommandResult { exit_code: 1, stdout }
+  })
+}
+
+test "a mistake in a lock gives its line, and no answer" with scenarios {
+  (rows, message) = each(
+    (
+      "1,Monday,lunch,Main hall,Flan,yes\n1,Monday,lunch,Nut-free,Flan,maybe\n",
+      `line 3: locked should be yes, no or blank, and not "maybe"`,
+    ),
+    ("1,Monday,lunch,Main hall,,yes\n", "line 2: a locked row needs a dish"),
+  )
+  with_files(flan_kitchen(), () => {
+    write_file("menu.csv", lock_header + rows)
+    expect run_command(each("plan k --keep menu.csv", "check k menu.csv"))
+      == refused("menu.csv, {message}")
   })
 }

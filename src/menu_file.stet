@@ -6,12 +6,16 @@ import ./rotation { Cell, Rotation }
 import ./saved_menu { SavedMenu }
 import ./source { name_key }
 
-const columns = ["week", "day", "meal", "group", "dish"]
+const all_columns = ["week", "day", "meal", "group", "dish", "locked"]
+
+fn columns(has_lock_column: Bool) -> [Str] {
+  if has_lock_column { all_columns[..] } else { all_columns[..5] }
+}
 
 pub fn text_of(menu: Rotation) -> Text {
   settings = menu.kitchen.setup
   var writer = csv.Writer.for_programs(',', line_ending: :lf)
-  writer.write_row(columns.map(column => copy column))
+  writer.write_row(columns(false).map(column => copy column))
   for cell in menu.cells() {
     day = menu.days[cell.day]
     writer.write_row([
@@ -27,7 +31,10 @@ pub fn text_of(menu: Rotation) -> Text {
 }
 
 // Only the header counts, since an old menu's rows may no longer suit the kitchen.
-pub fn is_menu(contents: [u8]) -> Bool { csv_rows.has_header(contents.utf8_lossy(), columns) }
+pub fn is_menu(contents: [u8]) -> Bool {
+  text = contents.utf8_lossy()
+  [false, true].any(has_lock_column => csv_rows.has_header(text, columns(has_lock_column)))
+}
 
 // A row that's left out is the same as one with a blank dish.
 pub fn parse(file_name: Str, text: Str, kitchen: Kitchen) -> SavedMenu {
@@ -37,9 +44,10 @@ pub fn parse(file_name: Str, text: Str, kitchen: Kitchen) -> SavedMenu {
   groups = names_of("groups", settings.groups.map(group => group.name))
   recipes = names_of("recipes", kitchen.book.recipes.map(recipe => recipe.name))
 
-  var saved = SavedMenu.blank(kitchen), lines = Map<Cell, Int>()
-  for row in csv_rows.parse(:menu(file_name), text, columns) {
-    [week, day, meal, group, dish] = row.cells else panic("a row has a cell for each column")
+  has_lock_column = csv_rows.starts_with_header(text, all_columns)
+  var saved = SavedMenu.blank(kitchen, has_lock_column), lines = Map<Cell, Int>()
+  for row in csv_rows.parse(:menu(file_name), text, columns(has_lock_column)) {
+    [week, day, meal, group, dish, ..] = row.cells else panic("a row has a cell for each column")
     cell = Cell {
       day: read_week(row, week, settings.weeks) * settings.workdays.size + days.position(row, day),
       meal: meals.position(row, meal),
@@ -51,6 +59,11 @@ pub fn parse(file_name: Str, text: Str, kitchen: Kitchen) -> SavedMenu {
     }
 
     lines[cell] = row.place.line else panic("a row starts on a line")
+    if row.cells is [_, _, _, _, _, locked] and read_lock(row, locked) {
+      if dish.is_empty() { fail row.place.mistake("a locked row needs a dish") }
+      saved.lock(cell)
+    }
+
     if dish.is_empty() { continue }
     match recipes.find(dish) {
       some(recipe) => saved.add_recipe(cell, recipe)
@@ -65,6 +78,14 @@ pub fn parse(file_name: Str, text: Str, kitchen: Kitchen) -> SavedMenu {
 fn read_week(row: Row, text: Str, weeks: Int) -> Size {
   if text.to_int() is some(number) and 1 <= number <= weeks { return number - 1 }
   fail row.place.mistake("\"{text}\" isn't a week from 1 to {weeks}")
+}
+
+fn read_lock(row: Row, text: Str) -> Bool {
+  match text.lower_ascii() {
+    "yes" => true
+    "no" | "" => false
+    else => fail row.place.mistake("locked should be yes, no or blank, and not \"{text}\"")
+  }
 }
 
 // The positions of the kitchen's names of one kind, by their keys.

@@ -75,3 +75,34 @@ test "a saved menu reads back the same, whatever is in its names" {
   text = text_of(menu)
   expect is_menu(text) and parse("m.csv", text, known).days == menu.days.map(day => day.meals)
 }
+
+const lock_header = "week,day,meal,group,dish,locked\n"
+
+test "only a yes locks a row, in any capitals and in any column" {
+  known = sample()
+  (word, is_locked) = each(("yes", true), (" YES ", true), ("No", false), ("", false))
+  var names: List<Str> = ["week", "day", "meal", "group", "dish"]
+  var row: List<Str> = ["2", "Monday", "lunch", "Hall", "Pie"]
+  at = each(0..=5)
+  names.insert(at, "Locked")
+  row.insert(at, word)
+
+  text = "{names.join(";")}\n{row.join(";")}"
+  saved = parse("m.csv", text, known)
+  cell = Cell { day: 2, meal: 0, group: 0 }
+  expect is_menu(text) and saved.has_lock_column and saved.dish_at(cell) is not none
+  expect saved.locks.keys() == [cell].filter(_ => is_locked)
+}
+
+test "any other word for a lock is a mistake, and so is a lock on a blank dish" {
+  word = each("maybe", "y", "true", "1", "yes please")
+  expect mistake_in("{lock_header}1,Monday,lunch,Hall,{each("Pie", "")},{word}")
+    == "m.csv, line 2: locked should be yes, no or blank, and not \"{word}\""
+  expect mistake_in("{lock_header}1,Monday,tea,Hall,,no\n1,Monday,lunch,Hall, ,Yes")
+    == "m.csv, line 3: a locked row needs a dish"
+}
+
+test "the lock column doesn't stand in for another, or let another in" {
+  text = each("week,day,meal,group,locked", "locked,{lock_header}", "notes,{lock_header}")
+  expect not is_menu(text) and mistake_in(text).starts_with("m.csv")
+}

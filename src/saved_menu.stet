@@ -10,6 +10,8 @@ pub type SavedMenu {
   pub readonly kitchen: read Kitchen,
   pub readonly days: List<List<Meal>>,
   misfits: Map<Cell, Text>,  // names that aren't dishes for their meal, which `days` leaves out
+  pub readonly locks: Set<Cell>,  // the rows that the cook has promised
+  pub readonly has_lock_column: Bool,
 }
   claim @days.size == @kitchen.setup.weeks * @kitchen.setup.workdays.size
   claim every day in @days {
@@ -25,12 +27,12 @@ pub type SavedMenu {
     }
   }
 
-pub fn SavedMenu.blank(kitchen: Kitchen) -> SavedMenu {
+pub fn SavedMenu.blank(kitchen: Kitchen, has_lock_column: Bool = false) -> SavedMenu {
   settings = kitchen.setup
   meal: Meal = List.filled(settings.groups.size, none)
   day = List.filled(settings.meals.size, meal)
   days = List.filled(settings.weeks * settings.workdays.size, day)
-  SavedMenu { kitchen, days, misfits: Map() }
+  SavedMenu { kitchen, days, misfits: Map(), locks: Set(), has_lock_column }
 }
 
 pub fn SavedMenu.dish_at(self, cell: Cell) -> Size? { @days[cell.day][cell.meal][cell.group] }
@@ -77,6 +79,8 @@ pub fn SavedMenu.add_recipe(edit self, cell: Cell, recipe: Size) {
 
 // Fills in a blank cell with a name that's no recipe.
 pub fn SavedMenu.add_unknown(edit self, cell: Cell, name: Str) { @misfits[cell] = name }
+
+pub fn SavedMenu.lock(edit self, cell: Cell) { _ = @locks.add(cell) }
 
 // Serves each row that's safe and still fits, with the allergic groups' first.
 pub fn SavedMenu.what_fits(self) -> Rotation {
