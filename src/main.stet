@@ -10,7 +10,6 @@ import ./gap_report
 import ./kitchen { Kitchen }
 import ./menu_file
 import ./plan_report
-import ./rotation { Rotation }
 import ./saved_menu { SavedMenu }
 import ./search
 import ./source { File, Mistake }
@@ -51,8 +50,8 @@ fn read_menu(file: cli.File, known: Kitchen) -> SavedMenu {
 }
 
 // A slip on the command line mustn't cost the cook another file, such as prices.csv.
-fn save_menu(file: cli.File, menu: Rotation) {
-  (path, text) = (file.path(), menu_file.text_of(menu))
+fn save_menu(file: cli.File, text: Str) {
+  path = file.path()
   var before: List<u8>? = none, is_changing = false
   io.update(path, existing => {
     if existing is some(contents) and not menu_file.is_menu(contents) {
@@ -86,7 +85,7 @@ fn plan_menu(known: Kitchen, options: PlanOptions) -> u8 {
   }
 
   // This comes before any printing, so that a failed save gives no answer.
-  if options.save is some(file) { save_menu(file, menu) }
+  if options.save is some(file) { save_menu(file, menu_file.text_of(menu, kept)) }
   print_lines(plan_report.lines(menu) + gap_report.lines(menu))
   if kept is some(saved) { print_lines(change_report.lines(saved, menu)) }
   print_unused(known)

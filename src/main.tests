@@ -830,3 +830,70 @@ test "a mistake in a lock gives its line, and no answer" with scenarios {
       == refused("menu.csv, {message}")
   })
 }
+
+test "a sound menu is saved with its locks" with scenarios {
+  expected = """
+    Week 1, Monday: cost 22.00, oven 60 of 90 min, stove 0 of 90 min
+      lunch  Cod bake  22 portions  22.00  for Main hall, Nut-free
+
+    Week 1, Tuesday: cost 6.60, oven 90 of 90 min, stove 0 of 90 min
+      lunch  Flan  22 portions  6.60  for Main hall, Nut-free
+
+    Week 1  28.60
+    Total   28.60
+    Budget  50.00
+    Left    21.40
+
+    Group      Meals  Gaps  Dishes  Closest repeat
+    Main hall      2     0       2  none
+    Nut-free       2     0       2  none
+
+    Changes: 0
+
+    """
+  with_files(cod_kitchen("50.00"), () => {
+    write_file("menu.csv", cod_menu)
+    expect run_command("plan k --keep menu.csv --save menu.csv")
+      == CommandResult { stdout: expected }
+    expect scenarios.read_file("menu.csv") == cod_menu
+  })
+}
+
+test "the lock column is saved last, even if no row is locked" with scenarios {
+  (rows, mark) = each(
+    ("", ""),
+    ("No;1;Monday;lunch;Main hall;Flan\n", ""),
+    ("YES;1;Monday;lunch;Main hall;FLAN\n", "yes"),
+  )
+  with_files(flan_kitchen(), () => {
+    write_file("menu.csv", "Locked;week;day;meal;group;dish\n{rows}")
+    expect run_command("plan k --keep menu.csv --save new.csv").exit_code == 0
+    expect scenarios.read_file("new.csv")
+      == lock_header
+        + "1,Monday,lunch,Main hall,Flan,{mark}\n1,Monday,lunch,Nut-free,Flan,\n"
+        + "1,Tuesday,lunch,Main hall,Chilli,\n1,Tuesday,lunch,Nut-free,Chilli,\n"
+  })
+}
+
+test "a lock can't keep a dish that's unsafe, unknown or has no oven, and isn't passed on"
+    with scenarios {
+  menu = lock_header
+    + "1,Monday,lunch,Main hall,Flan,yes\n1,Monday,lunch,Nut-free,Flan,yes\n"
+    + "1,Tuesday,lunch,Main hall,Cod bake,yes\n1,Tuesday,lunch,Nut-free,Stew,yes\n"
+  changes = """
+    Changes: 3
+      Week 1, Monday, lunch, Nut-free: Flan -> Cod bake (not safe)
+      Week 1, Tuesday, lunch, Main hall: Cod bake -> Chilli (no room)
+      Week 1, Tuesday, lunch, Nut-free: Stew -> Chilli (not a dish for this meal)
+
+    """
+  with_files(flan_kitchen(flour_may_contain: "peanut"), () => {
+    write_file("menu.csv", menu)
+    outcome = run_command("plan k --keep menu.csv --save menu.csv")
+    expect outcome.exit_code == 0 and outcome.stdout.ends_with(changes)
+    expect scenarios.read_file("menu.csv")
+      == lock_header
+        + "1,Monday,lunch,Main hall,Flan,yes\n1,Monday,lunch,Nut-free,Cod bake,\n"
+        + "1,Tuesday,lunch,Main hall,Chilli,\n1,Tuesday,lunch,Nut-free,Chilli,\n"
+  })
+}

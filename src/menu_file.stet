@@ -12,19 +12,26 @@ fn columns(has_lock_column: Bool) -> [Str] {
   if has_lock_column { all_columns[..] } else { all_columns[..5] }
 }
 
-pub fn text_of(menu: Rotation) -> Text {
+// If the menu was mended from one with a lock column, the locks that held are written too.
+pub fn text_of(menu: Rotation, kept: SavedMenu? = none) -> Text {
   settings = menu.kitchen.setup
   var writer = csv.Writer.for_programs(',', line_ending: :lf)
-  writer.write_row(columns(false).map(column => copy column))
+  writer.write_row(columns(kept?.has_lock_column == true).map(column => copy column))
   for cell in menu.cells() {
     day = menu.days[cell.day]
-    writer.write_row([
+    var row: List<Text> = [
       "{day.week + 1}",
       day.workday.weekday.title,
       settings.meals[cell.meal],
       settings.groups[cell.group].name,
       if menu.dish_at(cell) is some(dish) { menu.kitchen.dish_name(dish) } else { "" },
-    ])
+    ]
+
+    if kept is some(saved) and saved.has_lock_column {
+      row.push(if saved.is_held(menu, cell) { "yes" } else { "" })
+    }
+
+    writer.write_row(row)
   }
 
   writer.take_text()

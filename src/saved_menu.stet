@@ -82,6 +82,11 @@ pub fn SavedMenu.add_unknown(edit self, cell: Cell, name: Str) { @misfits[cell] 
 
 pub fn SavedMenu.lock(edit self, cell: Cell) { _ = @locks.add(cell) }
 
+// Whether the row is locked, and the menu serves its dish.
+pub fn SavedMenu.is_held(self, menu: Rotation, cell: Cell) -> Bool {
+  @locks.has(cell) and @dish_at(cell) is some(dish) and menu.dish_at(cell) == dish
+}
+
 // Serves each row that's safe and still fits, with the allergic groups' first.
 pub fn SavedMenu.what_fits(self) -> Rotation {
   claim identical(result.kitchen, @kitchen)
