@@ -897,3 +897,120 @@ test "a lock can't keep a dish that's unsafe, unknown or has no oven, and isn't 
         + "1,Tuesday,lunch,Main hall,Chilli,\n1,Tuesday,lunch,Nut-free,Chilli,\n"
   })
 }
+
+test "two ordinary rows change so that a locked one can stay" with scenarios {
+  expected = """
+    Week 1, Monday: cost 20.40, oven 40 of 90 min, stove 30 of 90 min
+      lunch  Cod bake  20 portions  20.00  for Main hall
+      lunch  Chilli     2 portions   0.40  for Nut-free
+
+    Week 1, Tuesday: cost 4.60, oven 30 of 90 min, stove 60 of 90 min
+      lunch  Chilli  20 portions  4.00  for Main hall
+      lunch  Flan     2 portions  0.60  for Nut-free
+
+    Week 1  25.00
+    Total   25.00
+    Budget  25.50
+    Left     0.50
+
+    Group      Meals  Gaps  Dishes  Closest repeat
+    Main hall      2     0       2  none
+    Nut-free       2     0       2  none
+
+    Changes: 2
+      Week 1, Monday, lunch, Nut-free: Cod bake -> Chilli (no room)
+      Week 1, Tuesday, lunch, Main hall: Flan -> Chilli (no room)
+
+    """
+  with_files(cod_kitchen("25.50"), () => {
+    write_file("menu.csv", cod_menu)
+    expect run_command("plan k --keep menu.csv") == CommandResult { stdout: expected }
+  })
+}
+
+test "a row that says no is changed like any other" with scenarios {
+  expected = """
+    Week 1, Monday: cost 6.00, oven 20 of 90 min, stove 60 of 90 min
+      lunch  Chilli    20 portions  4.00  for Main hall
+      lunch  Cod bake   2 portions  2.00  for Nut-free
+
+    Week 1, Tuesday: cost 6.60, oven 90 of 90 min, stove 0 of 90 min
+      lunch  Flan  22 portions  6.60  for Main hall, Nut-free
+
+    Week 1  12.60
+    Total   12.60
+    Budget  25.50
+    Left    12.90
+
+    Group      Meals  Gaps  Dishes  Closest repeat
+    Main hall      2     0       2  none
+    Nut-free       2     0       2  none
+
+    Changes: 1
+      Week 1, Monday, lunch, Main hall: Cod bake -> Chilli (no room)
+
+    """
+  with_files(cod_kitchen("25.50"), () => {
+    write_file("menu.csv", cod_menu.replace("yes", "No"))
+    expect run_command("plan k --keep menu.csv") == CommandResult { stdout: expected }
+  })
+}
+
+// One day with only the oven, and a third group.
+fn staff_kitchen(oven: Int, flour_may_contain: Str = "") -> kitchen.Files {
+  files = flan_kitchen(flour_may_contain: flour_may_contain)
+  kitchen.Files {
+    kitchen: files.kitchen.replace(
+      "oven: 90 min\nstove: 90 min\n\n[Tuesday]\noven: 0 min\nstove: 90 min",
+      "oven: {oven} min\nstove: 0 min",
+    ) + "\n[group Staff]\ndiners: 5\navoids: nothing\n",
+    recipes: files.recipes.cut_text("Beans\n\n").1 else panic("chilli is the first recipe"),
+    prices: files.prices.replace("Beans,Mill,1 kg,2.00\n", ""),
+    declarations: files.declarations.replace("Beans,Mill,none,\n", ""),
+  }
+}
+
+test "a lock holds even if that leaves a larger group a gap" with scenarios {
+  menu = "Locked;week;day;meal;group;dish\nno;1;Monday;lunch;Main hall;Cod bake\n"
+    + ";1;Monday;lunch;Nut-free;Cod bake\nYES;1;Monday;lunch;Staff;Flan\n"
+  expected = """
+    Week 1, Monday: cost 3.50, oven 50 of 60 min, stove 0 of 0 min
+      lunch  Cod bake    2 portions  2.00  for Nut-free
+      lunch  Flan        5 portions  1.50  for Staff
+      lunch  ** GAP **  20 portions        for Main hall
+
+    Week 1   3.50
+    Total    3.50
+    Budget  50.00
+    Left    46.50
+
+    Group      Meals  Gaps  Dishes  Closest repeat
+    Main hall      0     1       0  none
+    Nut-free       1     0       1  none
+    Staff          1     0       1  none
+
+    No lunch for Main hall on 1 day
+      Week 1, Monday: no safe dish fits beside the rest of the menu.
+        Oven: 10 min left. Cod bake needs 40 min, and 1 other needs at least that.
+
+    Changes: 1
+      Week 1, Monday, lunch, Main hall: Cod bake -> ** GAP ** (no room)
+
+    """
+  with_files(staff_kitchen(60), () => {
+    write_file("menu.csv", menu)
+    expect run_command("plan k --keep menu.csv") == CommandResult { exit_code: 1, stdout: expected }
+  })
+}
+
+test "a lock gives way just when an allergic diner can't be fed beside it" with scenarios {
+  (oven, staff) = each((50, "Flan,yes"), (49, "Cod bake,"))
+  with_files(staff_kitchen(oven, flour_may_contain: "peanut"), () => {
+    write_file("menu.csv", "{lock_header}1,Monday,lunch,Staff,Flan,yes\n")
+    expect run_command("plan k --keep menu.csv --save menu.csv").exit_code == 1
+    expect scenarios.read_file("menu.csv")
+      == lock_header
+        + "1,Monday,lunch,Main hall,,\n1,Monday,lunch,Nut-free,Cod bake,\n"
+        + "1,Monday,lunch,Staff,{staff}\n"
+  })
+}

@@ -417,12 +417,24 @@ pub fn Rotation.allergic_only(self) -> Rotation {
     }
   }
 
+  @without(@cells().filter(cell => not @kitchen.setup.groups[cell.group].is_allergic()))
+}
+
+pub fn Rotation.without(self, cells: [Cell]) -> Rotation {
+  claim identical(result.kitchen, @kitchen)
+  claim every cell: Cell {
+    if @has_cell(cell) {
+      result.dish_at(cell) == if cells.has(cell) { none } else { @dish_at(cell) }
+    }
+  }
+
+  from self
+
   var menu = copy self
-  others = @cells().filter(cell => not @kitchen.setup.groups[cell.group].is_allergic())
-  for at, cell in others {
+  for at, cell in cells {
     invariant every each: Cell {
       if @has_cell(each) {
-        menu.dish_at(each) == if others[..at].has(each) { none } else { @dish_at(each) }
+        menu.dish_at(each) == if cells[..at].has(each) { none } else { @dish_at(each) }
       }
     }
 

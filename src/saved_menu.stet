@@ -87,7 +87,12 @@ pub fn SavedMenu.is_held(self, menu: Rotation, cell: Cell) -> Bool {
   @locks.has(cell) and @dish_at(cell) is some(dish) and menu.dish_at(cell) == dish
 }
 
-// Serves each row that's safe and still fits, with the allergic groups' first.
+fn SavedMenu.is_allergic(self, cell: Cell) -> Bool {
+  @kitchen.setup.groups[cell.group].is_allergic()
+}
+
+// Serves each row that's safe and still fits, with the locked ones first and then the allergic
+// groups'.
 pub fn SavedMenu.what_fits(self) -> Rotation {
   claim identical(result.kitchen, @kitchen)
   claim @covers(result)
@@ -98,7 +103,7 @@ pub fn SavedMenu.what_fits(self) -> Rotation {
   }
 
   var menu = Rotation.empty(@kitchen)
-  cells = menu.cells().sorted_by(cell => not @kitchen.setup.groups[cell.group].is_allergic())
+  cells = menu.cells().sorted_by(cell => (not @locks.has(cell), not @is_allergic(cell)))
   for at, cell in cells {
     invariant identical(menu.kitchen, @kitchen) and @covers(menu)
     invariant if @is_sound() {
@@ -141,4 +146,27 @@ pub fn SavedMenu.has_needless_change(self, menu: Rotation) -> Bool {
   claim result == not @is_kept_where_possible(menu)
 
   menu.cells().any(cell => @quote_return(menu, cell) is not none)
+}
+
+// The part of the menu that a lock may have to give way to. For an allergic group's, that's those
+// groups' other locks. For the rest, it's every other lock, and the allergic groups' meals.
+pub fn SavedMenu.ahead_of_lock(self, menu: Rotation, is_allergic: Bool) -> Rotation {
+  menu.without(menu.cells().filter(cell => if is_allergic {
+    not (@is_allergic(cell) and @is_held(menu, cell))
+  } else {
+    not (@is_allergic(cell) or @is_held(menu, cell))
+  }))
+}
+
+pub fn SavedMenu.breaks_lock_needlessly(self, menu: Rotation) -> Bool {
+  @has_room_for_lock(menu, true) or @has_room_for_lock(menu, false)
+}
+
+fn SavedMenu.has_room_for_lock(self, menu: Rotation, is_allergic: Bool) -> Bool {
+  ahead = @ahead_of_lock(menu, is_allergic)
+  menu.cells().any(cell => {
+    @locks.has(cell)
+      and @is_allergic(cell) == is_allergic
+      and @quote_return(ahead, cell) is not none
+  })
 }

@@ -8,20 +8,26 @@ import ./saved_menu { SavedMenu }
 import ./setup { Group }
 import ./variety { Repeats, date_of, dish_penalty }
 
-// Whatever the aim, missing fewer portions comes first. Thrift frees money to fill gaps with, and
+// Whatever the aim, missing less comes first. Thrift frees money to fill gaps with, and
 // :allergic is thrift for the allergic groups alone. The other two put fewer changes next, and
 // then :keep frees money to undo changes with.
 type Aim = allergic | thrift | keep | variety
 
-// Portions that go unserved. They're compared in this order, so that one allergic portion outranks
-// any number of others.
-data Missed { allergic: Int = 0, others: Int = 0 }
+// Locked rows and portions that go unserved. They're compared in this order, so that one allergic
+// portion outranks any number of others. But only `settle_locks` gives up a lock for a portion.
+data Missed { allergic_locks: Int = 0, allergic: Int = 0, other_locks: Int = 0, others: Int = 0 }
 Missed is Ordered
 
 fn Missed.add(edit self, group: Group, meals: Int) {
   portions = meals * group.diners
   if group.is_allergic() { @allergic += portions } else { @others += portions }
 }
+
+fn Missed.add_locks(edit self, group: Group, rows: Int) {
+  if group.is_allergic() { @allergic_locks += rows } else { @other_locks += rows }
+}
+
+fn Missed.locks(self) -> (Int, Int) { (@allergic_locks, @other_locks) }
 
 data Score { missed: Missed, changes: Int, monotony: Int, cents: Int }
 
@@ -57,7 +63,7 @@ pub fn plan(kitchen: Kitchen, seed: Int, rounds_per_meal: Int = usual_rounds_per
   draft.finish()
 }
 
-// Plans around a saved menu, and changes few of its rows.
+// Plans around a saved menu, keeps its locked rows, and changes few of the others.
 pub fn mend(kept: SavedMenu, seed: Int, rounds_per_meal: Int = usual_rounds_per_meal) -> Rotation {
   claim result.has_no_needless_gap()
   claim if result.allergic_only() returns allergic { allergic.has_no_needless_allergic_gap() }
@@ -95,16 +101,21 @@ fn search_from(start: Rotation, kept: SavedMenu, seed: Int, rounds_per_meal: Int
   }
 
   draft.keep_more(rounds / 4, edit rng)
+  draft.settle_locks()
 
   // A gap may take more changes to fill than a round can make, and the first changes that made room
   // may not be the fewest. So a second draft feeds as many as a new plan would, and works back.
   if not draft.is_fed_and_kept() {
     var fresh = Draft(kept), fresh_rng = random.new(seed)
+    fresh.serve_locks()
     fresh.feed(rounds, edit fresh_rng)
-    if fresh.missed <= draft.missed {
+    fresh.settle_locks()
+    if fresh.holds_more_locks(draft) or fresh.missed <= draft.missed {
       fresh.put_back(start.cells())
       fresh.keep_more(3 * rounds / 4, edit rng)
-      if fresh.score().is_no_worse(draft.score(), :keep, 0) { draft = fresh }
+      if fresh.holds_more_locks(draft) or fresh.score().is_no_worse(draft.score(), :keep, 0) {
+        draft = fresh
+      }
     }
   }
 
@@ -125,6 +136,7 @@ fn Draft.new(take kept: SavedMenu) -> Draft {
     missed.add(groups[cell.group], 1)
     if kept.dish_at(cell) is some(dish) and options[cell.meal][cell.group].has(dish) {
       changes += 1
+      if kept.locks.has(cell) { missed.add_locks(groups[cell.group], 1) }
     }
   }
 
@@ -142,6 +154,7 @@ fn Draft.feed(edit self, rounds: Int, edit rng: Rng) {
 
   // A copy may only be affordable now, before the others have had any of the money.
   _ = @copy_fuller_days()
+  @settle_locks()
   for _ in allergic_rounds..rounds {
     if @missed == Missed {} { break }
     @try_change(:thrift, 0, edit rng)
@@ -174,8 +187,10 @@ fn Draft.finish(take self) -> Rotation {
   while @copy_fuller_days()
       or @menu.has_fillable_gap()
       or @menu.allergic_only().has_fillable_allergic_gap()
-      or @kept.has_needless_change(@menu) {
+      or @kept.has_needless_change(@menu)
+      or @kept.breaks_lock_needlessly(@menu) {
     @put_back(@menu.cells())
+    @settle_locks()
     @fill_gaps()
   }
 
@@ -188,6 +203,7 @@ fn Draft.score(self) -> Score {
 }
 
 fn Score.is_no_worse(self, other: Score, aim: Aim, tolerance: Int) -> Bool {
+  if @missed.locks() > other.missed.locks() { return false }
   match aim {
     :allergic | :thrift => (@missed, @cents) <= (other.missed, other.cents)
     :keep => (@missed, @changes, @cents) <= (other.missed, other.changes, other.cents)
@@ -195,6 +211,8 @@ fn Score.is_no_worse(self, other: Score, aim: Aim, tolerance: Int) -> Bool {
       <= (other.missed, other.changes, other.monotony, other.cents)
   }
 }
+
+fn Draft.holds_more_locks(self, other: Draft) -> Bool { @missed.locks() < other.missed.locks() }
 
 fn Draft.is_fed_and_kept(self) -> Bool { @missed == Missed {} and @changes == 0 }
 
@@ -218,7 +236,7 @@ fn Draft.serve(edit self, cell: Cell, dish: Size) {
 
   @repeats.add(cell.group, dish, date_of(@menu.days[cell.day]))
   @missed.add(@menu.kitchen.setup.groups[cell.group], -1)
-  if @kept.dish_at(cell) == dish { @changes -= 1 }
+  if @kept.dish_at(cell) == dish { @count_change(cell, -1) }
 }
 
 fn Draft.clear(edit self, cell: Cell) {
@@ -227,11 +245,19 @@ fn Draft.clear(edit self, cell: Cell) {
   if not @is_cooked(cell, dish) { @dishes_cooked -= 1 }
   @repeats.remove(cell.group, dish, date_of(@menu.days[cell.day]))
   @missed.add(@menu.kitchen.setup.groups[cell.group], 1)
-  if @kept.dish_at(cell) == dish { @changes += 1 }
+  if @kept.dish_at(cell) == dish { @count_change(cell, 1) }
+}
+
+fn Draft.count_change(edit self, cell: Cell, rows: Int) {
+  @changes += rows
+  if @kept.locks.has(cell) {
+    @missed.add_locks(@menu.kitchen.setup.groups[cell.group], rows)
+  }
 }
 
 fn Draft.try_change(edit self, aim: Aim, tolerance: Int, edit rng: Rng) {
-  cells = @pick_cells(aim, edit rng)
+  var cells = @pick_cells(aim, edit rng)
+  cells.retain(cell => not @kept.is_held(@menu, cell))
   minds_kept = aim is :keep | :variety and cells.any(cell => @kept.dish_at(cell) is not none)
 
   // Nothing could be gained by changing these.
@@ -332,6 +358,52 @@ fn Draft.put_back(edit self, cells: [Cell]) {
   }
 }
 
+// Serves the locked rows that fit, with the allergic groups' first.
+fn Draft.serve_locks(edit self) {
+  locked = @menu.cells().filter(cell => @kept.locks.has(cell))
+  @put_back(locked.filter(cell => @is_allergic(cell)))
+  @put_back(locked)
+}
+
+// Serves the menu again in the order of Missed. So a lock takes its room from whatever comes after
+// it, and gives way only to an allergic group's lock, or to a gap of theirs that needs its room.
+fn Draft.settle_locks(edit self) {
+  if @kept.locks.is_empty() { return }
+  before = copy @menu
+  allergic = before.cells().filter(cell => @is_allergic(cell))
+  others = before.cells().filter(cell => not @is_allergic(cell))
+  for cell in before.cells() { @clear(cell) }
+
+  @restore_locks(allergic, before)
+  @restore_dishes(allergic, before)
+  @restore_locks(others, before)
+  @fill_cheaply(allergic)
+
+  // Any allergic gap that's left can't be filled beside the others' locks.
+  for cell in others { @clear(cell) }
+  @fill_cheaply(allergic)
+  @restore_locks(others, before)
+  @restore_dishes(others, before)
+}
+
+// The locks that held before go first, so that one that didn't can't push out several.
+fn Draft.restore_locks(edit self, cells: [Cell], before: Rotation) {
+  @put_back(cells.filter(cell => @kept.is_held(before, cell)))
+  @put_back(cells.filter(cell => @kept.locks.has(cell)))
+}
+
+fn Draft.restore_dishes(edit self, cells: [Cell], before: Rotation) {
+  for cell in cells {
+    if before.dish_at(cell) is some(dish) { @serve_if_it_fits(cell, dish) }
+  }
+}
+
+fn Draft.fill_cheaply(edit self, cells: [Cell]) {
+  for cell in cells {
+    if @best_of(@options[cell.meal][cell.group], cell, :thrift) is some(dish) { @serve(cell, dish) }
+  }
+}
+
 // Returns the candidate that suits the aim best, among those that can be served.
 fn Draft.best_of(self, candidates: [Size], cell: Cell, aim: Aim) -> Size? {
   var best: (Int, Int, Size)? = none
@@ -394,18 +466,20 @@ fn Draft.copy_fuller_days(edit self) -> Bool {
   has_copied
 }
 
-// Among the days that miss less, with a menu that would fit in place of this day's, returns the one
-// that misses the least, and then repeats the least.
+// Among the days that miss less, with a menu that would fit in place of this day's and keep its
+// locks, returns the one that misses the least, and then repeats the least.
 fn Draft.best_day_to_copy(self, day: Size) -> Size? {
   today = @menu.days[day]
   missed = @missed_on(today)
+  held = @kept.locks.keys().filter(cell => cell.day == day and @kept.is_held(@menu, cell))
   var ranks = List<(Missed, Int, Size)>()
   for source, other in @menu.days {
     fits = Resource.all.all(resource => {
       other.used.of(resource) - today.used.of(resource) <= @menu.left(day, resource)
     })
 
-    if fits and @missed_on(other) < missed {
+    keeps_locks = held.all(cell => other.meals[cell.meal][cell.group] == @menu.dish_at(cell))
+    if fits and keeps_locks and @missed_on(other) < missed {
       ranks.push((@missed_on(other), @penalty_for_copy(other, date_of(today)), source))
     }
   }
