@@ -2,6 +2,7 @@
 import server/scenarios { CommandResult, run_command, write_file }
 import ./kitchen
 import ./model { Model }
+import ./model_locks
 import ./model_menus
 import ./model_printout
 import ./samples
@@ -756,8 +757,9 @@ test "a mended plan keeps every rule, lists just its changes, and is saved as it
   model = Model(varied_world(seed))
   files = files_of(model.world, seed)
   kept = model_menus.earlier_menu(model.world, seed)
+  locks = each(none, some(model_locks.some_locks(kept, seed)))
   with_files(files, () => {
-    write_file("menu.csv", model_menus.menu_text(model.world, kept, seed))
+    write_file("menu.csv", model_menus.menu_text(model.world, kept, seed, locks))
     outcome = run_command("plan k --seed {seed} --keep menu.csv --save menu.csv")
     printed = unpadded_lines(outcome.stdout)
     plans = model_printout.read_plans(model.world, printed)
@@ -770,7 +772,8 @@ test "a mended plan keeps every rule, lists just its changes, and is saved as it
         + model_printout.unused_lines(model.world, files)
 
     expect outcome.exit_code == (if plans.flatten().has(none) { 1 } else { 0 })
-    expect scenarios.read_file("menu.csv") == model_menus.saved_text(model.world, plans)
+    held = locks.map(locked => model_locks.held(locked, kept, plans))
+    expect scenarios.read_file("menu.csv") == model_menus.saved_text(model.world, plans, held)
   })
 }
 

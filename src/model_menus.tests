@@ -25,30 +25,41 @@ pub fn earlier_menu(world: World, seed: Int) -> List<DayPlan> {
   }))
 }
 
-// A gap is written as a blank, or left out.
-pub fn menu_text(world: World, saved: [DayPlan], seed: Int) -> Text {
+// Each locked row's day, and its position in that day's plan.
+pub type Locks = List<(Size, Size)>
+
+// A gap is written as a blank, or left out. With none for the locks, there's no column for them.
+pub fn menu_text(world: World, saved: [DayPlan], seed: Int, locks: Locks? = none) -> Text {
   var rng = random.new(seed), rows = List<List<Text>>()
   for day, plan in saved {
     for at, served in plan {
       if served is none and rng.chance(0.5) { continue }
-      rows.push([
+      var row: List<Text> = [
         "{world.week_of(day) + 1}",
         retyped(weekday_names[world.workday(day).weekday], edit rng),
         retyped("m{at / world.groups.size}", edit rng),
         retyped("g{at % world.groups.size}", edit rng),
         served.map(dish => if dish < world.recipes.size { "r{dish}" } else { "R{dish}" }) else "",
-      ])
+      ]
+
+      if locks is some(locked) {
+        row.push(if locked.has((day, at)) { ["yes", "YES"][at % 2] } else { ["", "No"][at % 2] })
+      }
+
+      rows.push(row)
     }
   }
 
-  csv_text(["week", "day", "meal", "group", "dish"], rows, edit rng)
+  var header: List<Text> = ["week", "day", "meal", "group", "dish"]
+  if locks is not none { header.push("locked") }
+  csv_text(header, rows, edit rng)
 }
 
 fn row_name(world: World, day: Size, at: Size) -> Text {
   "{day_name(world, day)}, m{at / world.groups.size}, G{at % world.groups.size}"
 }
 
-fn is_for_meal(world: World, dish: Size, at: Size) -> Bool {
+pub fn is_for_meal(world: World, dish: Size, at: Size) -> Bool {
   dish < world.recipes.size and world.recipes[dish].meals.has(at / world.groups.size)
 }
 
@@ -127,12 +138,13 @@ pub fn change_lines(model: Model, kept: [DayPlan], plans: [DayPlan]) -> List<Tex
 }
 
 // What `--save` writes.
-pub fn saved_text(world: World, plans: [DayPlan]) -> Text {
-  var text = "week,day,meal,group,dish\n"
+pub fn saved_text(world: World, plans: [DayPlan], locks: Locks? = none) -> Text {
+  var text = "week,day,meal,group,dish{if locks is none { "" } else { ",locked" }}\n"
   for day, plan in plans {
     for at, served in plan {
       place = row_name(world, day, at).trim_prefix("Week ").replace(", ", ",")
-      text.add("{place},{served.map(dish => "R{dish}") else ""}\n")
+      mark = locks.map(locked => if locked.has((day, at)) { ",yes" } else { "," }) else ""
+      text.add("{place},{served.map(dish => "R{dish}") else ""}{mark}\n")
     }
   }
 
@@ -157,9 +169,15 @@ test "the earlier menus include sound ones, and every kind of problem" {
   }
 }
 
-fn run_mender(world: World, kept: [DayPlan], seed: Int, rounds_per_meal: Int) -> List<DayPlan> {
+pub fn run_mender(
+  world: World,
+  kept: [DayPlan],
+  seed: Int,
+  rounds_per_meal: Int,
+  locks: Locks? = none,
+) -> List<DayPlan> {
   known = kitchen.load(files_of(world, seed))
-  saved = menu_file.parse("menu.csv", menu_text(world, kept, seed), known)
+  saved = menu_file.parse("menu.csv", menu_text(world, kept, seed, locks), known)
   plans_of(search.mend(saved, seed, rounds_per_meal))
 }
 
@@ -193,28 +211,33 @@ test "however long it mends, no gap is needless, and allergic diners come first"
   for world in [small_world(seed), varied_world(seed)] {
     model = Model(world)
     plans = run_mender(world, earlier_menu(world, seed), seed, rounds)
-    expect not model.can_fill_a_gap(plans, _ => true)
-    expect not model.can_fill_a_gap(
-      model.allergic_only(plans),
+    expect not can_fill_a_gap(model, plans, _ => true)
+    expect not can_fill_a_gap(
+      model,
+      allergic_only(model, plans),
       group => not group.avoids.is_empty(),
     )
   }
 }
 
-fn Model.allergic_only(self, plans: [DayPlan]) -> List<DayPlan> {
+pub fn allergic_only(model: Model, plans: [DayPlan]) -> List<DayPlan> {
   plans.map(plan => List.filled_by(plan.size, at => {
-    if @group_at(at).avoids.is_empty() { none } else { plan[at] }
+    if model.group_at(at).avoids.is_empty() { none } else { plan[at] }
   }))
 }
 
-fn Model.can_fill_a_gap(self, plans: List<DayPlan>, counts: fn(worlds.Group) -> Bool) -> Bool {
+pub fn can_fill_a_gap(
+  model: Model,
+  plans: List<DayPlan>,
+  counts: fn(worlds.Group) -> Bool,
+) -> Bool {
   for day, plan in plans {
     for at, served in plan {
-      if served is not none or not counts(@group_at(at)) { continue }
-      for dish in 0..@world.recipes.size {
+      if served is not none or not counts(model.group_at(at)) { continue }
+      for dish in 0..model.world.recipes.size {
         var fuller = copy plans
         fuller[day][at] = dish
-        if @cost_if_allowed(fuller) is not none { return true }
+        if model.cost_if_allowed(fuller) is not none { return true }
       }
     }
   }
@@ -223,9 +246,9 @@ fn Model.can_fill_a_gap(self, plans: List<DayPlan>, counts: fn(worlds.Group) -> 
 }
 
 // The portions that allergic groups miss, those that the others miss, and the rows that change.
-type Rank = (Int, Int, Int)
+pub type Rank = (Int, Int, Int)
 
-fn Model.rank(self, kept: [DayPlan], plans: [DayPlan]) -> Rank {
+pub fn rank(model: Model, kept: [DayPlan], plans: [DayPlan]) -> Rank {
   var changes = 0
   for day, plan in plans {
     for at, served in plan {
@@ -233,7 +256,7 @@ fn Model.rank(self, kept: [DayPlan], plans: [DayPlan]) -> Rank {
     }
   }
 
-  (allergic, others) = @missed(plans)
+  (allergic, others) = model.missed(plans)
   (allergic, others, changes)
 }
 
@@ -241,7 +264,7 @@ fn Model.rank(self, kept: [DayPlan], plans: [DayPlan]) -> Rank {
 fn Model.cheapest_by_rank(self, day: Size, kept: DayPlan) -> Map<Rank, Int> {
   var lowest = Map<Rank, Int>()
   for (plan, cents) in @allowed_plans(day) {
-    edit least = lowest.get_or_insert(@rank([kept], [plan]), cents)
+    edit least = lowest.get_or_insert(rank(self, [kept], [plan]), cents)
     least = min(least, cents)
   }
 
@@ -264,7 +287,7 @@ test "mends with as many portions, and then as few changes, as trying every plan
   }
 
   plans = run_mender(model.world, kept, seed, search.usual_rounds_per_meal)
-  expect model.rank(kept, plans) == ranks.min()
+  expect rank(model, kept, plans) == ranks.min()
 }
 
 test "however long it mends, no day could feed more, allergic first, with another day's menu" (
