@@ -257,7 +257,10 @@ fn Draft.count_change(edit self, cell: Cell, rows: Int) {
 
 fn Draft.try_change(edit self, aim: Aim, tolerance: Int, edit rng: Rng) {
   var cells = @pick_cells(aim, edit rng)
-  cells.retain(cell => not @kept.is_held(@menu, cell))
+
+  // Locked rows are left alone, unless they don't all fit and another choice of them may be better.
+  trades_locks = @missed.locks() != (0, 0) and rng.chance(0.5)
+  if not trades_locks { cells.retain(cell => not @kept.is_held(@menu, cell)) }
   minds_kept = aim is :keep | :variety and cells.any(cell => @kept.dish_at(cell) is not none)
 
   // Nothing could be gained by changing these.
@@ -271,6 +274,14 @@ fn Draft.try_change(edit self, aim: Aim, tolerance: Int, edit rng: Rng) {
   var offered = List<Size>()
   if rng.chance(0.5) {
     for dish in previous.filter_map(dish => dish) { offered.push_unique(dish) }
+  }
+
+  if trades_locks {
+    for cell in cells {
+      if @kept.locks.has(cell) and @kept.dish_at(cell) is some(dish) {
+        @serve_if_it_fits(cell, dish)
+      }
+    }
   }
 
   if minds_kept {

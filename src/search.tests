@@ -170,3 +170,22 @@ test "less money or oven time changes the fewest rows of the example" {
   files = kitchen.Files { ..example_files(), kitchen: example_settings.replace(before, after) }
   expect mend_example(files, each(1, 2)) == (0, fewest)
 }
+
+test "the example's Friday cod survives a cut in the budget, if it's locked" {
+  before = kitchen.load(example_files())
+  cod = "Friday,lunch,Main hall,Baked cod"
+  (word, budget, stays) =
+    each(("no", "500.00", false), ("yes", "500.00", true), ("yes", "300.00", true))
+  rows = menu_file.text_of(plan(before, 1)).lines().map(line => {
+    "{line},{if line.starts_with("week") { "locked" } else if line == "2,{cod}" { word } else { "" }}"
+  })
+
+  after = kitchen.load(kitchen.Files {
+    ..example_files(),
+    kitchen: example_settings.replace("600.00", budget),
+  })
+
+  kept = menu_file.parse("menu.csv", rows.join("\n"), after)
+  menu = mend(kept, 1)
+  expect menu.is_full() and menu_file.text_of(menu).contains("2,{cod}") == stays
+}
