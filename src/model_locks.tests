@@ -146,3 +146,16 @@ test "holds as many locks as trying every plan does, and does as well around the
   expect added(day_rank(model, kept, locks, 0, plans[0]), day_rank(model, kept, locks, 1, plans[1]))
     == best_rank(model, kept, locks)
 }
+
+// The search can be luckier with one file than with another, so this is a fixed set too.
+test "as many locks hold as if the file had no other rows" {
+  seed = each(0..40)
+  world = varied_world(seed)
+  kept = earlier_menu(world, seed)
+  locks = some_locks(kept, seed)
+  counts = [kept, only(kept, (day, at) => locks.has((day, at)))].map(rows => {
+    held(locks, kept, run_mender(world, rows, seed, search.usual_rounds_per_meal, locks)).size
+  })
+
+  expect counts[0] == counts[1]
+}

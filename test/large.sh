@@ -58,6 +58,14 @@ grep -q '^Over budget by ' out
 awk '$1 == "Changes:" { is_few = $2 > 0 && $2 <= 33 } END { exit !is_few }' out
 "$PROGRAM" check . menu.csv | grep -q '^Problems: 0\. '
 
+# With every Friday locked, the other days make the same saving, and all 216 locks are saved.
+awk '{ print $0 "," (NR == 1 ? "locked" : /,Friday,/ ? "yes" : "") }' again.csv > locked.csv
+grep ',yes$' locked.csv > promised
+[ "$(grep -c . promised)" = 216 ]
+"$PROGRAM" plan . --keep locked.csv --save locked.csv > out
+grep ',yes$' locked.csv | cmp - promised
+"$PROGRAM" check . locked.csv | grep -q '^Problems: 0\. '
+
 # With too little money and time, it leaves gaps, explains them and stays within the budget.
 write_kitchen 6 9000 120
 code=0
