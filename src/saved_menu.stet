@@ -151,6 +151,20 @@ pub fn SavedMenu.has_needless_change(self, menu: Rotation) -> Bool {
 // The part of the menu that a lock may have to give way to. For an allergic group's, that's those
 // groups' other locks. For the rest, it's every other lock, and the allergic groups' meals.
 pub fn SavedMenu.ahead_of_lock(self, menu: Rotation, is_allergic: Bool) -> Rotation {
+  claim identical(result.kitchen, menu.kitchen)
+  claim every cell: Cell {
+    if menu.has_cell(cell) and @kitchen.setup.groups.get(cell.group) is some(group) {
+      is_lock = @locks.has(cell) and menu.dish_at(cell) == @row(cell)
+      stays = if group.avoids.is_empty() {
+        is_lock and not is_allergic
+      } else {
+        is_lock or not is_allergic
+      }
+
+      result.dish_at(cell) == if stays { menu.dish_at(cell) } else { none }
+    }
+  }
+
   menu.without(menu.cells().filter(cell => if is_allergic {
     not (@is_allergic(cell) and @is_held(menu, cell))
   } else {
@@ -158,15 +172,31 @@ pub fn SavedMenu.ahead_of_lock(self, menu: Rotation, is_allergic: Bool) -> Rotat
   }))
 }
 
-pub fn SavedMenu.breaks_lock_needlessly(self, menu: Rotation) -> Bool {
-  @has_room_for_lock(menu, true) or @has_room_for_lock(menu, false)
+// Whether each lock of the allergic groups, or else of the others, is either on the menu or can't
+// be.
+pub spec fn SavedMenu.is_locked_where_possible(self, menu: Rotation, is_allergic: Bool) -> Bool {
+  every cell: Cell {
+    if menu.has_cell(cell)
+        and @locks.has(cell)
+        and menu.kitchen.setup.groups[cell.group].avoids.is_empty() != is_allergic
+        and @row(cell) is some(dish)
+        and menu.dish_at(cell) != dish {
+      not menu.can_have(cell.day, cell.meal, cell.group, dish)
+    }
+  }
 }
 
 fn SavedMenu.has_room_for_lock(self, menu: Rotation, is_allergic: Bool) -> Bool {
-  ahead = @ahead_of_lock(menu, is_allergic)
+  claim result == not @is_locked_where_possible(menu, is_allergic)
+
   menu.cells().any(cell => {
     @locks.has(cell)
-      and @is_allergic(cell) == is_allergic
-      and @quote_return(ahead, cell) is not none
+      and menu.kitchen.setup.groups[cell.group].is_allergic() == is_allergic
+      and @quote_return(menu, cell) is not none
   })
+}
+
+pub fn SavedMenu.breaks_lock_needlessly(self, menu: Rotation) -> Bool {
+  @has_room_for_lock(@ahead_of_lock(menu, true), true)
+    or @has_room_for_lock(@ahead_of_lock(menu, false), false)
 }

@@ -73,6 +73,16 @@ pub fn mend(kept: SavedMenu, seed: Int, rounds_per_meal: Int = usual_rounds_per_
   // stands.
   claim kept.is_kept_where_possible(result)
 
+  // **Locks hold.** If an allergic group's locked row is changed, its dish can't be served even
+  // beside those groups' locks alone. Any other can't be beside the locks and the allergic meals.
+  claim if kept.ahead_of_lock(result, true) returns ahead {
+    kept.is_locked_where_possible(ahead, true)
+  }
+
+  claim if kept.ahead_of_lock(result, false) returns ahead {
+    kept.is_locked_where_possible(ahead, false)
+  }
+
   // **A menu that passes the check is kept whole.**
   claim if kept.is_sound() {
     every cell: Cell {
@@ -83,6 +93,8 @@ pub fn mend(kept: SavedMenu, seed: Int, rounds_per_meal: Int = usual_rounds_per_
   start = kept.what_fits()
   if start.is_full() {
     proof rotation.full_needs_nothing(start)
+    proof saved_menu.whole_holds_locks(kept, start, true)
+    proof saved_menu.whole_holds_locks(kept, start, false)
     return start
   }
 
@@ -92,6 +104,8 @@ pub fn mend(kept: SavedMenu, seed: Int, rounds_per_meal: Int = usual_rounds_per_
 fn search_from(start: Rotation, kept: SavedMenu, seed: Int, rounds_per_meal: Int) -> Rotation {
   claim result.has_no_needless_gap() and result.allergic_only().has_no_needless_allergic_gap()
   claim identical(result.kitchen, kept.kitchen) and kept.is_kept_where_possible(result)
+  claim kept.is_locked_where_possible(kept.ahead_of_lock(result, true), true)
+  claim kept.is_locked_where_possible(kept.ahead_of_lock(result, false), false)
   from kept
 
   var draft = Draft(kept), rng = random.new(seed)

@@ -1,4 +1,5 @@
-// Why the rows of a sound menu can be served one at a time, in any order.
+// Why the rows of a sound menu can be served one at a time, in any order, and a menu that has all
+// of them breaks no lock.
 part of saved_menu
 
 proof fn covered_day_is_part(saved: SavedMenu, menu: Rotation, day: Size) {
@@ -49,5 +50,16 @@ proof fn sound_row_fits(saved: SavedMenu, menu: Rotation, cell: Cell, dish: Size
       <= tally.day_uses(saved.kitchen, saved.days[cell.day], resource)
   } by {
     tally.part_of_day_uses_less(saved.kitchen, fuller, saved.days[cell.day], resource)
+  }
+}
+
+pub proof fn whole_holds_locks(saved: SavedMenu, menu: Rotation, is_allergic: Bool) {
+  require identical(menu.kitchen, saved.kitchen)
+  require every cell: Cell {
+    if menu.has_cell(cell) { menu.dish_at(cell) == saved.row(cell) }
+  }
+
+  claim if saved.ahead_of_lock(menu, is_allergic) returns ahead {
+    saved.is_locked_where_possible(ahead, is_allergic)
   }
 }
