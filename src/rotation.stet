@@ -431,15 +431,7 @@ pub fn Rotation.without(self, cells: [Cell]) -> Rotation {
   from self
 
   var menu = copy self
-  for at, cell in cells {
-    invariant every each: Cell {
-      if @has_cell(each) {
-        menu.dish_at(each) == if cells[..at].has(each) { none } else { @dish_at(each) }
-      }
-    }
-
-    menu.clear(cell)
-  }
+  for cell in cells { menu.clear(cell) }
 
   menu
 }

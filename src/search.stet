@@ -93,6 +93,8 @@ pub fn mend(kept: SavedMenu, seed: Int, rounds_per_meal: Int = usual_rounds_per_
   start = kept.what_fits()
   if start.is_full() {
     proof rotation.full_needs_nothing(start)
+
+    // Every row is served, so the allergic groups' locks hold, and so do the others'.
     proof saved_menu.whole_holds_locks(kept, start, true)
     proof saved_menu.whole_holds_locks(kept, start, false)
     return start
