@@ -159,3 +159,21 @@ test "as many locks hold as if the file had no other rows" {
 
   expect counts[0] == counts[1]
 }
+
+test "however long it mends, no day could feed more with another day's menu that keeps its locks" (
+  seed: u32,
+  rounds: Rounds,
+) {
+  model = Model(varied_world(seed))
+  kept = earlier_menu(model.world, seed)
+  locks = some_locks(kept, seed)
+  plans = run_mender(model.world, kept, seed, rounds, locks)
+  stayed = held(locks, kept, plans)
+  for day, plan in plans {
+    for other in plans.filter(each => model.missed([each]) < model.missed([plan])) {
+      var fuller = copy plans
+      fuller[day] = other
+      expect model.cost_if_allowed(fuller) is none or held(stayed, kept, fuller) != stayed
+    }
+  }
+}
