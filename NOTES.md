@@ -4,7 +4,8 @@
 - **Should a lock hold even if an allergic diner then goes without?** The ticket says that a locked
   row keeps its dish "even if that leaves a gap", but doesn't name rule 8. So that rule stands: if
   the best plan found around the locks would break it, a lock of a group that avoids nothing gives
-  way.
+  way. The search doesn't try to save the lock by giving allergic groups dearer dishes or fewer
+  portions until their gap can't be filled either way.
 - **Should a lock that can't be kept stand out?** Rules 1 to 4 outrank a lock too. The output keeps
   its form, so the row is listed like any other change, and the exit code is 0 if there's no gap.
 

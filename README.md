@@ -126,6 +126,24 @@ simply planned, so a file of a few rows pins those dishes. `--save` may name the
       Week 1, Monday, lunch, Main hall: Cod bake -> ** GAP ** (no room)
       Week 1, Monday, lunch, Nut-free: Flan -> Chilli (not safe)
 
+### Locking the meals that you've promised
+A menu may have one more column, `locked`. `yes` locks a row, and `no` or a blank doesn't. Any other
+word is a mistake, and so is a locked row with no dish. A check judges a locked row like any other.
+
+    week,day,meal,group,dish,locked
+    2,Friday,lunch,Main hall,Baked cod,yes
+
+With `--keep`, a locked row keeps its dish, however many other rows must change, and even if that
+leaves a gap. **But a lock does give way** if:
+- its dish isn't safe for the group, or isn't a dish for that meal
+- the locked rows alone are over the budget or a day's equipment. The allergic groups' come first.
+- it's for a group that avoids nothing, and an allergic group has a gap that only its room can fill
+
+That row is listed under "Changes" like any other, so read the list for your promises.
+
+If the kept file has the column, `--save` writes it last, with `yes` beside each locked dish that
+stayed. Without `--keep`, it writes five columns, and any locks in the old file are gone.
+
 ## What it can't know
 - **A row speaks for every allergen that's listed.** If you add one under `[allergens]`, check the
   rows of declarations.csv again. A supplier's "none" usually covers only what the law lists, but
@@ -141,16 +159,16 @@ begun takes its full oven and stove time, and so do the batches of the recipes i
 have the same dish at a meal share its batches. A day's times are simply added up, so for two ovens
 or four burners, give their minutes in total.
 
-The search first serves as many portions as it can to the allergic groups, and then as many as it can
-to the groups that avoid nothing. One allergic portion outranks any number of others, since a cook
-can buy those in. With `--keep`, it next changes as few rows as it can. Then it looks for variety,
-and then for a lower cost. A group's repeat of a dish scores 1 / (days apart)², counting across
-weekends and into the next turn of the rotation. Each dish that's cooked for a meal scores 1/25, so
-groups tend to eat together.
+Around any locked rows, the search first serves as many portions as it can to the allergic groups,
+and then as many as it can to the groups that avoid nothing. One allergic portion outranks any
+number of others, since a cook can buy those in. With `--keep`, it next changes as few rows as it
+can. Then it looks for variety, and then for a lower cost. A group's repeat of a dish scores 1 /
+(days apart)², counting across weekends and into the next turn of the rotation. Each dish that's
+cooked for a meal scores 1/25, so groups tend to eat together.
 
-It's a local search, and may miss the best plan. When the limits are very tight, another `--seed` may
-leave fewer gaps or change fewer rows. But a day does take another day's menu if that fits and feeds
-more allergic diners, or as many of them and more of the others.
+It's a local search, and may miss the best plan. When the limits are very tight, another `--seed`
+may leave fewer gaps or change fewer rows. But a day does take another day's menu if that fits,
+keeps its locked dishes and feeds more allergic diners, or as many of them and more of the others.
 Six weeks of three meals for 12 groups, from 300 dishes, take a few seconds. Mending is often
 quicker than planning, and takes about half as long again when the limits are very tight.
 
@@ -176,6 +194,11 @@ The rules above hold for a mended plan too. These are proved, given a saved menu
 - Such a menu is kept whole, whatever the seed.
 - No row is changed if its dish could be put back, with the rest of the new menu as it stands. The
   search checks this before it ends.
+- An allergic group's locked row is changed only if its dish couldn't be served even with nothing
+  else on the menu but those groups' locks that stayed.
+- Any other locked row is changed only if its dish couldn't be served with nothing else on the menu
+  but the locks that stayed and the allergic groups' meals, as they stand. The search checks both
+  rules before it ends. That it also changes allergic groups' dishes to make room is only tested.
 
 Two steps of reading the files are proved too:
 - A list of allergens that's accepted has only known names, and keeps all that each name stands for.
@@ -194,6 +217,9 @@ These are only tested, by examples and against a slow model on random kitchens:
 - everything that's printed, and the exit code. The model reads the menu from the printed plan, and
   works out each figure, each trail and each reason for a gap for itself.
 - writing a menu's file and reading it back, which problems a check lists, and the list of changes
+- that just the locked dishes that stayed are saved as locked, and that a `locked` column with no
+  lock in it makes no difference to the plan
+- how many locks hold, and that it's as many as if the file had no other rows
 - that a save never replaces a file that isn't a menu, and that one that fails leaves the file as it
   was. If the disk fails a save's last step, the old file is put back, which a disk that goes on
   failing can prevent.
