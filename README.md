@@ -139,7 +139,9 @@ leaves a gap. **But a lock does give way** if:
 - the locked rows alone are over the budget or a day's equipment. The allergic groups' come first.
 - it's for a group that avoids nothing, and an allergic group has a gap that only its room can fill
 
-That row is listed under "Changes" like any other, so read the list for your promises.
+When the limits are tight, the search can also break a lock that could have been kept, which is a
+bug (see [REVIEWS.md](REVIEWS.md)). A broken lock is listed under "Changes" like any other row, so
+read the list for your promises.
 
 If the kept file has the column, `--save` writes it last, with `yes` beside each locked dish that
 stayed. Without `--keep`, it writes five columns, and any locks in the old file are gone.
@@ -180,25 +182,27 @@ These are proved, given the recipes, prices, declarations and limits as they wer
   a cent and to whole batches. src/bulk.stet states that arithmetic.
 - Those costs add up to the total, and the total is within the budget. Those times fit in each day's
   oven and stove time.
-- A gap is left only if no recipe for that meal could be added there, with the rest of the menu as
-  it stands. Each is unsafe, or needs more money or time than is left. Every gap is found.
-- An allergic group has a gap only if no recipe could be added there even with every meal of the
-  groups that avoid nothing taken off the whole rotation. The allergic groups' other meals are taken
-  as they stand, and the search checks this before it ends.
+- A gap is left only if each dish for that meal is unsafe, or needs more money or time than is left.
+  Every gap is found.
+- An allergic group has a gap only if no dish could be added there even with every meal of the
+  groups that avoid nothing taken off the whole rotation.
 - Each step of a trail is a line of a recipe, and there's a trail to every place where an ingredient
   goes in.
 
 The rules above hold for a mended plan too. These are proved, given a saved menu as it was read:
 - A check finds no problem just when every group has a safe dish for every meal, within the budget
-  and each day's equipment. Its cost is that of all the dishes that are at their own meals.
-- Such a menu is kept whole, whatever the seed.
-- No row is changed if its dish could be put back, with the rest of the new menu as it stands. The
-  search checks this before it ends.
-- An allergic group's locked row is changed only if its dish couldn't be served even with nothing
-  else on the menu but those groups' locks that stayed.
-- Any other locked row is changed only if its dish couldn't be served with nothing else on the menu
-  but the locks that stayed and the allergic groups' meals, as they stand. The search checks both
-  rules before it ends. That it also changes allergic groups' dishes to make room is only tested.
+  and each day's equipment. The cost that it gives counts every dish, except one at the wrong meal.
+- A menu that passes the check is kept whole, whatever the seed.
+- No row is changed if its old dish could simply be put back in the new menu.
+- An allergic group's lock is broken only if its dish couldn't be served even with nothing else on
+  the menu but the allergic groups' locks that stayed.
+- Any other lock is broken only if its dish couldn't be served even with nothing else on the menu
+  but the locks that stayed and the allergic groups' meals, **locked or not**.
+
+The proofs about gaps, changes and locks try one dish at a time, beside the dishes that the search
+chose. They don't show that choosing other dishes wouldn't make room. So it's only tested that an
+allergic group's unlocked dishes change to make room for another group's lock, and
+[sometimes they don't](REVIEWS.md).
 
 Two steps of reading the files are proved too:
 - A list of allergens that's accepted has only known names, and keeps all that each name stands for.
@@ -206,8 +210,8 @@ Two steps of reading the files are proved too:
 - An ingredient is declared only by its own supplier's row. Declared or not, it keeps all the
   allergens that were read from that row.
 
-The proofs are about the answers that the program gives. They don't show that it always gives one.
-They stop before anything is printed.
+The search goes on until its menu meets the rules about gaps, changes and locks. It isn't proved
+that it always ends with an answer. No proof covers printing or saving that answer.
 
 These are only tested, by examples and against a slow model on random kitchens:
 - the rest of reading the files: lines and cells, numbers and units, the `[allergens]` section, and
@@ -219,7 +223,8 @@ These are only tested, by examples and against a slow model on random kitchens:
 - writing a menu's file and reading it back, which problems a check lists, and the list of changes
 - that just the locked dishes that stayed are saved as locked, and that a `locked` column with no
   lock in it makes no difference to the plan
-- how many locks hold, and that it's as many as if the file had no other rows
+- how many locks hold. It should be as many as if the file had no other rows, and is on a fixed set
+  of kitchens, but [can be fewer](REVIEWS.md).
 - that a save never replaces a file that isn't a menu, and that one that fails leaves the file as it
   was. If the disk fails a save's last step, the old file is put back, which a disk that goes on
   failing can prevent.
