@@ -86,3 +86,51 @@ I saw each of these. README.md or NOTES.md names all but the last.
 8. **Should `--save` notice that the kept file changed while it planned?** I added six locks to
    menu.csv a second into `--keep menu.csv --save menu.csv`. All six were written over, with exit
    code 0. A large kitchen's run is long enough to do that by hand.
+
+## 2027-01-07: a second look at the same code (997466a)
+Bugs 1 and 2 above are still open. I read the code, and tried the built program where that review
+hadn't:
+- 33,524 random kitchens and menus, most with locks, each mended and then mended again. None hung,
+  panicked, broke a limit or saved a wrong lock. Those with no lock printed just what the program
+  did before there were locks (3f1ca8e).
+- 6,000 variations of example/ and 48,234 small kitchens, against the best plan that there is. The
+  example always had the fewest gaps, and 440 of the small kitchens didn't (question 10).
+- 1,926 larger kitchens of up to 24 groups, built around a known answer, with and without locks. No
+  allergic diner went without, and no lock was lost.
+- 6,000 rewrites of the CSV files with other separators, quotes, orders and blank rows, which all
+  gave the same answers. Of 18,000 random slips in the five files, none panicked, and none made
+  more dishes safe except by deleting an allergen.
+- UTF-16, Latin-1 and CR-only files, extreme seeds, eight saves at once, and saving to a pipe or a
+  device
+- a group for each resident of a nursing home (bug 3)
+
+### Bug 3 (minor): a home that lists each resident as a group waits minutes
+Copy example/, and change every `meals: lunch` in both .txt files to
+`meals: breakfast, lunch, supper`. Set `weeks: 6` and `budget: 20000`, and give all seven days 900
+minutes of oven and of stove. Replace the groups with 150 that have `diners: 1`. Of those, 120 avoid
+nothing, 10 avoid `peanut, tree nuts`, 10 avoid `gluten` and 10 avoid `milk, egg`. Run
+`menu plan . --save menu.csv`, cut the budget to 6000, and run `menu plan . --keep menu.csv`.
+
+**The right answer** comes in seconds. There are only 11 dishes and four diets, and the same diners
+in four groups take 0.7 s to plan and 1.4 s to mend. Nothing limits the number of groups or warns
+against many, and a group each is the only way to have the plan name who gets which plate.
+
+**The program** takes 85 s to plan and 174 s to mend, and prints nothing meanwhile. Neither plan has
+a gap. Twice the groups take about four times as long: four weeks of another kitchen took 8 s for
+60 residents, 28 s for 120 and 106 s for 240.
+
+### For the owner to decide
+I saw each of these. README.md or NOTES.md allows them.
+
+9. **Should mending a menu that was just mended break more locks?** On 7 of the 33,524 kitchens it
+   did, with the same files and seed. In one, five locks became four and then one. Each time more
+   allergic diners were fed, so this follows from question 6.
+10. **Should a gap's reasons say that another seed may fill it?** They read as final. But 276 of the
+    48,234 small kitchens left more allergic diners unfed than the best plan does. In one, 45 of
+    them missed a meal on 9 seeds of 20, while the 20 diners who avoid nothing had all of theirs.
+    On other seeds, those 20 missed one meal and everyone else ate. A new seed isn't always the
+    cure: 163 of the 440 missed the best plan on all 20.
+11. **Should mending try more than one seed?** Save `menu plan example --seed 2`. Set the budget to
+    292, and oven and stove to 140 and 20 on Monday, 120 and 210 on Tuesday, and 110 and 140 on
+    Wednesday. `--keep` changes 33 of the 60 rows, though `--seed 2` feeds everyone with 24 changes,
+    the fewest possible. That was the worst of 51 such misses in 4,000 mends of the example.
