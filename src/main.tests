@@ -1017,3 +1017,38 @@ test "a lock gives way just when an allergic diner can't be fed beside it" with 
         + "1,Monday,lunch,Staff,{staff}\n"
   })
 }
+
+test "a warning under a singular or a plural of the priced name is refused" with scenarios {
+  (row, typed, priced) = each(
+    ("Bean,Mill,none,peanut", `"Bean" from "Mill"`, `"Beans" from "Mill"`),
+    ("COD,mills,none,peanut", `"COD" from "mills"`, `"Cod" from "Mill"`),
+  )
+  files = flan_kitchen()
+  with_files(kitchen.Files { ..files, declarations: "{files.declarations}{row}\n" }, () => {
+    write_file("menu.csv", flan_menu)
+    expect run_command(each("check k menu.csv", "plan k", "trace k")) == refused(
+      "declarations.csv, line 5: {typed} differs only by a final \"s\" or \"es\" from "
+        + "{priced} in prices.csv"
+    )
+  })
+}
+
+test "a plural that's priced too, another supplier's row and other misspellings aren't refused"
+    with scenarios {
+  files = flan_kitchen()
+  prices = "{files.prices}Bean,Mill,1 kg,1.00\n"
+  declarations =
+    files.declarations + "Bean,Mill,none,peanut\nBean,Farm,none,peanut\nBaens,Mill,none,peanut\n"
+  stdout = """
+    Problems: 0. Cost 11.00 of 50.00.
+
+    Not used, so check these for mistakes:
+      declarations.csv, line 6: prices.csv has no "Bean" from "Farm"
+      declarations.csv, line 7: prices.csv has no "Baens" from "Mill"
+
+    """
+  with_files(kitchen.Files { ..files, prices, declarations }, () => {
+    write_file("menu.csv", flan_menu)
+    expect run_command("check k menu.csv") == CommandResult { stdout }
+  })
+}
