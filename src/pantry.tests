@@ -85,3 +85,33 @@ test "each ingredient has a name and one price" {
   expect mistake_in("{price_header}A,B,1 g,{each("", "-1", "$2")}", declaration_header)
     .ends_with("isn't a price like 2.50")
 }
+
+const endings = ["", "s", "es", "e", "ss", "ses"]
+
+fn is_one_word(first: Str, second: Str) -> Bool {
+  ["", "s", "es"].any(ending => first + ending == second or second + ending == first)
+}
+
+test "a warning is counted or refused, unless its names are more than a plural from any priced" {
+  (first, second) = ("Red bean{each(endings)}", "Red bean{each(endings)}")
+  var priced: List<(Text, Text)> = [(first, "Mill{each(endings)}")]
+  if second != first { priced.push((second, "Mill")) }
+  prices = price_header + priced.map(((name, supplier)) => "{name},{supplier},1 kg,2\n").join("")
+
+  for name in endings.map(ending => "Red bean{ending}") {
+    for supplier in endings.map(ending => "Mill{ending}") + ["Farm"] {
+      rows = "{declaration_header}{name.upper_ascii().replace(" ", "  ")},{supplier},none,soy"
+      close = priced.filter(each => is_one_word(each.0, name) and is_one_word(each.1, supplier))
+      if close.is_empty() {
+        expect parse(prices, rows, listed()).unused_rows.size == 1
+      } else if priced.find((name, supplier)) is some(at) {
+        pantry = parse(prices, rows, listed())
+        expect pantry.unused_rows.is_empty() and pantry.ingredients[at].label.may_contain.size == 1
+      } else {
+        message = mistake_in(prices, rows)
+        expect message.starts_with("declarations.csv, line 2: ")
+        expect close.any(each => message.ends_with("\"{each.0}\" from \"{each.1}\" in prices.csv"))
+      }
+    }
+  }
+}
