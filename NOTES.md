@@ -33,6 +33,8 @@
 15. Mending and saving never drops the lock from a dish that stays, and never locks one that the
     cook didn't.
 16. A menu with no locked row is mended just as it was before there were locks.
+17. A declaration that matches no price is refused if it would match one but for a final "s" or
+    "es", on its ingredient, its supplier or both.
 
 ## Other rules that a user would notice
 - A group is allergic if it avoids anything at all, so a dietary rule such as no pork also keeps
@@ -46,8 +48,8 @@
 - A recipe with no ingredients, one that contains itself, and one that shares its name with another
   recipe or an ingredient are all refused.
 - An ingredient has one price, and so one supplier.
-- Unused declarations and recipes are checked for mistakes like any other. They're listed, and that
-  doesn't stop the plan or change the exit code.
+- Unused declarations and recipes are checked for mistakes like any other. Unless rule 17 refuses
+  one, they're listed, and that doesn't stop the plan or change the exit code.
 - A declaration has to name its ingredient. It can't leave the supplier blank if prices.csv names one.
 - A recipe's `meals:` can't be blank. A recipe that isn't a dish has no such line.
 - The CSV files may be separated by commas, semicolons or tabs, and have their columns in any order.

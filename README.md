@@ -94,9 +94,13 @@ under `[allergens]` contains that allergen, whatever its row says.
     Celery,Hill Farm,celery,
     Potato,Hill Farm,none,
 
-**Check anything under "Not used"**, at the end of a plan or a trace. It lists each declaration that
-matches nothing in prices.csv, and each recipe that has no `meals` and goes into no other. If one of
-those declarations is mistyped, its allergens haven't been counted, and the plan goes ahead.
+A declaration that matches nothing in prices.csv is refused if it would match but for a final "s" or
+"es" on its ingredient, its supplier or both, as with `Kidney bean` for `Kidney beans`. **No other
+misspelling is refused.**
+
+**So check anything under "Not used"**, at the end of any answer. It lists each other declaration
+that matches nothing in prices.csv, and each recipe that has no `meals` and goes into no other. If
+one of those declarations is mistyped, its allergens haven't been counted, and the plan goes ahead.
 
 ## Saving, checking and mending a menu
 `--save FILE` writes a row for each group's meal, with a blank dish for a gap. It won't write over a

@@ -1,7 +1,7 @@
 // The kitchen's list of allergens. Every allergen in the other files has to be on it, since a group
 // that avoids "peanut" would otherwise get no protection from a declaration of "peanuts".
 import ./sections { Section }
-import ./source { Place, name_key, split_names }
+import ./source { Place, name_key, singulars_and_plurals, split_names }
 
 // An allergen's main name. Only the list can make one, so two are equal if they mean the same.
 pub type Allergen { pub readonly name: Text }
@@ -52,17 +52,6 @@ pub fn read(section: Section) -> AllergenList {
 }
 
 data Mention { name: Text, line: Int }
-
-// The keys that differ from this one only by a final "s" or "es".
-fn singulars_and_plurals(key: Str) -> List<Text> {
-  var twins = List<Text>()
-  for ending in ["s", "es"] {
-    twins.push("{key}{ending}")
-    if key.strip_suffix(ending) is some(singular) { twins.push(singular) }
-  }
-
-  twins
-}
 
 fn too_alike(name: Str, other: Mention) -> Text {
   "\"{name}\" differs from \"{other.name}\" on line {other.line} only by a final \"s\" or \"es\", "

@@ -2,7 +2,7 @@
 import ./allergens { Allergen, AllergenList }
 import ./csv_rows
 import ./quantity { Quantity }
-import ./source { Mistake, Place, name_key }
+import ./source { Mistake, Place, name_key, singulars_and_plurals }
 
 // A price may be finer than a cent.
 pub type UnitPrice = Decimal(4)
@@ -48,13 +48,38 @@ pub fn parse(prices: Str, declarations: Str, allergen_list: AllergenList) -> Pan
   Pantry { unused_rows: unused_rows(listings, ingredients), ingredients }
 }
 
-// Such a row may be for something that isn't bought. It may also be mistyped, and hold an allergen.
+// Such a row may be for something that isn't bought. It may also be mistyped, and hold an allergen,
+// so it's refused if only a plural keeps it from matching.
 fn unused_rows(listings: Map<(Text, Text), Listing>, ingredients: [Ingredient]) -> List<Mistake> {
-  bought = Set.of(ingredients.map(each => product_key(each.name, each.supplier)))
-  listings.values()
-    .filter(row => not bought.has(product_key(row.name, row.supplier)))
-    .map(row => row.place.mistake("prices.csv has no \"{row.name}\" from \"{row.supplier}\""))
+  bought = Map.of(
+    ingredients,
+    each => (product_key(each.name, each.supplier), quoted(each.name, each.supplier)),
+  )
+  var unused = List<Mistake>()
+  for product, row in listings {
+    if bought.has(product) { continue }
+    typed = quoted(row.name, row.supplier)
+    for twin in spellings(product) {
+      priced = bought.get(twin) else continue
+      fail row.place.mistake(
+        "{typed} differs only by a final \"s\" or \"es\" from {priced} in prices.csv"
+      )
+    }
+
+    unused.push(row.place.mistake("prices.csv has no {typed}"))
+  }
+
+  unused
 }
+
+// The key itself, and those with a singular or a plural of the ingredient, the supplier or both.
+fn spellings(product: (Text, Text)) -> List<(Text, Text)> {
+  names = [product.0] + singulars_and_plurals(product.0)
+  suppliers = [product.1] + singulars_and_plurals(product.1)
+  names.flat_map(name => suppliers.map(supplier => (copy name, copy supplier)))
+}
+
+fn quoted(name: Str, supplier: Str) -> Text { "\"{name}\" from \"{supplier}\"" }
 
 // Another supplier's declaration says nothing about what this one delivers.
 fn label_of(
@@ -103,7 +128,7 @@ fn read_declarations(text: Str, allergen_list: AllergenList) -> Map<(Text, Text)
 
     product = product_key(name, supplier)
     if listings.has(product) {
-      fail row.place.mistake("\"{name}\" from \"{supplier}\" is listed twice")
+      fail row.place.mistake("{quoted(name, supplier)} is listed twice")
     }
 
     may_contain = allergen_list.parse(row.place, possible) else []

@@ -29,6 +29,17 @@ pub fn Mistake.describe(self) -> Text {
 // Two names mean the same thing if their keys are equal, which ignores capitals and spacing.
 pub fn name_key(name: Str) -> Text { unicode.name_key(unicode.words(name).join(" ")) }
 
+// The keys that differ from this one only by a final "s" or "es".
+pub fn singulars_and_plurals(key: Str) -> List<Text> {
+  var twins = List<Text>()
+  for ending in ["s", "es"] {
+    twins.push("{key}{ending}")
+    if key.strip_suffix(ending) is some(singular) { twins.push(singular) }
+  }
+
+  twins
+}
+
 const list_separators = ascii_set(",;")
 
 // Splits a list such as "milk, egg; soy" into its names.

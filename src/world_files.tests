@@ -134,10 +134,10 @@ fn label_row(name: Str, supplier: Str, label: Label, edit rng: Rng) -> List<Text
   [retyped(name, edit rng), retyped(supplier, edit rng), contains, may_contain]
 }
 
-// A name and a supplier that don't quite match the food's own.
+// A name and a supplier that don't quite match the food's own. A plural would be refused.
 fn stray_product(name: Str, food: Size, edit rng: Rng) -> (Text, Text) {
   match rng.below(6) {
-    0 => ("{name}s", supplier_name(food))
+    0 => ("{name}z", supplier_name(food))
     1 => ("{name}", "{supplier_name(food)} Ltd")
     2 => ("ditto {food}", "ditto")
     else => ("{name}", supplier_name(food + 1))
