@@ -1052,3 +1052,57 @@ test "a plural that's priced too, another supplier's row and other misspellings 
     expect run_command("check k menu.csv") == CommandResult { stdout }
   })
 }
+
+// Beside the hall's roast and pie, the oven has an hour left. Sharing either would start a batch.
+fn roast_kitchen() -> kitchen.Files {
+  recipes = [("Pie", 10, 60, 4), ("Roast", 60, 45, 39), ("Bake", 30, 30, 42)]
+  kitchen.Files {
+    kitchen: "[rotation]\nweeks: 1\nmeals: lunch, supper\nbudget: 500.00\n\n"
+      + "[allergens]\n- gluten\n- peanut\n\n"
+      + "[Monday]\noven: 465 min\nstove: 0 min\n\n"
+      + "[group Hall]\ndiners: 54\navoids: nothing\n\n"
+      + "[group Nut-free]\ndiners: 7\navoids: peanut\n",
+    recipes: recipes
+      .map(((name, portions, oven, kilos)) => {
+        "[{name}]\nmakes: {portions} portions\nmeals: lunch, supper\noven: {oven} min\n"
+          + "- {kilos} kg Beans\n"
+      })
+      .join(""),
+    prices: "ingredient,supplier,pack,price\nBeans,Mill,1 kg,2.00\n",
+    declarations: "ingredient,supplier,contains,may contain\nBeans,Mill,none,\n",
+  }
+}
+
+test "an allergic group gets a dearer dish so that both locks hold, on every seed" with scenarios {
+  locked = "{lock_header}1,Monday,lunch,Hall,Roast,yes\n1,Monday,supper,Hall,Pie,yes\n"
+  unlocked = "1,Monday,lunch,Nut-free,Roast,\n1,Monday,supper,Nut-free,Pie,\n"
+  stdout = """
+    Week 1, Monday: cost 152.60, oven 465 of 465 min, stove 0 of 0 min
+      lunch   Roast  54 portions  70.20  for Hall
+      lunch   Bake    7 portions  19.60  for Nut-free
+      supper  Pie    54 portions  43.20  for Hall
+      supper  Bake    7 portions  19.60  for Nut-free
+
+    Week 1  152.60
+    Total   152.60
+    Budget  500.00
+    Left    347.40
+
+    Group     Meals  Gaps  Dishes  Closest repeat
+    Hall          2     0       2  none
+    Nut-free      2     0       1  same day
+
+    Changes: 2
+      Week 1, Monday, lunch, Nut-free: Roast -> Bake (no room)
+      Week 1, Monday, supper, Nut-free: Pie -> Bake (no room)
+
+    """
+  with_files(roast_kitchen(), () => {
+    for seed in 1..=100 {
+      write_file("menu.csv", locked + unlocked)
+      expect run_command("plan k --seed {seed} --keep menu.csv --save menu.csv")
+        == CommandResult { stdout }
+      expect scenarios.read_file("menu.csv").map(text => text.count(",yes\n")) == 2
+    }
+  })
+}
