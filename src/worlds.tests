@@ -200,3 +200,33 @@ pub fn varied_world(seed: Int) -> World {
   budget = rng.below(150 * daily_portions * weeks * workdays.size)
   World { foods, recipes, groups, meal_count, weeks, workdays, budget }
 }
+
+// A kitchen whose dishes differ widely in price, batch size and time, so that the cheapest is
+// seldom the quickest. The first group avoids nothing. It has no money or time until they're set.
+pub fn trade_off_world(seed: Int) -> World {
+  var rng = random.new(seed)
+  piece = Amount { measure: :count, thousandths: 1000 }
+  meal_count = rng.between(2, 3)
+  foods = List.filled_by(rng.between(3, 6), at => Food {
+    pack: piece,
+    price: 10_000 * rng.between(1, 60),
+    label: if at == 0 { Label { contains: [] } } else { simple_label(edit rng) },
+  })
+
+  recipes = List.filled_by(foods.size, of => Recipe {
+    makes: Amount { measure: :portions, thousandths: 1000 * rng.between(2, 20) },
+    foods: [Line { of, amount: piece }],
+    inner: [],
+    meals: List.filled_by(meal_count, meal => meal),
+    minutes: [15 * rng.below(5), 10 * rng.below(3)],
+  })
+
+  groups = List.filled_by(rng.between(2, 5), at => if at == 0 or at == 4 {
+    Group { diners: rng.between(5, 30), avoids: [] }
+  } else {
+    Group { diners: rng.between(1, 8), avoids: [Word.all[rng.below(2)]] }
+  })
+
+  workdays = List.filled_by(rng.between(1, 3), weekday => Workday { weekday, minutes: [0, 0] })
+  World { foods, recipes, groups, meal_count, weeks: 1, workdays, budget: 0 }
+}
