@@ -1,11 +1,6 @@
 # Notes
 
 ## Open questions about the spec
-- **Should a lock hold even if an allergic diner then goes without?** The ticket says that a locked
-  row keeps its dish "even if that leaves a gap", but doesn't name rule 8. So that rule stands: if
-  the best plan found around the locks would break it, a lock of a group that avoids nothing gives
-  way. The search doesn't try to save the lock by giving allergic groups dearer dishes or fewer
-  portions until their gap can't be filled either way.
 - **Should a lock that can't be kept stand out?** Rules 1 to 4 outrank a lock too. The output keeps
   its form, so the row is listed like any other change, and the exit code is 0 if there's no gap.
 
@@ -69,6 +64,9 @@
   that's no recipe is spelled as in the menu's file, even if it's an ingredient's.
 - Serving more portions outranks keeping rows, so mending a menu that has gaps can change its other
   rows even if the kitchen's files are the same.
+- Feeding allergic diners outranks the lock of a group that avoids nothing, as rule 8 says. To
+  save such a lock, the search gives them other dishes, even dearer ones. It doesn't try serving
+  them fewer portions until their gap can't be filled either way.
 - If the locked rows don't all fit together, the allergic groups' come first, and then as many of
   the others as the search can keep.
 - A dish that takes the place of a locked one is saved unlocked.

@@ -143,9 +143,16 @@ leaves a gap. **But a lock does give way** if:
 - the locked rows alone are over the budget or a day's equipment. The allergic groups' come first.
 - it's for a group that avoids nothing, and an allergic group has a gap that only its room can fill
 
-When the limits are tight, the search can also break a lock that could have been kept, which is a
-bug (see [REVIEWS.md](REVIEWS.md)). A broken lock is listed under "Changes" like any other row, so
-read the list for your promises.
+Before a lock gives way to allergic diners, their unlocked dishes are all chosen again to make room
+for it. So if some menu holds every lock and feeds every allergic diner, every lock holds, on any
+seed. Two limits remain:
+- At each meal, every choice of dishes is tried for up to three allergic groups with 27 safe dishes
+  each, or four with 11. (The groups times their combinations must be within 60,000.) Past that,
+  only the most promising are, and very tight limits can still break a lock that could have held.
+- If no such menu exists, the search may not find the largest set of locks that can hold together.
+  Another seed, or other unlocked rows in the file, can then give another set.
+
+A broken lock is listed under "Changes" like any other row, so read the list for your promises.
 
 If the kept file has the column, `--save` writes it last, with `yes` beside each locked dish that
 stayed. Without `--keep`, it writes five columns, and any locks in the old file are gone.
@@ -176,7 +183,8 @@ It's a local search, and may miss the best plan. When the limits are very tight,
 may leave fewer gaps or change fewer rows. But a day does take another day's menu if that fits,
 keeps its locked dishes and feeds more allergic diners, or as many of them and more of the others.
 Six weeks of three meals for 12 groups, from 300 dishes, take a few seconds. Mending is often
-quicker than planning, and takes about half as long again when the limits are very tight.
+quicker than planning. It takes about twice as long when the limits are very tight, and longer still
+if locks have to give way.
 
 ## What's proved, and what's tested
 These are proved, given the recipes, prices, declarations and limits as they were read:
@@ -205,8 +213,7 @@ The rules above hold for a mended plan too. These are proved, given a saved menu
 
 The proofs about gaps, changes and locks try one dish at a time, beside the dishes that the search
 chose. They don't show that choosing other dishes wouldn't make room. So it's only tested that an
-allergic group's unlocked dishes change to make room for another group's lock, and
-[sometimes they don't](REVIEWS.md).
+allergic group's unlocked dishes change to make room for another group's lock.
 
 Two steps of reading the files are proved too:
 - A list of allergens that's accepted has only known names, and keeps all that each name stands for.
@@ -227,8 +234,10 @@ These are only tested, by examples and against a slow model on random kitchens:
 - writing a menu's file and reading it back, which problems a check lists, and the list of changes
 - that just the locked dishes that stayed are saved as locked, and that a `locked` column with no
   lock in it makes no difference to the plan
-- how many locks hold. It should be as many as if the file had no other rows, and is on a fixed set
-  of kitchens, but [can be fewer](REVIEWS.md).
+- that every lock holds if some menu holds them all and feeds everyone, and that no other dishes for
+  the unlocked rows would have saved a lock
+- how many locks hold when they can't all. On a fixed set of kitchens, it's as many as if the file
+  had no other rows.
 - that a save never replaces a file that isn't a menu, and that one that fails leaves the file as it
   was. If the disk fails a save's last step, the old file is put back, which a disk that goes on
   failing can prevent.

@@ -22,6 +22,10 @@ pub fn Usage.of(self, resource: Resource) -> Int {
   }
 }
 
+pub fn Usage.plus(self, other: Usage) -> Usage {
+  Usage { money: @money + other.money, oven: @oven + other.oven, stove: @stove + other.stove }
+}
+
 pub data Day { week: Size, workday: Workday, meals: List<Meal>, used: Usage }
 
 pub type Rotation {

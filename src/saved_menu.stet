@@ -87,7 +87,7 @@ pub fn SavedMenu.is_held(self, menu: Rotation, cell: Cell) -> Bool {
   @locks.has(cell) and @dish_at(cell) is some(dish) and menu.dish_at(cell) == dish
 }
 
-fn SavedMenu.is_allergic(self, cell: Cell) -> Bool {
+pub fn SavedMenu.is_allergic(self, cell: Cell) -> Bool {
   @kitchen.setup.groups[cell.group].is_allergic()
 }
 

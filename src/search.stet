@@ -3,6 +3,7 @@
 import random { Rng }
 import ./costing { Resource }
 import ./kitchen { Kitchen }
+import ./lock_room
 import ./rotation { Cell, Day, Rotation }
 import ./saved_menu { SavedMenu }
 import ./setup { Group }
@@ -61,6 +62,7 @@ pub fn plan(kitchen: Kitchen, seed: Int, rounds_per_meal: Int = usual_rounds_per
   draft.feed(rounds, edit rng)
   draft.vary(rounds, edit rng)
   draft.finish()
+  take draft.menu
 }
 
 // Plans around a saved menu, keeps its locked rows, and changes few of the others.
@@ -135,8 +137,14 @@ fn search_from(start: Rotation, kept: SavedMenu, seed: Int, rounds_per_meal: Int
     }
   }
 
-  draft.vary(rounds, edit rng)
-  draft.finish()
+  // Every pass leaves less missed, so the loop ends.
+  loop {
+    draft.vary(rounds, edit rng)
+    draft.finish()
+    roomier = lock_room.hold_more(kept, draft.menu) else return take draft.menu
+    draft.rebuild_around(roomier)
+    draft.keep_more(3 * rounds / 4, edit rng)
+  }
 }
 
 fn Draft.new(take kept: SavedMenu) -> Draft {
@@ -197,7 +205,7 @@ fn Draft.vary(edit self, rounds: Int, edit rng: Rng) {
 }
 
 // Takes the gains that luck has missed.
-fn Draft.finish(take self) -> Rotation {
+fn Draft.finish(edit self) {
   // Each of these can make room for the others. Every pass leaves less missed, or as much and fewer
   // changes, so the loop ends.
   while @copy_fuller_days()
@@ -209,8 +217,6 @@ fn Draft.finish(take self) -> Rotation {
     @settle_locks()
     @fill_gaps()
   }
-
-  take @menu
 }
 
 fn Draft.score(self) -> Score {
@@ -425,6 +431,23 @@ fn Draft.restore_dishes(edit self, cells: [Cell], before: Rotation) {
   }
 }
 
+// Starts again from a menu that holds more locks. A day that gained none gets its meals back if the
+// money allows, and the other days get what still fits.
+fn Draft.rebuild_around(edit self, roomier: [Day]) {
+  before = copy @menu
+  cells = before.cells()
+  for cell in cells { @clear(cell) }
+  for day, source in roomier { @replace_day(day, source) }
+
+  gained = cells.filter(cell => @kept.is_held(@menu, cell) and not @kept.is_held(before, cell))
+  for day, earlier in before.days {
+    is_affordable = earlier.used.money - @menu.days[day].used.money <= @menu.left(day, :money)
+    if is_affordable and not gained.any(cell => cell.day == day) { @replace_day(day, earlier) }
+  }
+
+  @restore_dishes(cells, before)
+}
+
 fn Draft.fill_cheaply(edit self, cells: [Cell]) {
   for cell in cells {
     if @best_of(@options[cell.meal][cell.group], cell, :thrift) is some(dish) { @serve(cell, dish) }
@@ -481,16 +504,19 @@ fn Draft.copy_fuller_days(edit self) -> Bool {
   var has_copied = false
   for day in 0..@menu.days.size {
     source = @best_day_to_copy(day) else continue
-    cells = @menu.cells().filter(cell => cell.day == day)
-    for cell in cells { @clear(cell) }
-    for cell in cells {
-      if @menu.dish_at(Cell { ..cell, day: source }) is some(dish) { @serve(cell, dish) }
-    }
-
+    @replace_day(day, @menu.days[source])
     has_copied = true
   }
 
   has_copied
+}
+
+fn Draft.replace_day(edit self, day: Size, source: Day) {
+  cells = @menu.cells().filter(cell => cell.day == day)
+  for cell in cells { @clear(cell) }
+  for cell in cells {
+    if source.meals[cell.meal][cell.group] is some(dish) { @serve(cell, dish) }
+  }
 }
 
 // Among the days that miss less, with a menu that would fit in place of this day's and keep its

@@ -189,3 +189,21 @@ test "the example's Friday cod survives a cut in the budget, if it's locked" {
   menu = mend(kept, 1)
   expect menu.is_full() and menu_file.text_of(menu).contains("2,{cod}") == stays
 }
+
+test "the example's unlocked rows cost no lock when the locks don't all fit" {
+  before = kitchen.load(example_files())
+  rows = menu_file.text_of(plan(before, 1)).lines().map(line => {
+    "{line},{if line.starts_with("week") { "locked" } else if line.contains("Main hall") { "yes" } else { "" }}"
+  })
+
+  settings = example_settings
+    .replace("600.00", "300.00")
+    .replace("[Monday]\noven: 180 min\nstove: 300", "[Monday]\noven: 180 min\nstove: 170")
+    .replace("[Tuesday]\noven: 180 min\nstove: 300", "[Tuesday]\noven: 70 min\nstove: 200")
+    .replace("[Thursday]\noven: 180 min\nstove: 300", "[Thursday]\noven: 180 min\nstove: 270")
+  after = kitchen.load(kitchen.Files { ..example_files(), kitchen: settings })
+  kept = menu_file.parse("menu.csv", rows.join("\n"), after)
+  menu = mend(kept, each(1, 2, 3))
+  expect menu.cells().count(cell => kept.is_held(menu, cell)) == 10
+  expect menu.gaps().all(gap => gap.group == 0)
+}
