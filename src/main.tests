@@ -1106,3 +1106,65 @@ test "an allergic group gets a dearer dish so that both locks hold, on every see
     }
   })
 }
+
+test "a broken lock is marked and counted, and the exit code is 1 even with no gap" with scenarios {
+  menu = lock_header
+    + "1,Monday,lunch,Main hall,Stew,\n1,Monday,lunch,Nut-free,Flan,yes\n"
+    + "1,Tuesday,lunch,Main hall,Flan,yes\n1,Tuesday,lunch,Nut-free,Chilli,\n"
+  changes = """
+    Changes: 2
+      Week 1, Monday, lunch, Main hall: Stew -> Flan (not a dish for this meal)
+      Week 1, Tuesday, lunch, Main hall: Flan -> Chilli (no room) ** LOCK BROKEN **
+    Locks broken: 1
+
+    """
+  with_files(flan_kitchen(), () => {
+    write_file("menu.csv", menu)
+    expect run_command("plan k --keep menu.csv --save menu.csv")
+      == CommandResult { exit_code: 1, stdout: "{flan_plan}\n{changes}" }
+
+    // The replacement was saved unlocked, so nothing is broken the next time.
+    expect run_command("plan k --keep menu.csv")
+      == CommandResult { stdout: "{flan_plan}\nChanges: 0\n" }
+  })
+}
+
+test "a misspelled lock and an unsafe one are counted ahead of what's not used" with scenarios {
+  files = flan_kitchen(flour_may_contain: "peanut")
+  menu = lock_header
+    + "1,Monday,lunch,Main hall,Cod bkae,yes\n1,Monday,lunch,Nut-free,Flan,yes\n"
+    + "1,Tuesday,lunch,Main hall,Chilli,\n1,Tuesday,lunch,Nut-free,Chilli,\n"
+  ending = """
+    Changes: 2
+      Week 1, Monday, lunch, Main hall: Cod bkae -> Cod bake (not a dish for this meal) ** LOCK BROKEN **
+      Week 1, Monday, lunch, Nut-free: Flan -> Cod bake (not safe) ** LOCK BROKEN **
+    Locks broken: 2
+
+    Not used, so check these for mistakes:
+      declarations.csv, line 5: prices.csv has no "Rice" from "Mill"
+
+    """
+  with_files(
+    kitchen.Files { ..files, declarations: "{files.declarations}Rice,Mill,none,\n" },
+    () => {
+      write_file("menu.csv", menu)
+      outcome = run_command("plan k --keep menu.csv")
+      expect outcome.exit_code == 1 and outcome.stdout.ends_with(ending)
+    },
+  )
+}
+
+test "a lock that gives way to an allergic diner and leaves a gap is marked" with scenarios {
+  files = staff_kitchen(60, flour_may_contain: "peanut")
+  ending = """
+    Changes: 1
+      Week 1, Monday, lunch, Main hall: Flan -> ** GAP ** (no room) ** LOCK BROKEN **
+    Locks broken: 1
+
+    """
+  with_files(kitchen.Files { ..files, recipes: files.recipes.replace("20 min", "25 min") }, () => {
+    write_file("menu.csv", "{lock_header}1,Monday,lunch,Main hall,Flan,yes\n")
+    outcome = run_command("plan k --keep menu.csv")
+    expect outcome.exit_code == 1 and outcome.stdout.ends_with(ending)
+  })
+}
