@@ -768,11 +768,11 @@ test "a mended plan keeps every rule, lists just its changes, and is saved as it
     expect printed
       == model_printout.plan_lines(model, plans)
         + model_printout.gap_lines(model, plans)
-        + model_menus.change_lines(model, kept, plans)
+        + model_menus.change_lines(model, kept, plans, locks else [])
         + model_printout.unused_lines(model.world, files)
 
-    expect outcome.exit_code == (if plans.flatten().has(none) { 1 } else { 0 })
     held = locks.map(locked => model_locks.held(locked, kept, plans))
+    expect outcome.exit_code == (if plans.flatten().has(none) or held != locks { 1 } else { 0 })
     expect scenarios.read_file("menu.csv") == model_menus.saved_text(model.world, plans, held)
   })
 }

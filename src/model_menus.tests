@@ -114,7 +114,7 @@ pub fn check_lines(model: Model, saved: [DayPlan]) -> List<Text> {
 }
 
 // What `plan --keep` prints after the reasons for gaps.
-pub fn change_lines(model: Model, kept: [DayPlan], plans: [DayPlan]) -> List<Text> {
+pub fn change_lines(model: Model, kept: [DayPlan], plans: [DayPlan], locks: Locks) -> List<Text> {
   world = model.world
   var lines = List<Text>()
   for day, plan in plans {
@@ -130,11 +130,15 @@ pub fn change_lines(model: Model, kept: [DayPlan], plans: [DayPlan]) -> List<Tex
       }
 
       after = served.map(other => "R{other}") else "** GAP **"
-      lines.push("{row_name(world, day, at)}: R{dish} -> {after} ({reason})")
+      mark = if locks.has((day, at)) { " ** LOCK BROKEN **" } else { "" }
+      lines.push("{row_name(world, day, at)}: R{dish} -> {after} ({reason}){mark}")
     }
   }
 
-  ["", "Changes: {lines.size}"] + lines
+  changes = lines.size
+  broken = locks.count(((day, at)) => plans[day][at] != kept[day][at])
+  if broken > 0 { lines.push("Locks broken: {broken}") }
+  ["", "Changes: {changes}"] + lines
 }
 
 // What `--save` writes.
