@@ -1,8 +1,7 @@
 # Notes
 
 ## Open questions about the spec
-- **Should a lock that can't be kept stand out?** Rules 1 to 4 outrank a lock too. The output keeps
-  its form, so the row is listed like any other change, and the exit code is 0 if there's no gap.
+None.
 
 ## Rules that must always hold
 1. Nobody is served a dish that has something they avoid in it, however deep in its recipes.
@@ -30,6 +29,8 @@
 16. A menu with no locked row is mended just as it was before there were locks.
 17. A declaration that matches no price is refused if it would match one but for a final "s" or
     "es", on its ingredient, its supplier or both.
+18. A lock is never broken without being marked and counted, and no other row is marked. A plan
+    that breaks one exits with 1.
 
 ## Other rules that a user would notice
 - A group is allergic if it avoids anything at all, so a dietary rule such as no pork also keeps

@@ -24,8 +24,8 @@ A day of the plan, and part of a trace:
       Safe for: Main hall, Nut-free
       NOT safe for: Coeliac, No milk or egg
 
-It exits with 0, with 1 if the plan has gaps or the check finds problems, or with 2 for a mistake in
-the command or the files, or a save that's refused or fails.
+It exits with 0, with 1 if the plan has gaps or breaks a lock or the check finds problems, or with 2
+for a mistake in the command or the files, or a save that's refused or fails.
 
 ## The files
 A kitchen is a folder of four UTF-8 files. Copy [example/](example) to start. Names ignore capitals
@@ -152,7 +152,13 @@ seed. Two limits remain:
 - If no such menu exists, the search may not find the largest set of locks that can hold together.
   Another seed, or other unlocked rows in the file, can then give another set.
 
-A broken lock is listed under "Changes" like any other row, so read the list for your promises.
+Whenever a locked row changes, it's marked and counted, and the exit code is 1 even with no gap.
+`--save` still writes the menu, with the replacement unlocked.
+
+    Changes: 2
+      Week 1, Monday, lunch, Main hall: Stew -> Flan (not a dish for this meal)
+      Week 1, Tuesday, lunch, Main hall: Flan -> Chilli (no room) ** LOCK BROKEN **
+    Locks broken: 1
 
 If the kept file has the column, `--save` writes it last, with `yes` beside each locked dish that
 stayed. Without `--keep`, it writes five columns, and any locks in the old file are gone.
@@ -210,6 +216,8 @@ The rules above hold for a mended plan too. These are proved, given a saved menu
   the menu but the allergic groups' locks that stayed.
 - Any other lock is broken only if its dish couldn't be served even with nothing else on the menu
   but the locks that stayed and the allergic groups' meals, **locked or not**.
+- The locks that are found to be broken are just the locked rows whose dish isn't served. Printing
+  their marks and their count, and the exit code, are only tested.
 
 The proofs about gaps, changes and locks try one dish at a time, beside the dishes that the search
 chose. They don't show that choosing other dishes wouldn't make room. So it's only tested that an

@@ -4,8 +4,16 @@ import ./rotation { Cell, Rotation }
 import ./saved_menu { SavedMenu }
 
 pub fn lines(kept: SavedMenu, menu: Rotation) -> List<Text> {
-  changes = menu.cells().filter_map(cell => change_at(kept, menu, cell))
-  ["", "Changes: {changes.size}"] + changes
+  broken = Set.of(kept.broken_locks(menu))
+  var changes = List<Text>()
+  for cell in menu.cells() {
+    change = change_at(kept, menu, cell) else continue
+    changes.push(if broken.has(cell) { "{change} ** LOCK BROKEN **" } else { change })
+  }
+
+  var report = ["", "Changes: {changes.size}"] + changes
+  if not broken.is_empty() { report.push("Locks broken: {broken.size}") }
+  report
 }
 
 // A blank row is simply planned, so it's never a change.

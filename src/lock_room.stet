@@ -26,8 +26,8 @@ pub fn hold_more(kept: SavedMenu, menu: Rotation) -> List<Day>? {
   unlocked =
     menu.cells().filter(cell => ahead.dish_at(cell) is not none and not kept.is_held(menu, cell))
   var locks = ahead.without(unlocked)
-  broken = menu.cells()
-    .filter(cell => kept.locks.has(cell) and not kept.is_allergic(cell))
+  broken = kept.broken_locks(menu)
+    .filter(cell => not kept.is_allergic(cell))
     .filter_map(cell => (try kept.quote_return(locks, cell), cell))
   if broken.is_empty() { return none }
 

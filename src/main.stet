@@ -75,7 +75,7 @@ fn print_lines(lines: [Text]) {
   for line in lines { Console.print(printf.replace_control_chars(line)) }
 }
 
-// Returns the exit code, which is 1 if the rotation has gaps.
+// Returns the exit code, which is 1 if the rotation has gaps or breaks a lock.
 fn plan_menu(known: Kitchen, options: PlanOptions) -> u8 {
   kept = options.keep.map(file => read_menu(file, known))
   menu = if kept is some(saved) {
@@ -89,7 +89,8 @@ fn plan_menu(known: Kitchen, options: PlanOptions) -> u8 {
   print_lines(plan_report.lines(menu) + gap_report.lines(menu))
   if kept is some(saved) { print_lines(change_report.lines(saved, menu)) }
   print_unused(known)
-  if menu.is_full() { 0 } else { 1 }
+  breaks_lock = kept is some(saved) and not saved.broken_locks(menu).is_empty()
+  if menu.is_full() and not breaks_lock { 0 } else { 1 }
 }
 
 // Returns the exit code, which is 1 if the menu has problems.

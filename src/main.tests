@@ -885,15 +885,16 @@ test "a lock can't keep a dish that's unsafe, unknown or has no oven, and isn't 
     + "1,Tuesday,lunch,Main hall,Cod bake,yes\n1,Tuesday,lunch,Nut-free,Stew,yes\n"
   changes = """
     Changes: 3
-      Week 1, Monday, lunch, Nut-free: Flan -> Cod bake (not safe)
-      Week 1, Tuesday, lunch, Main hall: Cod bake -> Chilli (no room)
-      Week 1, Tuesday, lunch, Nut-free: Stew -> Chilli (not a dish for this meal)
+      Week 1, Monday, lunch, Nut-free: Flan -> Cod bake (not safe) ** LOCK BROKEN **
+      Week 1, Tuesday, lunch, Main hall: Cod bake -> Chilli (no room) ** LOCK BROKEN **
+      Week 1, Tuesday, lunch, Nut-free: Stew -> Chilli (not a dish for this meal) ** LOCK BROKEN **
+    Locks broken: 3
 
     """
   with_files(flan_kitchen(flour_may_contain: "peanut"), () => {
     write_file("menu.csv", menu)
     outcome = run_command("plan k --keep menu.csv --save menu.csv")
-    expect outcome.exit_code == 0 and outcome.stdout.ends_with(changes)
+    expect outcome.exit_code == 1 and outcome.stdout.ends_with(changes)
     expect scenarios.read_file("menu.csv")
       == lock_header
         + "1,Monday,lunch,Main hall,Flan,yes\n1,Monday,lunch,Nut-free,Cod bake,\n"

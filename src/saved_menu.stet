@@ -87,6 +87,20 @@ pub fn SavedMenu.is_held(self, menu: Rotation, cell: Cell) -> Bool {
   @locks.has(cell) and @dish_at(cell) is some(dish) and menu.dish_at(cell) == dish
 }
 
+// The locked rows whose dish isn't served, including those that name no dish for their meal.
+pub fn SavedMenu.broken_locks(self, menu: Rotation) -> List<Cell> {
+  // **No broken lock goes unlisted,** and no other row is listed. The marks, the count and the exit
+  // code all come from this list.
+  claim every cell: Cell {
+    result.has(cell)
+      == (menu.has_cell(cell)
+        and @locks.has(cell)
+        and (@row(cell) is none or menu.dish_at(cell) != @row(cell)))
+  }
+
+  menu.cells().filter(cell => @locks.has(cell) and not @is_held(menu, cell))
+}
+
 pub fn SavedMenu.is_allergic(self, cell: Cell) -> Bool {
   @kitchen.setup.groups[cell.group].is_allergic()
 }
