@@ -1,4 +1,5 @@
 // These tests run the real main on a simulated machine, with a kitchen in the folder k.
+import sim
 import server/scenarios { CommandResult, run_command, write_file }
 import ./kitchen
 import ./model { Model }
@@ -1167,5 +1168,23 @@ test "a lock that gives way to an allergic diner and leaves a gap is marked" wit
     write_file("menu.csv", "{lock_header}1,Monday,lunch,Main hall,Flan,yes\n")
     outcome = run_command("plan k --keep menu.csv")
     expect outcome.exit_code == 1 and outcome.stdout.ends_with(ending)
+  })
+}
+
+fn changed_meanwhile() -> CommandResult {
+  refused("menu.csv changed while the menu was being planned, so nothing was saved")
+}
+
+test "locks that are added while the menu is being mended aren't saved over" with scenarios {
+  with_files(cod_kitchen("50.00"), () => {
+    write_file("menu.csv", flan_menu)
+    (outcome, _) = sim.pause_at_file_operation(
+      11,
+      1m,
+      () => run_command("plan k --keep menu.csv --save menu.csv"),
+      _ => write_file("menu.csv", cod_menu),
+    )
+
+    expect outcome == changed_meanwhile() and scenarios.read_file("menu.csv") == cod_menu
   })
 }
