@@ -1188,3 +1188,100 @@ test "locks that are added while the menu is being mended aren't saved over" wit
     expect outcome == changed_meanwhile() and scenarios.read_file("menu.csv") == cod_menu
   })
 }
+
+fn put_menu(contents: Str?) {
+  if contents is some(text) {
+    write_file("menu.csv", text)
+  } else {
+    scenarios.remove_file("menu.csv")
+  }
+}
+
+fn count_file_operations(command: Str) -> Int {
+  var count = 0
+  while sim.pause_at_file_operation(count + 1, 1m, () => run_command(command), _ => true).1
+      is not none {
+    count += 1
+  }
+
+  count
+}
+
+// A run's first two operations are its look at the file. The menu is planned between the last one
+// that reads the inputs and the first one that saves.
+test "whenever the file is edited, made or removed before the save, it's left that way"
+    with scenarios {
+  command = each("plan k", "plan k --keep old.csv")
+  (before, edited) = each<(Text?, Text?)>(
+    (menu_header, cod_menu),
+    (menu_header, flan_menu),
+    (flan_menu, cod_menu),
+    (cod_menu, cod_menu.replace("Monday", "monday")),
+    (menu_header, "no longer a menu"),
+    (cod_menu, none),
+    (none, cod_menu),
+    (none, ""),
+  )
+  with_files(flan_kitchen(), () => {
+    write_file("old.csv", flan_menu)
+    write_file("menu.csv", "")
+    for operation in 3..=count_file_operations(command) + 3 {
+      put_menu(before)
+      (outcome, _) = sim.pause_at_file_operation(
+        operation,
+        1m,
+        () => run_command("{command} --save menu.csv"),
+        _ => put_menu(edited),
+      )
+
+      expect outcome == changed_meanwhile() and scenarios.read_file("menu.csv") == edited
+    }
+  })
+}
+
+test "a file that's written again with the same contents is still saved over" with scenarios {
+  with_files(flan_kitchen(), () => {
+    write_file("menu.csv", menu_header)
+    (outcome, _) = sim.pause_at_file_operation(
+      each(1..=13),
+      1m,
+      () => run_command("plan k --keep menu.csv --save menu.csv"),
+      _ => write_file("menu.csv", menu_header),
+    )
+
+    expect outcome.exit_code == 0 and scenarios.read_file("menu.csv") == flan_menu
+  })
+}
+
+test "of two runs that save to one file, the slower one is refused" with scenarios {
+  with_files(cod_kitchen("50.00"), () => {
+    write_file("menu.csv", menu_header)
+    write_file("old.csv", cod_menu)
+    (slower, faster) = sim.pause_at_file_operation(
+      each(3..=10),
+      1m,
+      () => run_command("plan k --save menu.csv"),
+      _ => run_command("plan k --keep old.csv --save menu.csv"),
+    )
+
+    expect slower == changed_meanwhile() and faster?.exit_code == 0
+    expect scenarios.read_file("menu.csv") == cod_menu
+  })
+}
+
+test "a file that gives way to a folder has changed too" with scenarios {
+  with_files(flan_kitchen(), () => {
+    write_file("menu.csv", menu_header)
+    (outcome, _) = sim.pause_at_file_operation(
+      10,
+      1m,
+      () => run_command("plan k --save menu.csv"),
+      _ => {
+        scenarios.remove_file("menu.csv")
+        write_file("menu.csv/inner", "")
+      },
+    )
+
+    expect outcome == changed_meanwhile()
+  })
+}
