@@ -31,6 +31,8 @@ None.
     "es", on its ingredient, its supplier or both.
 18. A lock is never broken without being marked and counted, and no other row is marked. A plan
     that breaks one exits with 1.
+19. A save never writes over an edit made while the menu was being planned. It's refused if the
+    file's contents have changed since the run began, or it has appeared or gone.
 
 ## Other rules that a user would notice
 - A group is allergic if it avoids anything at all, so a dietary rule such as no pork also keeps
@@ -57,8 +59,10 @@ None.
   ways, only a shortest one is shown.
 - A file that's a link to somewhere outside the kitchen's folder is refused.
 - Only the first mistake in the files is reported, and then nothing is planned or traced.
-- `--save` looks only at the header of the file that it replaces, so a menu with mistakes in its
-  rows is written over. The new one always has commas, and its columns in the usual order.
+- `--save` knows a menu by its header alone, so one with mistakes in its rows is written over. The
+  new one always has commas, and its columns in the usual order.
+- Only the `--save` file is watched for edits. One to the kitchen's files, or to a `--keep` file
+  that's another file, isn't noticed once it has been read.
 - A row of a menu with a blank dish still has to name a real week, day, meal and group, and still
   counts as that meal's one row.
 - In a check, a dish at the wrong meal is only reported as that, even if it's unsafe too. A name

@@ -109,6 +109,10 @@ file whose header isn't a menu's. You can edit the file, reorder its rows or lea
     week,day,meal,group,dish
     1,Monday,lunch,Coeliac,Bean chilli
 
+If the file's contents change during the run, or it appears or goes, the save is refused. No plan is
+printed, and the file stays as you left it. Only an edit in the instant between the last look at the
+file and its replacement can be missed.
+
 A week, day, meal or group that the kitchen doesn't have is a mistake, and so is a second row for
 the same group's meal.
 
@@ -246,9 +250,9 @@ These are only tested, by examples and against a slow model on random kitchens:
   the unlocked rows would have saved a lock
 - how many locks hold when they can't all. On a fixed set of kitchens, it's as many as if the file
   had no other rows.
-- that a save never replaces a file that isn't a menu, and that one that fails leaves the file as it
-  was. If the disk fails a save's last step, the old file is put back, which a disk that goes on
-  failing can prevent.
+- that a save never replaces a file that isn't a menu or that changed during the run, and that one
+  that fails leaves the file as it was. If the disk fails a save's last step, the old file is put
+  back, which a disk that goes on failing can prevent.
 - that every allergen in an ingredient's own row is named in the trace of each dish that it's in
 - that a trail is a shortest one
 - how few gaps the search leaves, how few rows it changes, that no day would do better with another

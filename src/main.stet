@@ -33,6 +33,7 @@ PlanOptions is cli.Cli { keep as "--keep FILE", save as "--save FILE" }
 
 data NoSuchRecipe { name: Text }
 data NotAMenu { name: Text }
+data ChangedMeanwhile { name: Text }
 
 fn read_file(folder: Path, file: File) -> Text { io.read_text("{folder}/{file.file_name()}") }
 
@@ -49,21 +50,32 @@ fn read_menu(file: cli.File, known: Kitchen) -> SavedMenu {
   menu_file.parse(file.text(), io.read_text(file.path()), known)
 }
 
-// A slip on the command line mustn't cost the cook another file, such as prices.csv.
-fn save_menu(file: cli.File, text: Str) {
-  path = file.path()
-  var before: List<u8>? = none, is_changing = false
-  io.update(path, existing => {
-    if existing is some(contents) and not menu_file.is_menu(contents) {
-      fail NotAMenu { name: file.text() }
-    }
+// The file that `--save` names, and what it held when the run began.
+data SaveTarget { file: cli.File, began_as: List<u8>? }
 
-    (before, is_changing) = (existing, existing != text.bytes)
+// A pipe or a device isn't read, since that may never end. Saving to one fails anyway.
+fn contents_of(file: cli.File) -> List<u8>? {
+  if io.stat(file.path())?.kind == :file { io.read(file.path()) } else { none }
+}
+
+fn save_menu(target: SaveTarget, text: Str) {
+  (path, name) = (target.file.path(), target.file.text())
+  var is_changing = false
+  io.update(path, existing => {
+    if existing != target.began_as { fail ChangedMeanwhile { name } }
+
+    // A slip on the command line mustn't cost the cook another file, such as prices.csv.
+    if existing is some(contents) and not menu_file.is_menu(contents) { fail NotAMenu { name } }
+
+    is_changing = existing != text.bytes
     copy text.bytes
   }) catch io.Error(error) {
-    // The disk can fail a save's last step, when the new file is already in place.
-    if is_changing and io.exists(path) and io.read(path) == text.bytes {
-      if before is some(contents) { io.save(path, contents) } else { io.remove(path) }
+    now = contents_of(target.file)
+    if is_changing and now == text.bytes {
+      // The disk can fail a save's last step, when the new file is already in place.
+      if target.began_as is some(contents) { io.save(path, contents) } else { io.remove(path) }
+    } else if now != target.began_as {
+      fail ChangedMeanwhile { name }
     }
 
     fail error
@@ -76,7 +88,10 @@ fn print_lines(lines: [Text]) {
 }
 
 // Returns the exit code, which is 1 if the rotation has gaps or breaks a lock.
-fn plan_menu(known: Kitchen, options: PlanOptions) -> u8 {
+fn plan_menu(folder: Path, options: PlanOptions) -> u8 {
+  // This comes before all else, so that an edit at any later time is noticed.
+  target = options.save.map(file => SaveTarget { file, began_as: contents_of(file) })
+  known = read_kitchen(folder)
   kept = options.keep.map(file => read_menu(file, known))
   menu = if kept is some(saved) {
     search.mend(saved, options.seed)
@@ -85,7 +100,7 @@ fn plan_menu(known: Kitchen, options: PlanOptions) -> u8 {
   }
 
   // This comes before any printing, so that a failed save gives no answer.
-  if options.save is some(file) { save_menu(file, menu_file.text_of(menu, kept)) }
+  if target is some(chosen) { save_menu(chosen, menu_file.text_of(menu, kept)) }
   print_lines(plan_report.lines(menu) + gap_report.lines(menu))
   if kept is some(saved) { print_lines(change_report.lines(saved, menu)) }
   print_unused(known)
@@ -126,7 +141,7 @@ fn print_unused(known: Kitchen) {
 
 fn run(command: Command) -> u8 {
   match command {
-    :plan(folder, options) => plan_menu(read_kitchen(folder.path()), options)
+    :plan(folder, options) => plan_menu(folder.path(), options)
     :check(folder, file) => check_menu(read_kitchen(folder.path()), file)
     :trace(folder, names) => {
       trace_recipes(read_kitchen(folder.path()), names)
@@ -142,6 +157,8 @@ fn main() -> u8 {
       Mistake(mistake) => mistake.describe()
       NoSuchRecipe(missing) => "there's no recipe called \"{missing.name}\""
       NotAMenu(other) => "{other.name} doesn't have a menu's header, so it wasn't written over"
+      ChangedMeanwhile(edited) =>
+        "{edited.name} changed while the menu was being planned, so nothing was saved"
       io.Error(error) => "{error}"
     }
 
