@@ -32,3 +32,30 @@ write_home 150 6 6000 900
 timeout 40 "$PROGRAM" plan . --keep menu.csv --save menu.csv > out
 awk '$1 == "Changes:" { is_few = $2 > 0 && $2 <= 11100 } END { exit !is_few }' out
 "$PROGRAM" check . menu.csv | grep -q '^Problems: 0\. '
+
+# seconds_for RESIDENTS CENTS_PER_PORTION MINUTES_PER_RESIDENT ARGUMENTS...
+# Prints the processor time of a week's plan, which may have gaps.
+seconds_for() {
+  write_home "$1" 1 $((21 * $1 * $2 / 100)) $(($1 * $3))
+  shift 3
+  code=0
+  timeout 40 "$PROGRAM" plan . "$@" > out || code=$?
+  [ "$code" -le 1 ] || exit 1
+  times > times
+  awk -F '[ms]' 'NR == 2 { print 60 * $1 + $2 }' times
+}
+
+# Twice the groups should take about twice as long, whatever is short and whatever is locked. So
+# four times the groups may take eight times as long on a noisy machine, but not sixteen.
+for residents in 100 400; do
+  seconds_for $residents 110 6 --save menu.csv > /dev/null
+  awk '{ print $0 "," (NR == 1 ? "locked" : NR % 3 ? "yes" : "") }' menu.csv > locked.csv
+  {
+    (seconds_for $residents 110 6)
+    (seconds_for $residents 13 6)
+    (seconds_for $residents 32 6 --keep menu.csv)
+    (seconds_for $residents 110 3 --keep locked.csv)
+  } > $residents.seconds
+done
+
+paste 100.seconds 400.seconds | awk '{ print } $2 > 8 * $1 { is_slow = 1 } END { exit is_slow }'
