@@ -78,12 +78,7 @@ fn cheapest_way(
   edit solved: Map<Order, List<Way>>,
 ) -> Way? {
   var ways: List<Way> = [Way {}]
-  for meal, dishes in locked.meals {
-    var portions = List.filled(kitchen.dishes.size, 0)
-    for group, served in dishes {
-      if served is some(dish) { portions[dish] += kitchen.setup.groups[group].diners }
-    }
-
+  for meal, portions in locked.portions {
     groups = cells.filter(cell => cell.meal == meal).map(cell => cell.group)
     order = Order { workday: locked.workday, meal, locked: portions, groups }
     choices = solved.get_or_insert_by(order, () => ways_for_meal(kitchen, order))

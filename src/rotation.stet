@@ -26,7 +26,13 @@ pub fn Usage.plus(self, other: Usage) -> Usage {
   Usage { money: @money + other.money, oven: @oven + other.oven, stove: @stove + other.stove }
 }
 
-pub data Day { week: Size, workday: Workday, meals: List<Meal>, used: Usage }
+pub data Day {
+  week: Size,
+  workday: Workday,
+  meals: List<Meal>,
+  portions: List<List<Int>>,  // by meal and then by dish, so that a quote needn't visit every group
+  used: Usage,
+}
 
 pub type Rotation {
   pub readonly kitchen: read Kitchen,
@@ -50,6 +56,7 @@ pub type Rotation {
 
   // **Within the equipment.** A day's totals count all of its meals, and fit in its time.
   claim every day in @days { has_true_totals(@kitchen, day) }
+  claim every day in @days { has_true_portions(@kitchen, day) }
   claim every day in @days {
     day.used.oven <= day.workday.oven and day.used.stove <= day.workday.stove
   }
@@ -70,6 +77,11 @@ spec fn has_true_totals(kitchen: Kitchen, day: Day) -> Bool {
   day.used.money == tally.day_uses(kitchen, day.meals, :money)
     and day.used.oven == tally.day_uses(kitchen, day.meals, :oven)
     and day.used.stove == tally.day_uses(kitchen, day.meals, :stove)
+}
+
+spec fn has_true_portions(kitchen: Kitchen, day: Day) -> Bool {
+  day.portions.size == day.meals.size
+    and every at, meal in day.meals { tally.are_portions_of(kitchen, day.portions[at], meal) }
 }
 
 pub spec fn is_for_meal(kitchen: Kitchen, dish: Size, meal: Int) -> Bool {
@@ -102,6 +114,7 @@ pub fn Rotation.empty(kitchen: Kitchen) -> Rotation {
     week: day / per_week,
     workday: settings.workdays[day % per_week],
     meals: List.filled(settings.meals.size, meal),
+    portions: List.filled(settings.meals.size, List.filled(kitchen.dishes.size, 0)),
     used: Usage {},
   })
 
@@ -178,14 +191,10 @@ pub fn Rotation.extra(self, cell: Cell, dish: Size) -> Usage {
       == tally.serving_uses(@kitchen, @days[cell.day].meals[cell.meal], cell.group, dish, resource)
   }
 
-  groups = @kitchen.setup.groups
-  meal = @days[cell.day].meals[cell.meal]
-  var others: Portions = 0
-  for group, served in meal {
-    if group != cell.group and served == dish { others += groups[group].diners }
-  }
-
-  all: Portions = others + groups[cell.group].diners
+  diners = @kitchen.setup.groups[cell.group].diners
+  cooked = @days[cell.day].portions[cell.meal][dish]
+  others: Portions = if @dish_at(cell) == dish { cooked - diners } else { cooked }
+  all: Portions = others + diners
   Usage {
     money: @kitchen.need(dish, :money, all) - @kitchen.need(dish, :money, others),
     oven: @kitchen.need(dish, :oven, all) - @kitchen.need(dish, :oven, others),
@@ -383,8 +392,10 @@ pub fn Rotation.serve(edit self, cell: Cell, dish: Size) -> Bool {
 
   extra = @quote(cell, dish) else return false
   proof changes_by_serving(@kitchen, @days[cell.day].meals, cell, dish)
+  proof tally.serving_adds_portions(@kitchen, @days[cell.day].meals[cell.meal], cell.group, dish)
   edit day = @days[cell.day]
   day.meals[cell.meal][cell.group] = dish
+  day.portions[cell.meal][dish] += @kitchen.setup.groups[cell.group].diners
   day.used.money += extra.money
   day.used.oven += extra.oven
   day.used.stove += extra.stove
@@ -403,8 +414,10 @@ pub fn Rotation.clear(edit self, cell: Cell) {
   dish = @dish_at(cell) else return
   freed = @extra(cell, dish)
   proof changes_by_serving(@kitchen, @days[cell.day].meals, cell, dish)
+  proof tally.serving_adds_portions(@kitchen, @days[cell.day].meals[cell.meal], cell.group, dish)
   edit day = @days[cell.day]
   day.meals[cell.meal][cell.group] = none
+  day.portions[cell.meal][dish] -= @kitchen.setup.groups[cell.group].diners
   day.used.money -= freed.money
   day.used.oven -= freed.oven
   day.used.stove -= freed.stove

@@ -37,6 +37,7 @@ type Draft {
   menu: Rotation,
   kept: SavedMenu,                  // blank, unless a menu is being mended
   options: List<List<List<Size>>>,  // the safe dishes, by meal and then by group
+  cooked: List<List<List<Size>>>,   // the dishes that are served, by day and then by meal
   repeats: Repeats,
   missed: Missed,
   changes: Int,  // kept rows that are safe, and aren't being served
@@ -164,7 +165,8 @@ fn Draft.new(take kept: SavedMenu) -> Draft {
     }
   }
 
-  Draft { menu, kept, options, repeats: Repeats(kitchen), missed, changes }
+  cooked = List.filled(menu.days.size, List.filled(kitchen.setup.meals.size, List<Size>()))
+  Draft { menu, kept, options, cooked, repeats: Repeats(kitchen), missed, changes }
 }
 
 // Serves as many portions as it can, with no regard for variety or for the kept rows.
@@ -247,11 +249,15 @@ fn Draft.is_allergic(self, cell: Cell) -> Bool {
 }
 
 fn Draft.is_cooked(self, cell: Cell, dish: Size) -> Bool {
-  @menu.days[cell.day].meals[cell.meal].has(dish)
+  @menu.days[cell.day].portions[cell.meal][dish] > 0
 }
 
 fn Draft.serve(edit self, cell: Cell, dish: Size) {
-  if not @is_cooked(cell, dish) { @dishes_cooked += 1 }
+  if not @is_cooked(cell, dish) {
+    @cooked[cell.day][cell.meal].push(dish)
+    @dishes_cooked += 1
+  }
+
   if not @menu.serve(cell, dish) {
     panic("the dish was quoted for, or is part of a menu that fits")
   }
@@ -264,7 +270,11 @@ fn Draft.serve(edit self, cell: Cell, dish: Size) {
 fn Draft.clear(edit self, cell: Cell) {
   dish = @menu.dish_at(cell) else return
   @menu.clear(cell)
-  if not @is_cooked(cell, dish) { @dishes_cooked -= 1 }
+  if not @is_cooked(cell, dish) {
+    @cooked[cell.day][cell.meal].retain(other => other != dish)
+    @dishes_cooked -= 1
+  }
+
   @repeats.remove(cell.group, dish, date_of(@menu.days[cell.day]))
   @missed.add(@menu.kitchen.setup.groups[cell.group], 1)
   if @kept.dish_at(cell) == dish { @count_change(cell, 1) }
@@ -348,11 +358,7 @@ fn Draft.refill(edit self, cells: [Cell], offered: [Size], aim: Aim, edit rng: R
   sample_size = 1 << rng.below(5)
   prefers_sharing = rng.chance(0.5)
   for cell in cells {
-    var candidates = List<Size>()
-    for dish in @menu.days[cell.day].meals[cell.meal] {
-      if dish is some(cooked) { candidates.push_unique(cooked) }
-    }
-
+    var candidates = copy @cooked[cell.day][cell.meal]
     if prefers_sharing and @best_of(candidates, cell, aim) is some(shared) {
       @serve(cell, shared)
       continue

@@ -20,6 +20,13 @@ pub spec fn portions(groups: [Group], meal: [Size?], dish: Int, count: Int) -> I
   portions(groups, meal, dish, count - 1) + diners_having(groups, meal, dish, count - 1)
 }
 
+// Whether these are the meal's portions of each dish.
+pub spec fn are_portions_of(kitchen: Kitchen, counts: [Int], meal: [Size?]) -> Bool {
+  groups = kitchen.setup.groups
+  counts.size == kitchen.dishes.size
+    and every dish, count in counts { count == portions(groups, meal, dish, groups.size) }
+}
+
 spec fn dish_uses(kitchen: Kitchen, meal: [Size?], resource: Resource, dish: Int) -> Int {
   if not 0 <= dish < kitchen.dishes.size { return 0 }
   groups = kitchen.setup.groups
@@ -111,6 +118,26 @@ pub proof fn serving_adds_up(
     each => dish_uses(kitchen, served, resource, each),
     each => dish_uses(kitchen, without, resource, each),
   )
+}
+
+// A serving adds its group's diners to the portions of its own dish, and to no other's.
+pub proof fn serving_adds_portions(kitchen: Kitchen, meal: [Size?], group: Int, dish: Size) {
+  require 0 <= group < meal.size, meal.size == kitchen.setup.groups.size
+  claim every each in 0..kitchen.dishes.size {
+    groups = kitchen.setup.groups
+    portions(groups, meal.with_item_at(group, dish), each, groups.size)
+      == portions(groups, meal.with_item_at(group, none), each, groups.size)
+        + if each == dish { groups[group].diners } else { 0 }
+  } by {
+    one_group_differs(
+      kitchen.setup.groups,
+      meal.with_item_at(group, none),
+      meal.with_item_at(group, dish),
+      group,
+      each,
+      meal.size,
+    )
+  }
 }
 
 pub proof fn empty_meal_uses_nothing(kitchen: Kitchen, meal: [Size?], resource: Resource) {
