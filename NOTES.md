@@ -26,7 +26,8 @@ None.
     the way. It's never changed just so that unlocked rows can keep their dishes.
 15. Mending and saving never drops the lock from a dish that stays, and never locks one that the
     cook didn't.
-16. A menu with no locked row is mended just as it was before there were locks.
+16. A menu with no locked row is mended just as it was before there were locks, unless the kitchen
+    has more than 20 groups.
 17. A declaration that matches no price is refused if it would match one but for a final "s" or
     "es", on its ingredient, its supplier or both.
 18. A lock is never broken without being marked and counted, and no other row is marked. A plan

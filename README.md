@@ -196,6 +196,11 @@ Six weeks of three meals for 12 groups, from 300 dishes, take a few seconds. Men
 quicker than planning. It takes about twice as long when the limits are very tight, and longer still
 if locks have to give way.
 
+With more than 20 groups, most of the search's tries change only a few of them. Six weeks of three
+meals for 150 groups, from the example's dishes, take about two seconds to plan and six to mend, and
+twice the groups take about twice as long. It can take twice that again if the kitchen can't feed
+everyone or hold every lock, and longer with hundreds of dishes.
+
 ## What's proved, and what's tested
 These are proved, given the recipes, prices, declarations and limits as they were read:
 - No group has a dish with something that it avoids at any depth, and no allergic group has one with
@@ -255,7 +260,7 @@ These are only tested, by examples and against a slow model on random kitchens:
   back, which a disk that goes on failing can prevent.
 - that every allergen in an ingredient's own row is named in the trace of each dish that it's in
 - that a trail is a shortest one
-- how few gaps the search leaves, how few rows it changes, that no day would do better with another
-  day's menu, and how well it spaces repeats
+- how long the search takes, how few gaps it leaves, how few rows it changes, that no day would do
+  better with another day's menu, and how well it spaces repeats
 
 That no recipe contains itself, and that no number overflows, is checked on every run.

@@ -3,7 +3,7 @@ import random
 import ./model { DayPlan, Model, Rounds }
 import ./model_menus { Locks, allergic_only, can_fill_a_gap, earlier_menu, is_for_meal, run_mender }
 import ./search
-import ./worlds { World, small_world, trade_off_world, varied_world }
+import ./worlds { World, crowded_world, small_world, trade_off_world, varied_world }
 
 // Any row with a dish may be locked, even if it's unsafe or no recipe.
 pub fn some_locks(kept: [DayPlan], seed: Int) -> Locks {
@@ -34,7 +34,7 @@ test "however long it mends, locks bend no rule about safety, limits or gaps" (
   seed: u32,
   rounds: Rounds,
 ) {
-  for world in [small_world(seed), varied_world(seed)] {
+  for world in [small_world(seed), varied_world(seed), crowded_world(seed)] {
     model = Model(world)
     kept = earlier_menu(world, seed)
     plans = run_mender(world, kept, seed, rounds, some_locks(kept, seed))
@@ -52,7 +52,7 @@ test "however long it mends, a lock gives way only to other locks and to allergi
   seed: u32,
   rounds: Rounds,
 ) {
-  for world in [small_world(seed), varied_world(seed)] {
+  for world in [small_world(seed), varied_world(seed), crowded_world(seed)] {
     model = Model(world)
     kept = earlier_menu(world, seed)
     locks = some_locks(kept, seed)

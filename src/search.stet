@@ -38,6 +38,8 @@ type Draft {
   kept: SavedMenu,                  // blank, unless a menu is being mended
   options: List<List<List<Size>>>,  // the safe dishes, by meal and then by group
   cooked: List<List<List<Size>>>,   // the dishes that are served, by day and then by meal
+  all_groups: List<Size>,
+  allergic_groups: List<Size>,
   repeats: Repeats,
   missed: Missed,
   changes: Int,  // kept rows that are safe, and aren't being served
@@ -45,6 +47,16 @@ type Draft {
 }
 
 pub const usual_rounds_per_meal = 400
+
+// Past this many groups, most rounds change only a handful of them.
+const few_groups = 20
+const handful = 8
+
+// Past this many groups, the rounds grow with them, so that each group gets as many tries.
+const many_groups = 150
+
+// A rotation with fewer meals than this can spend longer on filling each.
+const many_meals = 6 * 7 * 3
 
 // Early on, a change that's this much more monotonous is kept, to get away from a poor start.
 const first_tolerance = dish_penalty
@@ -59,7 +71,7 @@ pub fn plan(kitchen: Kitchen, seed: Int, rounds_per_meal: Int = usual_rounds_per
   claim identical(result.kitchen, kitchen)
 
   var draft = Draft(SavedMenu.blank(kitchen)), rng = random.new(seed)
-  rounds = rounds_per_meal * draft.menu.days.size * kitchen.setup.meals.size
+  rounds = draft.rounds(rounds_per_meal)
   draft.feed(rounds, edit rng)
   draft.vary(rounds, edit rng)
   draft.finish()
@@ -114,7 +126,7 @@ fn search_from(start: Rotation, kept: SavedMenu, seed: Int, rounds_per_meal: Int
   from kept
 
   var draft = Draft(kept), rng = random.new(seed)
-  rounds = rounds_per_meal * start.days.size * kept.kitchen.setup.meals.size
+  rounds = draft.rounds(rounds_per_meal)
   for cell in start.cells() {
     if start.dish_at(cell) is some(dish) { draft.serve(cell, dish) }
   }
@@ -138,13 +150,16 @@ fn search_from(start: Rotation, kept: SavedMenu, seed: Int, rounds_per_meal: Int
     }
   }
 
-  // Every pass leaves less missed, so the loop ends.
+  // Every pass leaves less missed, so the loop ends. Among many groups there can be many passes
+  // that each gain a few locks, so each gets half the rounds of the one before.
+  var pass_rounds = rounds
   loop {
-    draft.vary(rounds, edit rng)
+    draft.vary(pass_rounds, edit rng)
     draft.finish()
     roomier = lock_room.hold_more(kept, draft.menu) else return take draft.menu
     draft.rebuild_around(roomier)
-    draft.keep_more(3 * rounds / 4, edit rng)
+    pass_rounds /= 2
+    draft.keep_more(pass_rounds, edit rng)
   }
 }
 
@@ -166,7 +181,25 @@ fn Draft.new(take kept: SavedMenu) -> Draft {
   }
 
   cooked = List.filled(menu.days.size, List.filled(kitchen.setup.meals.size, List<Size>()))
-  Draft { menu, kept, options, cooked, repeats: Repeats(kitchen), missed, changes }
+  all_groups: List<Size> = List.filled_by(groups.size, group => group)
+  allergic_groups = all_groups.filter(group => groups[group].is_allergic())
+  Draft {
+    menu,
+    kept,
+    options,
+    cooked,
+    all_groups,
+    allergic_groups,
+    repeats: Repeats(kitchen),
+    missed,
+    changes,
+  }
+}
+
+fn Draft.rounds(self, rounds_per_meal: Int) -> Int {
+  settings = @menu.kitchen.setup
+  rounds = rounds_per_meal * @menu.days.size * settings.meals.size
+  max(rounds, rounds * settings.groups.size / many_groups)
 }
 
 // Serves as many portions as it can, with no regard for variety or for the kept rows.
@@ -341,16 +374,47 @@ fn Draft.pick_cells(self, aim: Aim, edit rng: Rng) -> List<Cell> {
   }
 
   var cells = List<Cell>()
-  is_everyone = rng.chance(0.6)
-  for group in 0..settings.groups.size {
-    if aim is :allergic and not settings.groups[group].is_allergic() { continue }
-    if is_everyone or rng.chance(0.4) {
-      for (on, meal) in meals { cells.push(Cell { day: on, meal, group }) }
-    }
+  for group in @pick_groups(meals[0], aim, edit rng) {
+    for (on, meal) in meals { cells.push(Cell { day: on, meal, group }) }
   }
 
   rng.shuffle(edit cells)
   cells
+}
+
+// The more groups there are, the rarer a round for many of them is, so that the average round takes
+// no longer. But there are always some, since a batch is only saved if all who share it change.
+fn Draft.pick_groups(self, first_meal: (Size, Size), aim: Aim, edit rng: Rng) -> List<Size> {
+  groups = if aim is :allergic { @allergic_groups } else { @all_groups }
+  var picked = List<Size>()
+  if groups.size <= few_groups or rng.chance(@chance_of_broad_round(groups.size, aim)) {
+    is_everyone = rng.chance(0.6)
+    for group in groups {
+      if is_everyone or rng.chance(0.4) { picked.push(group) }
+    }
+  } else if rng.below(2 * groups.size) < few_groups {
+    // Those who have one dish, and those who could have one of the kept dishes back.
+    (day, meal) = first_meal
+    (served, rows) = (@menu.days[day].meals[meal], @kept.days[day][meal])
+    (dish, row) = (served[groups[rng.below(groups.size)]], rows[groups[rng.below(groups.size)]])
+    picked =
+      groups.filter(group => served[group] == dish or (row is not none and rows[group] == row))
+  } else {
+    for _ in 0..=rng.below(handful) { picked.push_unique(groups[rng.below(groups.size)]) }
+  }
+
+  picked
+}
+
+// Filling gaps needs these most, until some day finds a menu for the others to copy. So it gets
+// more of them, and a short rotation gets as many as a long one.
+fn Draft.chance_of_broad_round(self, groups: Size, aim: Aim) -> F64 {
+  share = F64(few_groups) / F64(groups)
+  meals = @menu.days.size * @menu.kitchen.setup.meals.size
+  match aim {
+    :allergic | :thrift => share * max(1.0, F64(many_meals) / F64(meals))
+    :keep | :variety => share / 4.0
+  }
 }
 
 fn Draft.refill(edit self, cells: [Cell], offered: [Size], aim: Aim, edit rng: Rng) {

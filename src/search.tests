@@ -1,3 +1,4 @@
+import ./allergens
 import ./kitchen
 import ./menu_file
 import ./samples { kitchen_of, kitchen_text }
@@ -206,4 +207,46 @@ test "the example's unlocked rows cost no lock when the locks don't all fit" {
   menu = mend(kept, each(1, 2, 3))
   expect menu.cells().count(cell => kept.is_held(menu, cell)) == 10
   expect menu.gaps().all(gap => gap.group == 0)
+}
+
+// The same kitchen, with a group for each diner.
+fn split_up(files: kitchen.Files) -> Kitchen {
+  var settings = copy files.kitchen.cut_text("[group").0
+  for group in kitchen.load(files).setup.groups {
+    avoids = if group.is_allergic() { allergens.join_names(group.avoids) } else { "nothing" }
+    for number in 0..group.diners {
+      settings.add("[group {group.name} {number}]\ndiners: 1\navoids: {avoids}\n")
+    }
+  }
+
+  kitchen.load(kitchen.Files { ..files, kitchen: settings })
+}
+
+test "with a group for each diner, the example still feeds everyone on the least it can" {
+  known = split_up(kitchen.Files {
+    ..example_files(),
+    kitchen: example_settings.replace("600.00", "148.71"),
+  })
+
+  expect plan(known, each(1, 2, 3)).is_full()
+}
+
+test "with a group for each diner, dearer dishes still make room for every lock" {
+  settings = "[rotation]\nweeks: 1\nmeals: lunch, supper\nbudget: 500\n[allergens]\n"
+    + "- celery\n- gluten\n- milk\n- soy\n[Monday]\noven: 465\nstove: 0\n"
+    + "[group Hall]\ndiners: 54\navoids: nothing\n[group No soy]\ndiners: 7\navoids: soy\n"
+  recipes = [("Pie", 10, 60, 4), ("Roast", 60, 45, 39), ("Bake", 30, 30, 42)].map(
+    ((name, portions, oven, kilos)) => {
+      "[{name}]\nmakes: {portions} portions\nmeals: lunch, supper\noven: {oven}\n- {kilos} kg Rice\n"
+    }
+  )
+
+  known = split_up(samples.files(settings, recipes.join("")))
+  rows = List.filled_by(54, number => {
+    "1,Monday,lunch,Hall {number},Roast,yes\n1,Monday,supper,Hall {number},Pie,yes\n"
+  })
+
+  kept = menu_file.parse("menu.csv", "week,day,meal,group,dish,locked\n{rows.join("")}", known)
+  menu = mend(kept, each(1..=10))
+  expect menu.is_full() and kept.broken_locks(menu).is_empty()
 }

@@ -201,6 +201,20 @@ pub fn varied_world(seed: Int) -> World {
   World { foods, recipes, groups, meal_count, weeks, workdays, budget }
 }
 
+// A varied kitchen for one week, with 21 to 30 small groups.
+pub fn crowded_world(seed: Int) -> World {
+  var rng = random.new(seed + 3), world = varied_world(seed)
+  world.weeks = 1
+  world.groups = List.filled_by(rng.between(21, 30), _ => Group {
+    diners: rng.between(1, 2),
+    avoids: some_words(if seed % 4 == 0 { 1.0 } else { 0.3 }, edit rng),
+  })
+
+  world.budget *= 3
+  for edit day in world.workdays { day.minutes = [3 * day.minutes[0], 3 * day.minutes[1]] }
+  world
+}
+
 // A kitchen whose dishes differ widely in price, batch size and time, so that the cheapest is
 // seldom the quickest. The first group avoids nothing. It has no money or time until they're set.
 pub fn trade_off_world(seed: Int) -> World {
