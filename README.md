@@ -109,12 +109,12 @@ file whose header isn't a menu's. You can edit the file, reorder its rows or lea
     week,day,meal,group,dish
     1,Monday,lunch,Coeliac,Bean chilli
 
+A week, day, meal or group that the kitchen doesn't have is a mistake, and so is a second row for
+the same group's meal.
+
 If the file's contents change during the run, or it appears or goes, the save is refused. No plan is
 printed, and the file stays as you left it. Only an edit in the instant between the last look at the
 file and its replacement can be missed.
-
-A week, day, meal or group that the kitchen doesn't have is a mistake, and so is a second row for
-the same group's meal.
 
 `menu check FOLDER FILE` judges the menu by today's files, and prints every problem. An unsafe
 dish's cost and time count. A name that's no recipe, or isn't for that meal, counts for nothing.
@@ -154,7 +154,8 @@ seed. Two limits remain:
   each, or four with 11. (The groups times their combinations must be within 60,000.) Past that,
   only the most promising are, and very tight limits can still break a lock that could have held.
 - If no such menu exists, the search may not find the largest set of locks that can hold together.
-  Another seed, or other unlocked rows in the file, can then give another set.
+  Another seed, or other unlocked rows in the file, can then keep more or fewer. Mending the result
+  again can break more, if that search finds a way to feed more allergic diners.
 
 Whenever a locked row changes, it's marked and counted, and the exit code is 1 even with no gap.
 `--save` still writes the menu, with the replacement unlocked.
@@ -190,8 +191,11 @@ can. Then it looks for variety, and then for a lower cost. A group's repeat of a
 cooked for a meal scores 1/25, so groups tend to eat together.
 
 It's a local search, and may miss the best plan. When the limits are very tight, another `--seed`
-may leave fewer gaps or change fewer rows. But a day does take another day's menu if that fits,
-keeps its locked dishes and feeds more allergic diners, or as many of them and more of the others.
+may leave fewer gaps or change many fewer rows. A gap's reasons only say why nothing fits beside the
+menu that's printed, so another menu might fill it, even for an allergic group. But a day does take
+another day's menu if that fits, keeps its locked dishes and feeds more allergic diners, or as many
+of them and more of the others.
+
 Six weeks of three meals for 12 groups, from 300 dishes, take a few seconds. Mending is often
 quicker than planning. It takes about twice as long when the limits are very tight, and longer still
 if locks have to give way.
