@@ -128,15 +128,6 @@ pub proof fn serving_adds_portions(kitchen: Kitchen, meal: [Size?], group: Int, 
     portions(groups, meal.with_item_at(group, dish), each, groups.size)
       == portions(groups, meal.with_item_at(group, none), each, groups.size)
         + if each == dish { groups[group].diners } else { 0 }
-  } by {
-    one_group_differs(
-      kitchen.setup.groups,
-      meal.with_item_at(group, none),
-      meal.with_item_at(group, dish),
-      group,
-      each,
-      meal.size,
-    )
   }
 }
 
