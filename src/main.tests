@@ -7,6 +7,14 @@ import ./model_locks
 import ./model_menus
 import ./model_printout
 import ./samples
+import ./sketches {
+  Day, Food, Group, Recipe, Sketch, beans, chilli, cod_bake, coeliac, flan, main_hall, nut_free,
+  pastry,
+}
+import ./sketches {
+  chilli_kitchen, cod_kitchen, flan_kitchen, oven_kitchen, pie_kitchen, roast_kitchen,
+  staff_kitchen,
+}
 import ./world_files { files_of }
 import ./worlds { varied_world }
 
@@ -20,7 +28,9 @@ fn with_files(texts: kitchen.Files, scene: fn()) {
   scenarios.run(main, autostart: false, files: files, scene)
 }
 
-fn with_tool(scene: fn()) { with_files(samples.files(), scene) }
+fn with_sample(scene: fn()) { with_files(samples.files(), scene) }
+
+fn with_kitchen(sketch: Sketch, scene: fn()) { with_files(sketch.files(), scene) }
 
 fn refused(message: Str) -> CommandResult {
   CommandResult { exit_code: 2, stderr: "menu: {message}\n" }
@@ -46,13 +56,13 @@ test "trace shows every dish's allergens down to the ingredient" with scenarios 
       Safe for: Hall, No celery
 
     """
-  with_tool(() => {
+  with_sample(() => {
     expect run_command("trace k") == CommandResult { stdout: expected }
   })
 }
 
 test "trace takes the name of any recipe" with scenarios {
-  with_tool(() => {
+  with_sample(() => {
     expect run_command("trace k stock").stdout
       .starts_with("Stock\n  contains celery: Stock > Celery")
     expect run_command("trace k Stock Celery") == refused(`there's no recipe called "Celery"`)
@@ -83,14 +93,14 @@ test "any one space in the files can be a no-break space" with scenarios {
 }
 
 test "a name can't send control characters to the terminal" with scenarios {
-  with_tool(() => {
+  with_sample(() => {
     write_file("k/recipes.txt", samples.recipes_text.replace("Pilaf", "Pi\u{1b}[2Jlaf"))
     expect run_command("trace k").stdout.contains("undeclared: Pi\u{fffd}[2Jlaf > Spice mix")
   })
 }
 
 test "a missing file, a mistake in one and a wrong command all exit with 2" with scenarios {
-  with_tool(() => {
+  with_sample(() => {
     expect run_command("trace x") == refused(`"x/kitchen.txt": no such file or folder`)
     expect run_command("cook k").exit_code == 2
     write_file("k/declarations.csv", samples.declarations_text.replace("milk", "mlik"))
@@ -102,7 +112,7 @@ test "a missing file, a mistake in one and a wrong command all exit with 2" with
 }
 
 test "plan exits with 0 if every meal is filled, and with 1 if there's a gap" with scenarios {
-  with_tool(() => {
+  with_sample(() => {
     full = run_command("plan k --seed 7")
     expect full.exit_code == 0 and full.stderr == "" and not full.stdout.contains("GAP")
     expect full.stdout.contains("\n  lunch  Plain rice  10 portions  3.00  for Hall, No celery\n")
@@ -119,7 +129,7 @@ test "plan exits with 0 if every meal is filled, and with 1 if there's a gap" wi
 
 test "a declaration that matches no ingredient is reported" with scenarios {
   (name, supplier) = each(("Rcie", "Acme"), ("Rice", "Acme Ltd"), ("ditto", "ditto"))
-  with_tool(() => {
+  with_sample(() => {
     write_file("k/declarations.csv", "{samples.declarations_text}\n{name},{supplier},celery,")
     outcome = run_command(each("plan k", "trace k", "trace k Pilaf"))
     expect outcome.exit_code == 0 and outcome.stdout.ends_with("""
@@ -132,33 +142,16 @@ test "a declaration that matches no ingredient is reported" with scenarios {
 }
 
 test "a dish that has lost its meals line is reported" with scenarios {
-  with_tool(() => {
+  with_sample(() => {
     write_file("k/recipes.txt", samples.recipes_text.replace("meals: lunch\noven", "oven"))
     expect run_command("plan k").stdout
       .ends_with("\n  recipes.txt, line 1: [Pie] has no meals, and isn't in another recipe\n")
   })
 }
 
-// A kitchen whose one dish is made of beans. Its first allergen is on line 7.
-fn chilli_kitchen(
-  allergens: Str = "- peanut: peanuts\n- gluten: wheat",
-  row: Str,
-) -> kitchen.Files {
-  kitchen.Files {
-    kitchen: "[rotation]\nweeks: 1\nmeals: lunch\nbudget: 100.00\n\n[allergens]\n{allergens}\n\n"
-      + "[Monday]\noven: 0 min\nstove: 60 min\n\n"
-      + "[group Main hall]\ndiners: 10\navoids: nothing\n\n"
-      + "[group Nut-free]\ndiners: 2\navoids: peanut\n\n"
-      + "[group Coeliac]\ndiners: 3\navoids: gluten\n",
-    recipes: "[Chilli]\nmakes: 10 portions\nmeals: lunch\nstove: 30 min\n- 1 kg Beans\n",
-    prices: "ingredient,supplier,pack,price\nBeans,Mill,1 kg,2.00\n",
-    declarations: "ingredient,supplier,contains,may contain\n{row}\n",
-  }
-}
-
 test "an allergen's plural can't be listed as another allergen" with scenarios {
-  allergens = "- Peanuts\n- gluten: wheat\n- peanut: groundnut"
-  with_files(chilli_kitchen(allergens, "Beans,Mill,none,peanuts"), () => {
+  allergens: List<Text> = ["Peanuts", "gluten: wheat", "peanut: groundnut"]
+  with_kitchen(Sketch { ..chilli_kitchen(beans_may_contain: "peanuts"), allergens }, () => {
     expect run_command(each("plan k", "trace k")) == refused(
       `kitchen.txt, line 9: "peanut" differs from "Peanuts" on line 7 only by a final "s" or "es", `
         + "so they can't be on different lines"
@@ -167,7 +160,7 @@ test "an allergen's plural can't be listed as another allergen" with scenarios {
 }
 
 test "the cook is told where a new word for an allergen goes" with scenarios {
-  with_files(chilli_kitchen(row: "Beans,Mill,none,groundnut"), () => {
+  with_kitchen(chilli_kitchen(beans_may_contain: "groundnut"), () => {
     expect run_command("trace k") == refused(
       `declarations.csv, line 2: "groundnut" isn't under [allergens] in kitchen.txt. `
         + "Another word for a listed allergen goes after that allergen's colon"
@@ -176,9 +169,9 @@ test "the cook is told where a new word for an allergen goes" with scenarios {
 }
 
 test "a group's name can't have a comma" with scenarios {
-  files = chilli_kitchen(row: "Beans,Mill,none,")
-  with_files(files, () => {
-    write_file("k/kitchen.txt", files.kitchen.replace("Nut-free", "No peanut, gluten"))
+  var sketch = chilli_kitchen()
+  sketch.groups[1].name = "No peanut, gluten"
+  with_kitchen(sketch, () => {
     expect run_command(each("trace k", "plan k"))
       == refused("kitchen.txt, line 18: a group's name can't have a comma")
   })
@@ -192,7 +185,7 @@ test "an undeclared ingredient's trail names what it may contain" with scenarios
       NOT safe for: Nut-free, Coeliac
 
     """
-  with_files(chilli_kitchen(row: "Beans,Mill,,peanuts"), () => {
+  with_kitchen(chilli_kitchen(beans_contain: "", beans_may_contain: "peanuts"), () => {
     expect run_command("trace k chilli") == CommandResult { stdout: expected }
   })
 }
@@ -225,23 +218,21 @@ test "a gap's reasons name what an undeclared ingredient may contain, if it's av
         undeclared: Chilli > Beans (Mill)
 
     """
-  with_files(chilli_kitchen(row: "Beans,Mill,,peanuts"), () => {
+  with_kitchen(chilli_kitchen(beans_contain: "", beans_may_contain: "peanuts"), () => {
     expect run_command("plan k") == CommandResult { exit_code: 1, stdout: expected }
   })
 }
 
 test "the stove goes to two allergic diners before twenty others" with scenarios {
-  files = kitchen.Files {
-    kitchen: "[rotation]\nweeks: 1\nmeals: lunch\nbudget: 100.00\n\n"
-      + "[allergens]\n- peanut: peanuts\n- gluten: wheat\n\n"
-      + "[Monday]\noven: 0 min\nstove: 30 min\n\n"
-      + "[group Main hall]\ndiners: 20\navoids: nothing\n\n"
-      + "[group Nut-free]\ndiners: 2\navoids: peanut\n",
-    recipes: "[Satay]\nmakes: 20 portions\nmeals: lunch\nstove: 30 min\n- 1 kg Satay sauce\n\n"
-      + "[Chilli]\nmakes: 10 portions\nmeals: lunch\nstove: 30 min\n- 1 kg Beans\n",
-    prices: "ingredient,supplier,pack,price\nBeans,Mill,1 kg,2.00\nSatay sauce,Mill,1 kg,5.00\n",
-    declarations: "ingredient,supplier,contains,may contain\n"
-      + "Beans,Mill,none,\nSatay sauce,Mill,peanuts,\n",
+  sketch = Sketch {
+    ..chilli_kitchen(),
+    days: [Day { name: "Monday", stove: 30 }],
+    groups: [main_hall, nut_free],
+    recipes: [
+      Recipe { name: "Satay", makes: "20 portions", stove: 30, lines: ["1 kg Satay sauce"] },
+      chilli,
+    ],
+    foods: [beans, Food { name: "Satay sauce", price: "5.00", contains: "peanuts" }],
   }
 
   expected = """
@@ -263,26 +254,9 @@ test "the stove goes to two allergic diners before twenty others" with scenarios
         Stove: 0 min left. Satay needs 30 min, and 1 other needs at least that.
 
     """
-  with_files(files, () => {
+  with_kitchen(sketch, () => {
     expect run_command("plan k") == CommandResult { exit_code: 1, stdout: expected }
   })
-}
-
-// Monday's pie for the hall costs 3.00, and Tuesday's risotto for the coeliac group costs 2.00.
-fn pie_kitchen(budget: Str) -> kitchen.Files {
-  kitchen.Files {
-    kitchen: "[rotation]\nweeks: 1\nmeals: lunch\nbudget: {budget}\n\n"
-      + "[allergens]\n- peanut: peanuts\n- gluten: wheat\n\n"
-      + "[Monday]\noven: 60 min\nstove: 0 min\n\n"
-      + "[Tuesday]\noven: 0 min\nstove: 60 min\n\n"
-      + "[group Main hall]\ndiners: 10\navoids: nothing\n\n"
-      + "[group Coeliac]\ndiners: 2\navoids: gluten\n",
-    recipes: "[Pie]\nmakes: 10 portions\nmeals: lunch\noven: 40 min\n- 1 kg Flour\n\n"
-      + "[Risotto]\nmakes: 10 portions\nmeals: lunch\nstove: 30 min\n- 1 kg Rice\n",
-    prices: "ingredient,supplier,pack,price\nFlour,Mill,1 kg,3.00\nRice,Mill,1 kg,10.00\n",
-    declarations: "ingredient,supplier,contains,may contain\n"
-      + "Flour,Mill,wheat,\nRice,Mill,none,\n",
-  }
 }
 
 test "the money goes to allergic diners first, even on another day" with scenarios {
@@ -318,7 +292,7 @@ test "the money goes to allergic diners first, even on another day" with scenari
         contains gluten: Pie > Flour (Mill)
 
     """
-  with_files(pie_kitchen("4.99"), () => {
+  with_kitchen(pie_kitchen("4.99"), () => {
     expect run_command("plan k") == CommandResult { exit_code: 1, stdout: expected }
   })
 }
@@ -355,7 +329,7 @@ test "the money that's left still feeds the others" with scenarios {
         contains gluten: Pie > Flour (Mill)
 
     """
-  with_files(pie_kitchen("5.00"), () => {
+  with_kitchen(pie_kitchen("5.00"), () => {
     expect run_command("plan k") == CommandResult { exit_code: 1, stdout: expected }
   })
 }
@@ -411,26 +385,6 @@ test "every allergen in an ingredient's own row shows in the trace of each dish 
   })
 }
 
-// Chilli needs the stove, and flan and cod bake need the oven, which is off on Tuesday.
-fn flan_kitchen(budget: Str = "50.00", flour_may_contain: Str = "") -> kitchen.Files {
-  kitchen.Files {
-    kitchen: "[rotation]\nweeks: 1\nmeals: lunch\nbudget: {budget}\n\n"
-      + "[allergens]\n- gluten\n- peanut\n\n"
-      + "[Monday]\noven: 90 min\nstove: 90 min\n\n"
-      + "[Tuesday]\noven: 0 min\nstove: 90 min\n\n"
-      + "[group Main hall]\ndiners: 20\navoids: nothing\n\n"
-      + "[group Nut-free]\ndiners: 2\navoids: peanut\n",
-    recipes: "[Chilli]\nmakes: 10 portions\nmeals: lunch\nstove: 30 min\n- 1000 g Beans\n\n"
-      + "[Flan]\nmakes: 10 portions\nmeals: lunch\noven: 30 min\n- 1000 g Pastry\n\n"
-      + "[Cod bake]\nmakes: 10 portions\nmeals: lunch\noven: 20 min\n- 1000 g Cod\n\n"
-      + "[Pastry]\nmakes: 2000 g\n- 2000 g Flour\n",
-    prices: "ingredient,supplier,pack,price\n"
-      + "Beans,Mill,1 kg,2.00\nFlour,Mill,1 kg,3.00\nCod,Mill,1 kg,10.00\n",
-    declarations: "ingredient,supplier,contains,may contain\n"
-      + "Beans,Mill,none,\nFlour,Mill,gluten,{flour_may_contain}\nCod,Mill,none,\n",
-  }
-}
-
 const menu_header = "week,day,meal,group,dish\n"
 
 const flan_menu = """
@@ -461,14 +415,14 @@ const flan_plan = """
   """
 
 test "a plan is saved with a row for each group's meal" with scenarios {
-  with_files(flan_kitchen(), () => {
+  with_kitchen(flan_kitchen(), () => {
     expect run_command("plan k --save menu.csv") == CommandResult { stdout: flan_plan }
     expect scenarios.read_file("menu.csv") == flan_menu
   })
 }
 
 test "a gap is saved as a blank dish" with scenarios {
-  with_files(pie_kitchen("4.99"), () => {
+  with_kitchen(pie_kitchen("4.99"), () => {
     expect run_command("plan k --save menu.csv").exit_code == 1
     expect scenarios.read_file("menu.csv")
       == menu_header
@@ -478,7 +432,7 @@ test "a gap is saved as a blank dish" with scenarios {
 }
 
 test "a file that isn't a menu is never saved over" with scenarios {
-  files = flan_kitchen()
+  files = flan_kitchen().files()
   (name, text) = each(
     ("k/prices.csv", files.prices),
     ("k/kitchen.txt", files.kitchen),
@@ -503,7 +457,7 @@ test "a file with a menu's header is saved over, whatever its rows are" with sce
     concat([menu_header, "9,Sunday,tea,Staff,\"Scones"]),
     concat([menu_header, "1,Monday,lunch,Main hall,Cr", [0xe8], "me\n"]),
   )
-  with_files(flan_kitchen(), () => {
+  with_kitchen(flan_kitchen(), () => {
     write_file("menu.csv", earlier)
     expect run_command("plan k --save menu.csv").exit_code == 0
     expect scenarios.read_file("menu.csv") == flan_menu
@@ -511,7 +465,7 @@ test "a file with a menu's header is saved over, whatever its rows are" with sce
 }
 
 test "a save that fails prints no plan, and leaves the file as it was" with scenarios {
-  with_files(flan_kitchen(), () => {
+  with_kitchen(flan_kitchen(), () => {
     write_file("menu.csv", menu_header)
     scenarios.main_host().edit_disk(disk => { disk.free_bytes = 0 })
     outcome = run_command("plan k --save {each("menu.csv", "missing/menu.csv", "k")}")
@@ -521,14 +475,14 @@ test "a save that fails prints no plan, and leaves the file as it was" with scen
 }
 
 test "a crash or a failing disk leaves the old menu or the new one" with scenarios {
-  with_files(flan_kitchen(), () => {
+  with_kitchen(flan_kitchen(), () => {
     write_file("menu.csv", menu_header)
     scenarios.check_all_or_nothing("plan k --save menu.csv")
   })
 }
 
 test "a menu that was just saved passes the check" with scenarios {
-  with_files(flan_kitchen(), () => {
+  with_kitchen(flan_kitchen(), () => {
     expect run_command("plan k --save menu.csv").exit_code == 0
     expect run_command("check k menu.csv")
       == CommandResult { stdout: "Problems: 0. Cost 11.00 of 50.00.\n" }
@@ -536,11 +490,12 @@ test "a menu that was just saved passes the check" with scenarios {
 }
 
 test "a check lists every problem, day by day" with scenarios {
-  files = flan_kitchen("10.00", flour_may_contain: "peanut")
-  settings = files.kitchen
-      .replace("oven: 90 min", "oven: 60 min")
-      .replace("oven: 0 min\nstove: 90", "oven: 0 min\nstove: 30")
-    + "\n[group Coeliac]\ndiners: 3\navoids: gluten\n"
+  sketch = Sketch {
+    ..flan_kitchen("10.00", flour_may_contain: "peanut"),
+    days: [Day { name: "Monday", oven: 60, stove: 90 }, Day { name: "Tuesday", stove: 30 }],
+    groups: [main_hall, nut_free, coeliac],
+  }
+
   menu = """
     group;dish;week;day;meal
     main HALL;chilli;1;tuesday;lunch
@@ -562,7 +517,7 @@ test "a check lists every problem, day by day" with scenarios {
     Problems: 7. Cost 10.60 of 10.00.
 
     """
-  with_files(kitchen.Files { ..files, kitchen: settings }, () => {
+  with_kitchen(sketch, () => {
     write_file("menu.csv", menu)
     expect run_command("check k menu.csv") == CommandResult { exit_code: 1, stdout: expected }
   })
@@ -573,23 +528,25 @@ test "a checked menu can spend the budget to the last cent" with scenarios {
     ("11.00", u8(0), "Problems: 0. Cost 11.00 of 11.00.\n"),
     ("10.99", u8(1), "Over budget by 0.01\nProblems: 1. Cost 11.00 of 10.99.\n"),
   )
-  with_files(flan_kitchen(budget), () => {
+  with_kitchen(flan_kitchen(budget), () => {
     write_file("menu.csv", flan_menu)
     expect run_command("check k menu.csv") == CommandResult { exit_code, stdout }
   })
 }
 
 test "a check adds up a day's time exactly, even past the range of an Int" with scenarios {
-  files = flan_kitchen()
-  slowest = kitchen.Files {
-    ..files,
-    kitchen: files.kitchen.replace("lunch", "a, b, c").replace("diners: 20", "diners: 900000"),
-    recipes: "[Flan]\nmakes: 1 portion\nmeals: a, b, c\n- 4 kg Pastry\n"
-      + "[Pastry]\nmakes: 0.001 g\noven: 1000000\n- 0.001 g Flour\n",
+  slowest = Sketch {
+    ..flan_kitchen(),
+    meals: "a, b, c",
+    groups: [Group { ..main_hall, diners: 900_000 }, nut_free],
+    recipes: [
+      Recipe { name: "Flan", makes: "1 portion", meals: "a, b, c", lines: ["4 kg Pastry"] },
+      Recipe { ..pastry, makes: "0.001 g", oven: 1_000_000, lines: ["0.001 g Flour"] },
+    ],
   }
 
   rows = ["a", "b", "c"].map(meal => "1,Monday,{meal},Main hall,Flan\n").join("")
-  with_files(slowest, () => {
+  with_kitchen(slowest, () => {
     write_file("menu.csv", menu_header + rows)
     expect run_command("check k menu.csv").stdout
       .contains("\nWeek 1, Monday: oven 10800000000000000000 of 90 min\n")
@@ -597,7 +554,7 @@ test "a check adds up a day's time exactly, even past the range of an Int" with 
 }
 
 test "a mistake in a menu, or a missing one, gives no answer" with scenarios {
-  with_files(flan_kitchen(), () => {
+  with_kitchen(flan_kitchen(), () => {
     expect run_command("check k menu.csv") == refused(`"menu.csv": no such file or folder`)
     write_file(
       "menu.csv",
@@ -645,7 +602,7 @@ test "a dish that's no longer safe is the only row to change, and the menu is sa
       Week 1, Monday, lunch, Nut-free: Flan -> Cod bake (not safe)
 
     """
-  with_files(flan_kitchen(flour_may_contain: "peanut"), () => {
+  with_kitchen(flan_kitchen(flour_may_contain: "peanut"), () => {
     write_file("menu.csv", flan_menu)
     expect run_command("plan k --keep menu.csv --save menu.csv")
       == CommandResult { stdout: expected }
@@ -680,7 +637,7 @@ test "a few rows pin their dishes, as far as there's room" with scenarios {
       Week 1, Tuesday, lunch, Main hall: Stew -> Chilli (not a dish for this meal)
 
     """
-  with_files(flan_kitchen("20.00"), () => {
+  with_kitchen(flan_kitchen("20.00"), () => {
     write_file("menu.csv", pins)
     expect run_command("plan k --keep menu.csv") == CommandResult { stdout: expected }
     expect scenarios.read_file("menu.csv") == pins
@@ -688,18 +645,9 @@ test "a few rows pin their dishes, as far as there's room" with scenarios {
 }
 
 test "a kept row gives way to an allergic diner's meal" with scenarios {
-  files = flan_kitchen(flour_may_contain: "peanut")
-  one_oven = kitchen.Files {
-    ..files,
-    kitchen: files.kitchen.replace(
-      "oven: 90 min\nstove: 90 min\n\n[Tuesday]\noven: 0 min\nstove: 90 min",
-      "oven: 60 min\nstove: 0 min",
-    ),
-    recipes: "[Flan]\nmakes: 10 portions\nmeals: lunch\noven: 25 min\n- 1000 g Pastry\n\n"
-      + "[Cod bake]\nmakes: 10 portions\nmeals: lunch\noven: 30 min\n- 1000 g Cod\n\n"
-      + "[Pastry]\nmakes: 2000 g\n- 2000 g Flour\n",
-    prices: files.prices.replace("Beans,Mill,1 kg,2.00\n", ""),
-    declarations: files.declarations.replace("Beans,Mill,none,\n", ""),
+  sketch = Sketch {
+    ..oven_kitchen(60, flour_may_contain: "peanut"),
+    recipes: [Recipe { ..flan, oven: 25 }, Recipe { ..cod_bake, oven: 30 }, pastry],
   }
 
   expected = """
@@ -724,14 +672,14 @@ test "a kept row gives way to an allergic diner's meal" with scenarios {
       Week 1, Monday, lunch, Main hall: Flan -> ** GAP ** (no room)
 
     """
-  with_files(one_oven, () => {
+  with_kitchen(sketch, () => {
     write_file("menu.csv", "{menu_header}1,Monday,lunch,Main hall,Flan\n")
     expect run_command("plan k --keep menu.csv") == CommandResult { exit_code: 1, stdout: expected }
   })
 }
 
 test "the changes are counted even if there are none" with scenarios {
-  with_files(flan_kitchen(), () => {
+  with_kitchen(flan_kitchen(), () => {
     write_file("menu.csv", each(flan_menu, menu_header))
     expect run_command("plan k --keep menu.csv")
       == CommandResult { stdout: "{flan_plan}\nChanges: 0\n" }
@@ -739,7 +687,7 @@ test "the changes are counted even if there are none" with scenarios {
 }
 
 test "a mistake in the kept menu, or in the kitchen, saves nothing" with scenarios {
-  with_files(flan_kitchen(), () => {
+  with_kitchen(flan_kitchen(), () => {
     mistaken = "{flan_menu}1,Monday,lunch,Nut-free,\n"
     write_file("menu.csv", mistaken)
     expect run_command("plan k --keep menu.csv --save menu.csv")
@@ -782,7 +730,7 @@ test "whichever step of a save the disk fails, an exit with 2 leaves the file as
     with scenarios {
   step = each(0..12)
   (name, before) = each(("menu.csv", some(menu_header)), ("new.csv", none))
-  with_files(flan_kitchen(), () => {
+  with_kitchen(flan_kitchen(), () => {
     write_file("menu.csv", menu_header)
     scenarios.main_host().edit_disk(disk => { disk.failing_changes = [step] })
     outcome = run_command("plan k --keep menu.csv --save {name}")
@@ -793,12 +741,6 @@ test "whichever step of a save the disk fails, an exit with 2 leaves the file as
       expect scenarios.read_file(name) == before
     }
   })
-}
-
-// The same kitchen, with the oven on for both days.
-fn cod_kitchen(budget: Str, flour_may_contain: Str = "") -> kitchen.Files {
-  files = flan_kitchen(budget, flour_may_contain)
-  kitchen.Files { ..files, kitchen: files.kitchen.replace("oven: 0 min", "oven: 90 min") }
 }
 
 const lock_header = "week,day,meal,group,dish,locked\n"
@@ -814,7 +756,7 @@ const cod_menu = """
 
 test "a check judges a locked row like any other" with scenarios {
   stdout = "Over budget by 3.10\nProblems: 1. Cost 28.60 of 25.50.\n"
-  with_files(cod_kitchen("25.50"), () => {
+  with_kitchen(cod_kitchen("25.50"), () => {
     write_file("menu.csv", cod_menu)
     expect run_command("check k menu.csv") == CommandResult { exit_code: 1, stdout }
   })
@@ -828,7 +770,7 @@ test "a mistake in a lock gives its line, and no answer" with scenarios {
     ),
     ("1,Monday,lunch,Main hall,,yes\n", "line 2: a locked row needs a dish"),
   )
-  with_files(flan_kitchen(), () => {
+  with_kitchen(flan_kitchen(), () => {
     write_file("menu.csv", lock_header + rows)
     expect run_command(each("plan k --keep menu.csv", "check k menu.csv"))
       == refused("menu.csv, {message}")
@@ -855,7 +797,7 @@ test "a sound menu is saved with its locks" with scenarios {
     Changes: 0
 
     """
-  with_files(cod_kitchen("50.00"), () => {
+  with_kitchen(cod_kitchen("50.00"), () => {
     write_file("menu.csv", cod_menu)
     expect run_command("plan k --keep menu.csv --save menu.csv")
       == CommandResult { stdout: expected }
@@ -869,7 +811,7 @@ test "the lock column is saved last, even if no row is locked" with scenarios {
     ("No;1;Monday;lunch;Main hall;Flan\n", ""),
     ("YES;1;Monday;lunch;Main hall;FLAN\n", "yes"),
   )
-  with_files(flan_kitchen(), () => {
+  with_kitchen(flan_kitchen(), () => {
     write_file("menu.csv", "Locked;week;day;meal;group;dish\n{rows}")
     expect run_command("plan k --keep menu.csv --save new.csv").exit_code == 0
     expect scenarios.read_file("new.csv")
@@ -892,7 +834,7 @@ test "a lock can't keep a dish that's unsafe, unknown or has no oven, and isn't 
     Locks broken: 3
 
     """
-  with_files(flan_kitchen(flour_may_contain: "peanut"), () => {
+  with_kitchen(flan_kitchen(flour_may_contain: "peanut"), () => {
     write_file("menu.csv", menu)
     outcome = run_command("plan k --keep menu.csv --save menu.csv")
     expect outcome.exit_code == 1 and outcome.stdout.ends_with(changes)
@@ -927,7 +869,7 @@ test "two ordinary rows change so that a locked one can stay" with scenarios {
       Week 1, Tuesday, lunch, Main hall: Flan -> Chilli (no room)
 
     """
-  with_files(cod_kitchen("25.50"), () => {
+  with_kitchen(cod_kitchen("25.50"), () => {
     write_file("menu.csv", cod_menu)
     expect run_command("plan k --keep menu.csv") == CommandResult { stdout: expected }
   })
@@ -955,24 +897,10 @@ test "a row that says no is changed like any other" with scenarios {
       Week 1, Monday, lunch, Main hall: Cod bake -> Chilli (no room)
 
     """
-  with_files(cod_kitchen("25.50"), () => {
+  with_kitchen(cod_kitchen("25.50"), () => {
     write_file("menu.csv", cod_menu.replace("yes", "No"))
     expect run_command("plan k --keep menu.csv") == CommandResult { stdout: expected }
   })
-}
-
-// One day with only the oven, and a third group.
-fn staff_kitchen(oven: Int, flour_may_contain: Str = "") -> kitchen.Files {
-  files = flan_kitchen(flour_may_contain: flour_may_contain)
-  kitchen.Files {
-    kitchen: files.kitchen.replace(
-      "oven: 90 min\nstove: 90 min\n\n[Tuesday]\noven: 0 min\nstove: 90 min",
-      "oven: {oven} min\nstove: 0 min",
-    ) + "\n[group Staff]\ndiners: 5\navoids: nothing\n",
-    recipes: files.recipes.cut_text("Beans\n\n").1 else panic("chilli is the first recipe"),
-    prices: files.prices.replace("Beans,Mill,1 kg,2.00\n", ""),
-    declarations: files.declarations.replace("Beans,Mill,none,\n", ""),
-  }
 }
 
 test "a lock holds even if that leaves a larger group a gap" with scenarios {
@@ -1002,7 +930,7 @@ test "a lock holds even if that leaves a larger group a gap" with scenarios {
       Week 1, Monday, lunch, Main hall: Cod bake -> ** GAP ** (no room)
 
     """
-  with_files(staff_kitchen(60), () => {
+  with_kitchen(staff_kitchen(60), () => {
     write_file("menu.csv", menu)
     expect run_command("plan k --keep menu.csv") == CommandResult { exit_code: 1, stdout: expected }
   })
@@ -1010,7 +938,7 @@ test "a lock holds even if that leaves a larger group a gap" with scenarios {
 
 test "a lock gives way just when an allergic diner can't be fed beside it" with scenarios {
   (oven, staff) = each((50, "Flan,yes"), (49, "Cod bake,"))
-  with_files(staff_kitchen(oven, flour_may_contain: "peanut"), () => {
+  with_kitchen(staff_kitchen(oven, flour_may_contain: "peanut"), () => {
     write_file("menu.csv", "{lock_header}1,Monday,lunch,Staff,Flan,yes\n")
     expect run_command("plan k --keep menu.csv --save menu.csv").exit_code == 1
     expect scenarios.read_file("menu.csv")
@@ -1025,8 +953,7 @@ test "a warning under a singular or a plural of the priced name is refused" with
     ("Bean,Mill,none,peanut", `"Bean" from "Mill"`, `"Beans" from "Mill"`),
     ("COD,mills,none,peanut", `"COD" from "mills"`, `"Cod" from "Mill"`),
   )
-  files = flan_kitchen()
-  with_files(kitchen.Files { ..files, declarations: "{files.declarations}{row}\n" }, () => {
+  with_kitchen(Sketch { ..flan_kitchen(), stray_declarations: [row] }, () => {
     write_file("menu.csv", flan_menu)
     expect run_command(each("check k menu.csv", "plan k", "trace k")) == refused(
       "declarations.csv, line 5: {typed} differs only by a final \"s\" or \"es\" from "
@@ -1037,10 +964,9 @@ test "a warning under a singular or a plural of the priced name is refused" with
 
 test "a plural that's priced too, another supplier's row and other misspellings aren't refused"
     with scenarios {
-  files = flan_kitchen()
-  prices = "{files.prices}Bean,Mill,1 kg,1.00\n"
-  declarations =
-    files.declarations + "Bean,Mill,none,peanut\nBean,Farm,none,peanut\nBaens,Mill,none,peanut\n"
+  var sketch = flan_kitchen()
+  sketch.foods.push(Food { name: "Bean", price: "1.00", may_contain: "peanut" })
+  sketch.stray_declarations = ["Bean,Farm,none,peanut", "Baens,Mill,none,peanut"]
   stdout = """
     Problems: 0. Cost 11.00 of 50.00.
 
@@ -1049,30 +975,10 @@ test "a plural that's priced too, another supplier's row and other misspellings 
       declarations.csv, line 7: prices.csv has no "Baens" from "Mill"
 
     """
-  with_files(kitchen.Files { ..files, prices, declarations }, () => {
+  with_kitchen(sketch, () => {
     write_file("menu.csv", flan_menu)
     expect run_command("check k menu.csv") == CommandResult { stdout }
   })
-}
-
-// Beside the hall's roast and pie, the oven has an hour left. Sharing either would start a batch.
-fn roast_kitchen() -> kitchen.Files {
-  recipes = [("Pie", 10, 60, 4), ("Roast", 60, 45, 39), ("Bake", 30, 30, 42)]
-  kitchen.Files {
-    kitchen: "[rotation]\nweeks: 1\nmeals: lunch, supper\nbudget: 500.00\n\n"
-      + "[allergens]\n- gluten\n- peanut\n\n"
-      + "[Monday]\noven: 465 min\nstove: 0 min\n\n"
-      + "[group Hall]\ndiners: 54\navoids: nothing\n\n"
-      + "[group Nut-free]\ndiners: 7\navoids: peanut\n",
-    recipes: recipes
-      .map(((name, portions, oven, kilos)) => {
-        "[{name}]\nmakes: {portions} portions\nmeals: lunch, supper\noven: {oven} min\n"
-          + "- {kilos} kg Beans\n"
-      })
-      .join(""),
-    prices: "ingredient,supplier,pack,price\nBeans,Mill,1 kg,2.00\n",
-    declarations: "ingredient,supplier,contains,may contain\nBeans,Mill,none,\n",
-  }
 }
 
 test "an allergic group gets a dearer dish so that both locks hold, on every seed" with scenarios {
@@ -1099,7 +1005,7 @@ test "an allergic group gets a dearer dish so that both locks hold, on every see
       Week 1, Monday, supper, Nut-free: Pie -> Bake (no room)
 
     """
-  with_files(roast_kitchen(), () => {
+  with_kitchen(roast_kitchen(), () => {
     for seed in 1..=100 {
       write_file("menu.csv", locked + unlocked)
       expect run_command("plan k --seed {seed} --keep menu.csv --save menu.csv")
@@ -1120,7 +1026,7 @@ test "a broken lock is marked and counted, and the exit code is 1 even with no g
     Locks broken: 1
 
     """
-  with_files(flan_kitchen(), () => {
+  with_kitchen(flan_kitchen(), () => {
     write_file("menu.csv", menu)
     expect run_command("plan k --keep menu.csv --save menu.csv")
       == CommandResult { exit_code: 1, stdout: "{flan_plan}\n{changes}" }
@@ -1132,7 +1038,8 @@ test "a broken lock is marked and counted, and the exit code is 1 even with no g
 }
 
 test "a misspelled lock and an unsafe one are counted ahead of what's not used" with scenarios {
-  files = flan_kitchen(flour_may_contain: "peanut")
+  var sketch = flan_kitchen(flour_may_contain: "peanut")
+  sketch.stray_declarations = ["Rice,Mill,none,"]
   menu = lock_header
     + "1,Monday,lunch,Main hall,Cod bkae,yes\n1,Monday,lunch,Nut-free,Flan,yes\n"
     + "1,Tuesday,lunch,Main hall,Chilli,\n1,Tuesday,lunch,Nut-free,Chilli,\n"
@@ -1146,25 +1053,26 @@ test "a misspelled lock and an unsafe one are counted ahead of what's not used" 
       declarations.csv, line 5: prices.csv has no "Rice" from "Mill"
 
     """
-  with_files(
-    kitchen.Files { ..files, declarations: "{files.declarations}Rice,Mill,none,\n" },
-    () => {
-      write_file("menu.csv", menu)
-      outcome = run_command("plan k --keep menu.csv")
-      expect outcome.exit_code == 1 and outcome.stdout.ends_with(ending)
-    },
-  )
+  with_kitchen(sketch, () => {
+    write_file("menu.csv", menu)
+    outcome = run_command("plan k --keep menu.csv")
+    expect outcome.exit_code == 1 and outcome.stdout.ends_with(ending)
+  })
 }
 
 test "a lock that gives way to an allergic diner and leaves a gap is marked" with scenarios {
-  files = staff_kitchen(60, flour_may_contain: "peanut")
+  sketch = Sketch {
+    ..staff_kitchen(60, flour_may_contain: "peanut"),
+    recipes: [flan, Recipe { ..cod_bake, oven: 25 }, pastry],
+  }
+
   ending = """
     Changes: 1
       Week 1, Monday, lunch, Main hall: Flan -> ** GAP ** (no room) ** LOCK BROKEN **
     Locks broken: 1
 
     """
-  with_files(kitchen.Files { ..files, recipes: files.recipes.replace("20 min", "25 min") }, () => {
+  with_kitchen(sketch, () => {
     write_file("menu.csv", "{lock_header}1,Monday,lunch,Main hall,Flan,yes\n")
     outcome = run_command("plan k --keep menu.csv")
     expect outcome.exit_code == 1 and outcome.stdout.ends_with(ending)
@@ -1176,7 +1084,7 @@ fn changed_meanwhile() -> CommandResult {
 }
 
 test "locks that are added while the menu is being mended aren't saved over" with scenarios {
-  with_files(cod_kitchen("50.00"), () => {
+  with_kitchen(cod_kitchen("50.00"), () => {
     write_file("menu.csv", flan_menu)
     (outcome, _) = sim.pause_at_file_operation(
       11,
@@ -1222,7 +1130,7 @@ test "whenever the file is edited, made or removed before the save, it's left th
     (none, cod_menu),
     (none, ""),
   )
-  with_files(flan_kitchen(), () => {
+  with_kitchen(flan_kitchen(), () => {
     write_file("old.csv", flan_menu)
     write_file("menu.csv", "")
     for operation in 3..=count_file_operations(command) + 3 {
@@ -1240,7 +1148,7 @@ test "whenever the file is edited, made or removed before the save, it's left th
 }
 
 test "a file that's written again with the same contents is still saved over" with scenarios {
-  with_files(flan_kitchen(), () => {
+  with_kitchen(flan_kitchen(), () => {
     write_file("menu.csv", menu_header)
     (outcome, _) = sim.pause_at_file_operation(
       each(1..=13),
@@ -1254,7 +1162,7 @@ test "a file that's written again with the same contents is still saved over" wi
 }
 
 test "of two runs that save to one file, the slower one is refused" with scenarios {
-  with_files(cod_kitchen("50.00"), () => {
+  with_kitchen(cod_kitchen("50.00"), () => {
     write_file("menu.csv", menu_header)
     write_file("old.csv", cod_menu)
     (slower, faster) = sim.pause_at_file_operation(
@@ -1270,7 +1178,7 @@ test "of two runs that save to one file, the slower one is refused" with scenari
 }
 
 test "a file that gives way to a folder has changed too" with scenarios {
-  with_files(flan_kitchen(), () => {
+  with_kitchen(flan_kitchen(), () => {
     write_file("menu.csv", menu_header)
     (outcome, _) = sim.pause_at_file_operation(
       10,

@@ -2,6 +2,7 @@ import ./allergens
 import ./kitchen
 import ./menu_file
 import ./samples { kitchen_of, kitchen_text }
+import ./sketches
 
 // A kitchen that's open every day, with plenty of everything.
 fn roomy(weeks: Int, budget: Str = "1000") -> Text {
@@ -232,16 +233,7 @@ test "with a group for each diner, the example still feeds everyone on the least
 }
 
 test "with a group for each diner, dearer dishes still make room for every lock" {
-  settings = "[rotation]\nweeks: 1\nmeals: lunch, supper\nbudget: 500\n[allergens]\n"
-    + "- celery\n- gluten\n- milk\n- soy\n[Monday]\noven: 465\nstove: 0\n"
-    + "[group Hall]\ndiners: 54\navoids: nothing\n[group No soy]\ndiners: 7\navoids: soy\n"
-  recipes = [("Pie", 10, 60, 4), ("Roast", 60, 45, 39), ("Bake", 30, 30, 42)].map(
-    ((name, portions, oven, kilos)) => {
-      "[{name}]\nmakes: {portions} portions\nmeals: lunch, supper\noven: {oven}\n- {kilos} kg Rice\n"
-    }
-  )
-
-  known = split_up(samples.files(settings, recipes.join("")))
+  known = split_up(sketches.roast_kitchen().files())
   rows = List.filled_by(54, number => {
     "1,Monday,lunch,Hall {number},Roast,yes\n1,Monday,supper,Hall {number},Pie,yes\n"
   })
