@@ -161,3 +161,44 @@ pub fn roast_kitchen() -> Sketch {
     foods: [beans],
   }
 }
+
+pub const menu_header = "week,day,meal,group,dish\n"
+pub const lock_header = "week,day,meal,group,dish,locked\n"
+
+// What the flan kitchen saves, and what it prints.
+pub const flan_menu = """
+  week,day,meal,group,dish
+  1,Monday,lunch,Main hall,Flan
+  1,Monday,lunch,Nut-free,Flan
+  1,Tuesday,lunch,Main hall,Chilli
+  1,Tuesday,lunch,Nut-free,Chilli
+
+  """
+
+pub const flan_plan = """
+  Week 1, Monday: cost 6.60, oven 90 of 90 min, stove 0 of 90 min
+    lunch  Flan  22 portions  6.60  for Main hall, Nut-free
+
+  Week 1, Tuesday: cost 4.40, oven 0 of 0 min, stove 90 of 90 min
+    lunch  Chilli  22 portions  4.40  for Main hall, Nut-free
+
+  Week 1  11.00
+  Total   11.00
+  Budget  50.00
+  Left    39.00
+
+  Group      Meals  Gaps  Dishes  Closest repeat
+  Main hall      2     0       2  none
+  Nut-free       2     0       2  none
+
+  """
+
+// A menu for the cod kitchen, which costs 28.60.
+pub const cod_menu = """
+  week,day,meal,group,dish,locked
+  1,Monday,lunch,Main hall,Cod bake,yes
+  1,Monday,lunch,Nut-free,Cod bake,
+  1,Tuesday,lunch,Main hall,Flan,
+  1,Tuesday,lunch,Nut-free,Flan,
+
+  """
