@@ -104,6 +104,53 @@ test "whichever step of a save the disk fails, an exit with 2 leaves the file as
   })
 }
 
+// The steps of a run that saves over a file, in order. The menu is planned just before
+// `begin_save`. A save writes the new menu to a hidden file, and later renames that.
+type Step = look_at_file | read_inputs | begin_save | make_hidden_file | fill_hidden_file
+
+// The file operation that the step begins with, counting from 1. Each input takes one to read.
+fn start_of(step: Step, command: Str) -> Int {
+  inputs = if command.contains("--keep") { 5 } else { 4 }
+  match step {
+    :look_at_file => 1
+    :read_inputs => 3
+    :begin_save => 3 + inputs
+    :make_hidden_file => 6 + inputs
+    :fill_hidden_file => 9 + inputs
+  }
+}
+
+// Runs the command, and has something else happen just before one of its file operations.
+fn run_interrupted(command: Str, operation: Int, meanwhile: concurrent fn()) -> CommandResult {
+  sim.pause_at_file_operation(operation, 1m, () => run_command(command), _ => meanwhile()).0
+}
+
+const plan_and_save = "plan k --save menu.csv"
+const mend_in_place = "plan k --keep menu.csv --save menu.csv"
+
+fn hidden_file_size() -> Int? {
+  var size: Int? = none
+  scenarios.main_host().edit_disk(disk => {
+    for name, contents in disk.files {
+      if name.contains(".menu.csv") { size = contents.size }
+    }
+  })
+
+  size
+}
+
+// Otherwise the tests below could pause at other steps than they say, and still pass.
+test "a save's hidden file is made and filled at the steps that are named for that" with scenarios {
+  command = each(plan_and_save, mend_in_place)
+  (step, before, after) =
+    each<(Step, Int?, Int?)>((:make_hidden_file, none, 0), (:fill_hidden_file, 0, flan_menu.size))
+  (operation, size) = each((start_of(step, command), before), (start_of(step, command) + 1, after))
+  with_kitchen(flan_kitchen(), () => {
+    write_file("menu.csv", menu_header)
+    _ = run_interrupted(command, operation, () => { expect hidden_file_size() == size })
+  })
+}
+
 fn changed_meanwhile() -> CommandResult {
   refused("menu.csv changed while the menu was being planned, so nothing was saved")
 }
@@ -111,13 +158,8 @@ fn changed_meanwhile() -> CommandResult {
 test "locks that are added while the menu is being mended aren't saved over" with scenarios {
   with_kitchen(cod_kitchen("50.00"), () => {
     write_file("menu.csv", flan_menu)
-    (outcome, _) = sim.pause_at_file_operation(
-      11,
-      1m,
-      () => run_command("plan k --keep menu.csv --save menu.csv"),
-      _ => write_file("menu.csv", cod_menu),
-    )
-
+    operation = start_of(:make_hidden_file, mend_in_place)
+    outcome = run_interrupted(mend_in_place, operation, () => write_file("menu.csv", cod_menu))
     expect outcome == changed_meanwhile() and scenarios.read_file("menu.csv") == cod_menu
   })
 }
@@ -130,21 +172,9 @@ fn put_menu(contents: Str?) {
   }
 }
 
-fn count_file_operations(command: Str) -> Int {
-  var count = 0
-  while sim.pause_at_file_operation(count + 1, 1m, () => run_command(command), _ => true).1
-      is not none {
-    count += 1
-  }
-
-  count
-}
-
-// A run's first two operations are its look at the file. The menu is planned between the last one
-// that reads the inputs and the first one that saves.
 test "whenever the file is edited, made or removed before the save, it's left that way"
     with scenarios {
-  command = each("plan k", "plan k --keep old.csv")
+  command = each(plan_and_save, "plan k --keep old.csv --save menu.csv")
   (before, edited) = each<(Text?, Text?)>(
     (menu_header, cod_menu),
     (menu_header, flan_menu),
@@ -158,15 +188,9 @@ test "whenever the file is edited, made or removed before the save, it's left th
   with_kitchen(flan_kitchen(), () => {
     write_file("old.csv", flan_menu)
     write_file("menu.csv", "")
-    for operation in 3..=count_file_operations(command) + 3 {
+    for operation in start_of(:read_inputs, command)..=start_of(:begin_save, command) {
       put_menu(before)
-      (outcome, _) = sim.pause_at_file_operation(
-        operation,
-        1m,
-        () => run_command("{command} --save menu.csv"),
-        _ => put_menu(edited),
-      )
-
+      outcome = run_interrupted(command, operation, () => put_menu(edited))
       expect outcome == changed_meanwhile() and scenarios.read_file("menu.csv") == edited
     }
   })
@@ -175,13 +199,9 @@ test "whenever the file is edited, made or removed before the save, it's left th
 test "a file that's written again with the same contents is still saved over" with scenarios {
   with_kitchen(flan_kitchen(), () => {
     write_file("menu.csv", menu_header)
-    (outcome, _) = sim.pause_at_file_operation(
-      each(1..=13),
-      1m,
-      () => run_command("plan k --keep menu.csv --save menu.csv"),
-      _ => write_file("menu.csv", menu_header),
-    )
-
+    operation =
+      each(start_of(:look_at_file, mend_in_place)..start_of(:fill_hidden_file, mend_in_place))
+    outcome = run_interrupted(mend_in_place, operation, () => write_file("menu.csv", menu_header))
     expect outcome.exit_code == 0 and scenarios.read_file("menu.csv") == flan_menu
   })
 }
@@ -191,9 +211,9 @@ test "of two runs that save to one file, the slower one is refused" with scenari
     write_file("menu.csv", menu_header)
     write_file("old.csv", cod_menu)
     (slower, faster) = sim.pause_at_file_operation(
-      each(3..=10),
+      each(start_of(:read_inputs, plan_and_save)..=start_of(:make_hidden_file, plan_and_save)),
       1m,
-      () => run_command("plan k --save menu.csv"),
+      () => run_command(plan_and_save),
       _ => run_command("plan k --keep old.csv --save menu.csv"),
     )
 
@@ -205,15 +225,10 @@ test "of two runs that save to one file, the slower one is refused" with scenari
 test "a file that gives way to a folder has changed too" with scenarios {
   with_kitchen(flan_kitchen(), () => {
     write_file("menu.csv", menu_header)
-    (outcome, _) = sim.pause_at_file_operation(
-      10,
-      1m,
-      () => run_command("plan k --save menu.csv"),
-      _ => {
-        scenarios.remove_file("menu.csv")
-        write_file("menu.csv/inner", "")
-      },
-    )
+    outcome = run_interrupted(plan_and_save, start_of(:make_hidden_file, plan_and_save), () => {
+      scenarios.remove_file("menu.csv")
+      write_file("menu.csv/inner", "")
+    })
 
     expect outcome == changed_meanwhile()
   })
