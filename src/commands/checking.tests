@@ -5,8 +5,8 @@ import ../model { Model }
 import ../model_menus
 import ../model_printout
 import ../sketches {
-  Day, Group, Recipe, Sketch, cod_kitchen, cod_menu, coeliac, flan_kitchen, flan_menu, main_hall,
-  menu_header, nut_free, pastry,
+  Day, Group, Recipe, Sketch, chilli, cod_bake, cod_kitchen, cod_menu, coeliac, flan, flan_kitchen,
+  flan_menu, main_hall, menu_header, nut_free, pastry,
 }
 import ../world_files { files_of }
 import ../worlds { varied_world }
@@ -61,6 +61,30 @@ test "a checked menu can spend the budget to the last cent" with scenarios {
   with_kitchen(flan_kitchen(budget), () => {
     write_file("menu.csv", flan_menu)
     expect run_command("check k menu.csv") == CommandResult { exit_code, stdout }
+  })
+}
+
+test "a recipe is cooked once for a dish that has it twice, and again for another dish"
+    with scenarios {
+  sketch = Sketch {
+    ..flan_kitchen(),
+    days: [Day { name: "Monday", oven: 90, stove: 19 }],
+    recipes: [
+      chilli,
+      Recipe { ..flan, lines: ["300 g Pastry", "400 g Pastry"] },
+      cod_bake,
+      Recipe { ..pastry, stove: 10 },
+      Recipe { name: "Tart", oven: 15, lines: ["500 g Pastry"] },
+    ],
+  }
+
+  stdout = "Week 1, Monday: stove 20 of 19 min\nProblems: 1. Cost 4.50 of 50.00.\n"
+  with_kitchen(sketch, () => {
+    write_file(
+      "menu.csv",
+      "{menu_header}1,Monday,lunch,Main hall,Flan\n1,Monday,lunch,Nut-free,Tart\n",
+    )
+    expect run_command("check k menu.csv") == CommandResult { exit_code: 1, stdout }
   })
 }
 

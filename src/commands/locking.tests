@@ -2,7 +2,7 @@
 import server/scenarios { CommandResult, run_command, write_file }
 import ../main { refused, with_kitchen }
 import ../sketches {
-  Recipe, Sketch, cod_bake, cod_kitchen, cod_menu, flan, flan_kitchen, flan_plan, lock_header,
+  Day, Recipe, Sketch, cod_bake, cod_kitchen, cod_menu, flan, flan_kitchen, flan_plan, lock_header,
   pastry, roast_kitchen, staff_kitchen,
 }
 
@@ -199,6 +199,33 @@ test "a lock gives way just when an allergic diner can't be fed beside it" with 
       == lock_header
         + "1,Monday,lunch,Main hall,,\n1,Monday,lunch,Nut-free,Cod bake,\n"
         + "1,Monday,lunch,Staff,{staff}\n"
+  })
+}
+
+test "of two locks that don't fit together, the allergic group's holds" with scenarios {
+  sketch = Sketch { ..flan_kitchen(), days: [Day { name: "Monday", oven: 60, stove: 90 }] }
+  rows = "1,Monday,lunch,Main hall,Flan,yes\n1,Monday,lunch,Nut-free,Cod bake,yes\n"
+  stdout = """
+    Week 1, Monday: cost 22.00, oven 60 of 60 min, stove 0 of 90 min
+      lunch  Cod bake  22 portions  22.00  for Main hall, Nut-free
+
+    Week 1  22.00
+    Total   22.00
+    Budget  50.00
+    Left    28.00
+
+    Group      Meals  Gaps  Dishes  Closest repeat
+    Main hall      1     0       1  none
+    Nut-free       1     0       1  none
+
+    Changes: 1
+      Week 1, Monday, lunch, Main hall: Flan -> Cod bake (no room) ** LOCK BROKEN **
+    Locks broken: 1
+
+    """
+  with_kitchen(sketch, () => {
+    write_file("menu.csv", lock_header + rows)
+    expect run_command("plan k --keep menu.csv") == CommandResult { exit_code: 1, stdout }
   })
 }
 

@@ -6,8 +6,8 @@ import ../model_locks
 import ../model_menus
 import ../model_printout
 import ../sketches {
-  Recipe, Sketch, cod_bake, flan, flan_kitchen, flan_menu, flan_plan, menu_header, oven_kitchen,
-  pastry,
+  Day, Recipe, Sketch, cod_bake, flan, flan_kitchen, flan_menu, flan_plan, menu_header,
+  oven_kitchen, pastry,
 }
 import ../world_files { files_of }
 import ../worlds { varied_world }
@@ -74,6 +74,41 @@ test "a few rows pin their dishes, as far as there's room" with scenarios {
     write_file("menu.csv", pins)
     expect run_command("plan k --keep menu.csv") == CommandResult { stdout: expected }
     expect scenarios.read_file("menu.csv") == pins
+  })
+}
+
+test "a week that the menu leaves out is planned to differ from the one that it has"
+    with scenarios {
+  sketch = Sketch {
+    ..flan_kitchen(),
+    weeks: 2,
+    days: [Day { name: "Monday", oven: 90, stove: 90 }],
+  }
+
+  first_week = "1,Monday,lunch,Main hall,Chilli\n1,Monday,lunch,Nut-free,Chilli\n"
+  stdout = """
+    Week 1, Monday: cost 4.40, oven 0 of 90 min, stove 90 of 90 min
+      lunch  Chilli  22 portions  4.40  for Main hall, Nut-free
+
+    Week 2, Monday: cost 6.60, oven 90 of 90 min, stove 0 of 90 min
+      lunch  Flan  22 portions  6.60  for Main hall, Nut-free
+
+    Week 1   4.40
+    Week 2   6.60
+    Total   11.00
+    Budget  50.00
+    Left    39.00
+
+    Group      Meals  Gaps  Dishes  Closest repeat
+    Main hall      2     0       2  none
+    Nut-free       2     0       2  none
+
+    Changes: 0
+
+    """
+  with_kitchen(sketch, () => {
+    write_file("menu.csv", menu_header + first_week)
+    expect run_command("plan k --seed 7 --keep menu.csv") == CommandResult { stdout }
   })
 }
 

@@ -5,7 +5,8 @@ import ../model { Model }
 import ../model_printout
 import ../samples
 import ../sketches {
-  Day, Food, Recipe, Sketch, beans, chilli, chilli_kitchen, main_hall, nut_free, pie_kitchen,
+  Day, Food, Group, Recipe, Sketch, beans, chilli, chilli_kitchen, flan_kitchen, main_hall,
+  nut_free, pie_kitchen,
 }
 import ../world_files { files_of }
 import ../worlds { varied_world }
@@ -168,6 +169,34 @@ test "the money that's left still feeds the others" with scenarios {
   with_kitchen(pie_kitchen("5.00"), () => {
     expect run_command("plan k") == CommandResult { exit_code: 1, stdout: expected }
   })
+}
+
+test "more than twenty groups still eat together, if one dish is safe for them all" with scenarios {
+  var sketch = flan_kitchen("20.00")
+  sketch.days = [Day { name: "Monday", oven: 90, stove: 90 }]
+  sketch.foods[0] = Food { ..beans, may_contain: "peanut" }
+  sketch.groups = List.filled_by(24, at => Group {
+    name: "Room {at + 1}",
+    diners: 1,
+    avoids: if (at + 1) % 6 == 0 { "peanut" } else { "nothing" },
+  })
+
+  rooms = sketch.groups.map(group => group.name)
+  rows = rooms.map(room => "{room.pad_end(7)}      1     0       1  none")
+  stdout = """
+    Week 1, Monday: cost 7.20, oven 90 of 90 min, stove 0 of 90 min
+      lunch  Flan  24 portions  7.20  for {rooms.join(", ")}
+
+    Week 1   7.20
+    Total    7.20
+    Budget  20.00
+    Left    12.80
+
+    Group    Meals  Gaps  Dishes  Closest repeat
+    {rows.join("\n")}
+
+    """
+  with_kitchen(sketch, () => { expect run_command("plan k") == CommandResult { stdout } })
 }
 
 test "the printed plan keeps every rule, and its figures and reasons are true" (seed: u32)

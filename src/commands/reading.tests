@@ -3,7 +3,9 @@ import server/scenarios { CommandResult, run_command, write_file }
 import ../kitchen
 import ../main { refused, with_files, with_kitchen, with_sample }
 import ../samples
-import ../sketches { Food, Sketch, chilli_kitchen, flan_kitchen, flan_menu }
+import ../sketches {
+  Food, Recipe, Sketch, chilli, chilli_kitchen, cod_bake, flan, flan_kitchen, flan_menu, pastry,
+}
 
 test "any one space in the files can be a no-break space" with scenarios {
   all_declared = samples.declarations_text + "\nSpice mix,Market,none,"
@@ -72,6 +74,14 @@ test "a group's name can't have a comma" with scenarios {
   with_kitchen(sketch, () => {
     expect run_command(each("trace k", "plan k"))
       == refused("kitchen.txt, line 18: a group's name can't have a comma")
+  })
+}
+
+test "a recipe that's inside itself, by way of another, is refused" with scenarios {
+  looped = Recipe { ..pastry, lines: ["2000 g Flour", "1 portion Flan"] }
+  with_kitchen(Sketch { ..flan_kitchen(), recipes: [chilli, flan, cod_bake, looped] }, () => {
+    expect run_command("plan k")
+      == refused("recipes.txt, line 7: a recipe contains itself: Flan > Pastry > Flan")
   })
 }
 
