@@ -103,18 +103,20 @@ const example_recipes: Str = embed "../example/recipes.txt"
 const example_prices: Str = embed "../example/prices.csv"
 const example_declarations: Str = embed "../example/declarations.csv"
 
-fn example_files() -> kitchen.Files {
-  kitchen.Files {
-    kitchen: example_settings,
-    recipes: example_recipes,
-    prices: example_prices,
-    declarations: example_declarations,
-  }
+// The files in example/, with any that are given in their place.
+fn example_files(
+  settings: Str = example_settings,
+  prices: Str = example_prices,
+  declarations: Str = example_declarations,
+) -> kitchen.Files {
+  kitchen.Files { kitchen: settings, recipes: example_recipes, prices, declarations }
 }
+
+fn settings_with_budget(budget: Str) -> Text { example_settings.replace("600.00", budget) }
 
 // How many meals each group misses. The first group is the main hall, and the rest are allergic.
 fn example_gaps(settings: Str, seed: Int) -> List<Int> {
-  known = kitchen.load(kitchen.Files { ..example_files(), kitchen: settings })
+  known = kitchen.load(example_files(settings))
   gaps = plan(known, seed).gaps()
   List.filled_by(known.setup.groups.size, group => gaps.count(gap => gap.group == group))
 }
@@ -125,7 +127,7 @@ test "the example has no gaps" {
 
 // To feed everyone costs at least 148.71, and the hall's cheapest meal is 7.49.
 test "a short budget in the example falls on the main hall" {
-  expect example_gaps(example_settings.replace("600.00", "140.00"), each(1, 2, 3)) == [2, 0, 0, 0]
+  expect example_gaps(settings_with_budget("140.00"), each(1, 2, 3)) == [2, 0, 0, 0]
 }
 
 test "an hour of stove a day in the example goes to the allergic groups" {
@@ -138,73 +140,66 @@ test "an hour of stove a day in the example goes to the allergic groups" {
   expect example_gaps(settings.join("\n"), each(1, 2, 3)) == [15, 0, 0, 0]
 }
 
-// Plans the example, and mends that menu for these files. Returns its gaps and its changed rows.
+// What `menu plan example --save` writes.
+fn example_menu() -> Text {
+  known = kitchen.load(example_files())
+  menu_file.text_of(plan(known, 1))
+}
+
+fn with_lock_column(menu: Str, word_for_row: fn(Str) -> Text) -> Text {
+  lines = menu.lines()
+  rows = lines[1..].map(row => "{row},{word_for_row(row)}")
+  "{lines[0]},locked\n{rows.join("\n")}"
+}
+
+// Mends the example's menu for these files. Returns its gaps and its changed rows.
 fn mend_example(files: kitchen.Files, seed: Int) -> (Int, Int) {
-  before = kitchen.load(example_files())
-  after = kitchen.load(files)
-  kept = menu_file.parse("menu.csv", menu_file.text_of(plan(before, 1)), after)
+  known = kitchen.load(files)
+  kept = menu_file.parse("menu.csv", example_menu(), known)
   menu = mend(kept, seed)
   (menu.gaps().size, menu.cells().count(cell => menu.dish_at(cell) != kept.dish_at(cell)))
 }
 
 test "a kept menu gives way, however many rows it takes to feed everyone" {
-  files = kitchen.Files { ..example_files(), kitchen: example_settings.replace("600.00", "148.71") }
-  expect mend_example(files, each(1, 2, 3)).0 == 0
+  expect mend_example(example_files(settings_with_budget("148.71")), each(1, 2, 3)).0 == 0
 }
 
 // These counts are the fewest possible, by an exact solver.
 test "dearer cod or a new warning on cheddar changes the fewest rows of the example" {
-  files = example_files()
-  (prices, declarations, fewest) = each(
-    (files.prices.replace("11.00", "11.50"), files.declarations, 1),
-    (
-      files.prices,
-      files.declarations.replace("Cheddar,Vale Dairy,milk,", "Cheddar,Vale Dairy,milk,peanut"),
-      2,
-    ),
-  )
-  expect mend_example(kitchen.Files { ..files, prices, declarations }, each(1, 2)) == (0, fewest)
+  dearer_cod = example_prices.replace("11.00", "11.50")
+  warning =
+    example_declarations.replace("Cheddar,Vale Dairy,milk,", "Cheddar,Vale Dairy,milk,peanut")
+  (files, fewest) =
+    each((example_files(prices: dearer_cod), 1), (example_files(declarations: warning), 2))
+  expect mend_example(files, each(1, 2)) == (0, fewest)
 }
 
 test "less money or oven time changes the fewest rows of the example" {
   (before, after, fewest) =
     each(("600.00", "400.00", 6), ("600.00", "200.00", 19), ("oven: 180", "oven: 100", 8))
-  files = kitchen.Files { ..example_files(), kitchen: example_settings.replace(before, after) }
+  files = example_files(example_settings.replace(before, after))
   expect mend_example(files, each(1, 2)) == (0, fewest)
 }
 
 test "the example's Friday cod survives a cut in the budget, if it's locked" {
-  before = kitchen.load(example_files())
-  cod = "Friday,lunch,Main hall,Baked cod"
+  cod = "2,Friday,lunch,Main hall,Baked cod"
   (word, budget, stays) =
     each(("no", "500.00", false), ("yes", "500.00", true), ("yes", "300.00", true))
-  rows = menu_file.text_of(plan(before, 1)).lines().map(line => {
-    "{line},{if line.starts_with("week") { "locked" } else if line == "2,{cod}" { word } else { "" }}"
-  })
-
-  after = kitchen.load(kitchen.Files {
-    ..example_files(),
-    kitchen: example_settings.replace("600.00", budget),
-  })
-
-  kept = menu_file.parse("menu.csv", rows.join("\n"), after)
+  known = kitchen.load(example_files(settings_with_budget(budget)))
+  text = with_lock_column(example_menu(), row => if row == cod { word } else { "" })
+  kept = menu_file.parse("menu.csv", text, known)
   menu = mend(kept, 1)
-  expect menu.is_full() and menu_file.text_of(menu).contains("2,{cod}") == stays
+  expect menu.is_full() and menu_file.text_of(menu).contains(cod) == stays
 }
 
 test "the example's unlocked rows cost no lock when the locks don't all fit" {
-  before = kitchen.load(example_files())
-  rows = menu_file.text_of(plan(before, 1)).lines().map(line => {
-    "{line},{if line.starts_with("week") { "locked" } else if line.contains("Main hall") { "yes" } else { "" }}"
-  })
-
-  settings = example_settings
-    .replace("600.00", "300.00")
+  settings = settings_with_budget("300.00")
     .replace("[Monday]\noven: 180 min\nstove: 300", "[Monday]\noven: 180 min\nstove: 170")
     .replace("[Tuesday]\noven: 180 min\nstove: 300", "[Tuesday]\noven: 70 min\nstove: 200")
     .replace("[Thursday]\noven: 180 min\nstove: 300", "[Thursday]\noven: 180 min\nstove: 270")
-  after = kitchen.load(kitchen.Files { ..example_files(), kitchen: settings })
-  kept = menu_file.parse("menu.csv", rows.join("\n"), after)
+  known = kitchen.load(example_files(settings))
+  text = with_lock_column(example_menu(), row => if row.contains("Main hall") { "yes" } else { "" })
+  kept = menu_file.parse("menu.csv", text, known)
   menu = mend(kept, each(1, 2, 3))
   expect menu.cells().count(cell => kept.is_held(menu, cell)) == 10
   expect menu.gaps().all(gap => gap.group == 0)
@@ -224,11 +219,7 @@ fn split_up(files: kitchen.Files) -> Kitchen {
 }
 
 test "with a group for each diner, the example still feeds everyone on the least it can" {
-  known = split_up(kitchen.Files {
-    ..example_files(),
-    kitchen: example_settings.replace("600.00", "148.71"),
-  })
-
+  known = split_up(example_files(settings_with_budget("148.71")))
   expect plan(known, each(1, 2, 3)).is_full()
 }
 
