@@ -138,7 +138,57 @@ pub fn Model.cost_if_allowed(self, plans: [DayPlan]) -> Int? {
   if cents <= @world.budget { cents } else { none }
 }
 
-pub fn Model.group_at(self, at: Size) -> Group { @world.groups[at % @world.groups.size] }
+fn Model.group_at(self, at: Size) -> Group { @world.groups[at % @world.groups.size] }
+pub fn Model.is_allergic(self, at: Size) -> Bool { not @group_at(at).avoids.is_empty() }
+
+// The plans with a gap in place of each dish that doesn't stay, by its day and its position.
+pub fn only(plans: [DayPlan], stays: fn(Size, Size) -> Bool) -> List<DayPlan> {
+  List.filled_by(plans.size, day => {
+    List.filled_by(plans[day].size, at => if stays(day, at) { plans[day][at] } else { none })
+  })
+}
+
+pub fn Model.allergic_only(self, plans: [DayPlan]) -> List<DayPlan> {
+  only(plans, (_, at) => @is_allergic(at))
+}
+
+// Every plan that has one more recipe than this one, in a gap at a position that counts.
+pub fn Model.with_a_gap_filled(self, plan: DayPlan, counts: fn(Size) -> Bool) -> List<DayPlan> {
+  var plans = List<DayPlan>()
+  for at, served in plan {
+    if served is not none or not counts(at) { continue }
+    for dish in 0..@world.recipes.size {
+      var fuller = copy plan
+      fuller[at] = dish
+      plans.push(fuller)
+    }
+  }
+
+  plans
+}
+
+fn with_day(plans: [DayPlan], day: Size, plan: DayPlan) -> List<DayPlan> {
+  var changed = copy plans
+  changed[day] = plan
+  changed
+}
+
+fn Model.can_fill(self, plans: [DayPlan], counts: fn(Size) -> Bool) -> Bool {
+  for day, plan in plans {
+    for fuller in @with_a_gap_filled(plan, counts) {
+      if @cost_if_allowed(with_day(plans, day, fuller)) is not none { return true }
+    }
+  }
+
+  false
+}
+
+pub fn Model.can_fill_a_gap(self, plans: [DayPlan]) -> Bool { @can_fill(plans, _ => true) }
+
+// Whether an allergic group's gap could be filled if the other groups gave up every meal.
+pub fn Model.can_feed_more_allergic(self, plans: [DayPlan]) -> Bool {
+  @can_fill(@allergic_only(plans), at => @is_allergic(at))
+}
 
 // The portions that allergic groups miss, and then those that the others miss. Less is better.
 pub type Missed = (Int, Int)
@@ -148,12 +198,24 @@ pub fn Model.missed(self, plans: [DayPlan]) -> Missed {
   for plan in plans {
     for at, dish in plan {
       if dish is not none { continue }
-      group = @group_at(at)
-      if group.avoids.is_empty() { others += group.diners } else { allergic += group.diners }
+      diners = @group_at(at).diners
+      if @is_allergic(at) { allergic += diners } else { others += diners }
     }
   }
 
   (allergic, others)
+}
+
+// Every allowed menu in which one day misses less by having another day's plan.
+pub fn Model.fuller_by_a_copy(self, plans: [DayPlan]) -> List<List<DayPlan>> {
+  var menus = List<List<DayPlan>>()
+  for day, plan in plans {
+    for other in plans.filter(each => @missed([each]) < @missed([plan])) {
+      menus.push(with_day(plans, day, other))
+    }
+  }
+
+  menus.filter(menu => @cost_if_allowed(menu) is not none)
 }
 
 // Every plan for the day that keeps the rules about safety, meals and equipment, with its cost.
@@ -231,17 +293,13 @@ test "however long it searches, the plan keeps every rule and has no needless ga
     model = Model(world)
     outcome = run_planner(world, seed, rounds)
     expect model.cost_if_allowed(outcome.plans) == outcome.spent
+    expect not model.can_fill_a_gap(outcome.plans)
 
-    for day, plan in outcome.plans {
+    for plan in outcome.plans {
       for at, served in plan {
         if served is not none { continue }
         heading = "No m{at / world.groups.size} for G{at % world.groups.size} on"
         expect outcome.explanation.any(line => line.starts_with(heading))
-        for dish in 0..world.recipes.size {
-          var fuller = copy outcome.plans
-          fuller[day][at] = dish
-          expect model.cost_if_allowed(fuller) is none
-        }
       }
     }
 
@@ -259,25 +317,7 @@ test "however long it searches, no allergic diner could be fed by the others goi
   rounds: Rounds,
 ) {
   for world in [small_world(seed), varied_world(seed)] {
-    model = Model(world)
-    plans = run_planner(world, seed, rounds).plans.map(plan => {
-      List.filled_by(plan.size, at => if model.group_at(at).avoids.is_empty() {
-        none
-      } else {
-        plan[at]
-      })
-    })
-
-    for day, plan in plans {
-      for at, served in plan {
-        if served is not none or model.group_at(at).avoids.is_empty() { continue }
-        for dish in 0..world.recipes.size {
-          var fuller = copy plans
-          fuller[day][at] = dish
-          expect model.cost_if_allowed(fuller) is none
-        }
-      }
-    }
+    expect not Model(world).can_feed_more_allergic(run_planner(world, seed, rounds).plans)
   }
 }
 
@@ -286,15 +326,7 @@ test "however long it searches, no day could feed more, allergic first, with ano
   rounds: Rounds,
 ) {
   for world in [small_world(seed), varied_world(seed)] {
-    model = Model(world)
-    plans = run_planner(world, seed, rounds).plans
-    for day, plan in plans {
-      for other in plans.filter(each => model.missed([each]) < model.missed([plan])) {
-        var fuller = copy plans
-        fuller[day] = other
-        expect model.cost_if_allowed(fuller) is none
-      }
-    }
+    expect Model(world).fuller_by_a_copy(run_planner(world, seed, rounds).plans) == []
   }
 }
 

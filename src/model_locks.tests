@@ -1,7 +1,7 @@
 // Mends the random kitchens' menus with some rows locked, and judges them by the slow model.
 import random
-import ./model { DayPlan, Model, Rounds }
-import ./model_menus { Locks, allergic_only, can_fill_a_gap, earlier_menu, is_for_meal, run_mender }
+import ./model { DayPlan, Model, Rounds, only }
+import ./model_menus { Locks, earlier_menu, is_for_meal, run_mender }
 import ./search
 import ./worlds { World, crowded_world, small_world, trade_off_world, varied_world }
 
@@ -22,14 +22,6 @@ pub fn held(locks: Locks, kept: [DayPlan], plans: [DayPlan]) -> Locks {
   locks.filter(((day, at)) => plans[day][at] == kept[day][at])
 }
 
-fn is_allergic(model: Model, at: Size) -> Bool { not model.group_at(at).avoids.is_empty() }
-
-fn only(plans: [DayPlan], stays: fn(Size, Size) -> Bool) -> List<DayPlan> {
-  List.filled_by(plans.size, day => {
-    List.filled_by(plans[day].size, at => if stays(day, at) { plans[day][at] } else { none })
-  })
-}
-
 test "however long it mends, locks bend no rule about safety, limits or gaps" (
   seed: u32,
   rounds: Rounds,
@@ -39,12 +31,8 @@ test "however long it mends, locks bend no rule about safety, limits or gaps" (
     kept = earlier_menu(world, seed)
     plans = run_mender(world, kept, seed, rounds, some_locks(kept, seed))
     expect model.cost_if_allowed(plans) is not none
-    expect not can_fill_a_gap(model, plans, _ => true)
-    expect not can_fill_a_gap(
-      model,
-      allergic_only(model, plans),
-      group => not group.avoids.is_empty(),
-    )
+    expect not model.can_fill_a_gap(plans)
+    expect not model.can_feed_more_allergic(plans)
   }
 }
 
@@ -61,7 +49,7 @@ test "however long it mends, a lock gives way only to other locks and to allergi
     for (day, at) in locks.filter(lock => not stayed.has(lock)) {
       if kept[day][at] is some(dish) and not is_for_meal(world, dish, at) { continue }
       var restored = only(plans, (on, other) => {
-        stayed.has((on, other)) or (is_allergic(model, other) and not is_allergic(model, at))
+        stayed.has((on, other)) or (model.is_allergic(other) and not model.is_allergic(at))
       })
 
       restored[day][at] = kept[day][at]
@@ -82,7 +70,7 @@ type Rank = [Int; 5]
 
 fn day_rank(model: Model, kept: [DayPlan], locks: Locks, day: Size, plan: DayPlan) -> Rank {
   broken = locks.filter(((on, at)) => on == day and plan[at] != kept[day][at])
-  for_allergic = broken.count(((_, at)) => is_allergic(model, at))
+  for_allergic = broken.count(((_, at)) => model.is_allergic(at))
   (allergic, others, changes) = model_menus.rank(model, [kept[day]], [plan])
   [for_allergic, broken.size - for_allergic, allergic, others, changes]
 }
@@ -98,11 +86,11 @@ fn cheapest_by_kind(model: Model, kept: [DayPlan], locks: Locks, day: Size) -> M
   costs = Map.of_pairs(model.allowed_plans(day))
   var lowest = Map<Kind, Int>()
   for plan, cents in costs {
-    alone = allergic_only(model, [plan])[0]
+    alone = model.allergic_only([plan])[0]
     allergic_cents = costs.get(alone) else panic("part of a plan that fits also fits")
     var extras = List<Int>()
     for at, served in alone {
-      if served is not none or not is_allergic(model, at) { continue }
+      if served is not none or not model.is_allergic(at) { continue }
       for dish in 0..model.world.recipes.size {
         var fuller = copy alone
         fuller[at] = dish
@@ -169,13 +157,7 @@ test "however long it mends, no day could feed more with another day's menu that
   locks = some_locks(kept, seed)
   plans = run_mender(model.world, kept, seed, rounds, locks)
   stayed = held(locks, kept, plans)
-  for day, plan in plans {
-    for other in plans.filter(each => model.missed([each]) < model.missed([plan])) {
-      var fuller = copy plans
-      fuller[day] = other
-      expect model.cost_if_allowed(fuller) is none or held(stayed, kept, fuller) != stayed
-    }
-  }
+  expect model.fuller_by_a_copy(plans).all(fuller => held(stayed, kept, fuller) != stayed)
 }
 
 // The least that the day can cost with these locks held, and with some dish for each allergic
@@ -184,7 +166,7 @@ fn cheapest_around(model: Model, day: Size, plan: DayPlan, locked: DayPlan) -> I
   model.allowed_plans(day)
     .filter(((other, _)) => List.filled_by(plan.size, at => at).all(at => {
       if locked[at] is not none { return other[at] == locked[at] }
-      other[at] is not none or plan[at] is none or not is_allergic(model, at)
+      other[at] is not none or plan[at] is none or not model.is_allergic(at)
     }))
     .map(((_, cents)) => cents)
     .min()
@@ -231,7 +213,7 @@ fn just_fits(seed: Int) -> (World, List<DayPlan>, Locks) {
     world.budget += needs[0]
     var rows = any_safe_plan(model, edit rng)
     for at, served in quickest {
-      if not rng.chance(if is_allergic(model, at) { 0.1 } else { 0.9 }) { continue }
+      if not rng.chance(if model.is_allergic(at) { 0.1 } else { 0.9 }) { continue }
       rows[at] = served
       locks.push((day, at))
     }

@@ -215,38 +215,9 @@ test "however long it mends, no gap is needless, and allergic diners come first"
   for world in [small_world(seed), varied_world(seed)] {
     model = Model(world)
     plans = run_mender(world, earlier_menu(world, seed), seed, rounds)
-    expect not can_fill_a_gap(model, plans, _ => true)
-    expect not can_fill_a_gap(
-      model,
-      allergic_only(model, plans),
-      group => not group.avoids.is_empty(),
-    )
+    expect not model.can_fill_a_gap(plans)
+    expect not model.can_feed_more_allergic(plans)
   }
-}
-
-pub fn allergic_only(model: Model, plans: [DayPlan]) -> List<DayPlan> {
-  plans.map(plan => List.filled_by(plan.size, at => {
-    if model.group_at(at).avoids.is_empty() { none } else { plan[at] }
-  }))
-}
-
-pub fn can_fill_a_gap(
-  model: Model,
-  plans: List<DayPlan>,
-  counts: fn(worlds.Group) -> Bool,
-) -> Bool {
-  for day, plan in plans {
-    for at, served in plan {
-      if served is not none or not counts(model.group_at(at)) { continue }
-      for dish in 0..model.world.recipes.size {
-        var fuller = copy plans
-        fuller[day][at] = dish
-        if model.cost_if_allowed(fuller) is not none { return true }
-      }
-    }
-  }
-
-  false
 }
 
 // The portions that allergic groups miss, those that the others miss, and the rows that change.
@@ -300,11 +271,5 @@ test "however long it mends, no day could feed more, allergic first, with anothe
 ) {
   model = Model(varied_world(seed))
   plans = run_mender(model.world, earlier_menu(model.world, seed), seed, rounds)
-  for day, plan in plans {
-    for other in plans.filter(each => model.missed([each]) < model.missed([plan])) {
-      var fuller = copy plans
-      fuller[day] = other
-      expect model.cost_if_allowed(fuller) is none
-    }
-  }
+  expect model.fuller_by_a_copy(plans) == []
 }
