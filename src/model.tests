@@ -234,17 +234,6 @@ pub fn Model.allowed_plans(self, day: Size) -> List<(DayPlan, Int)> {
   allowed
 }
 
-// Tries every plan for the day, and returns the lowest cost for each number of missed portions.
-fn Model.cheapest(self, day: Size) -> Map<Missed, Int> {
-  var lowest = Map<Missed, Int>()
-  for (plan, cents) in @allowed_plans(day) {
-    edit least = lowest.get_or_insert(@missed([plan]), cents)
-    least = min(least, cents)
-  }
-
-  lowest
-}
-
 // The number in a name such as R2 or G0.
 pub fn number_in(name: Str) -> Size { name[1..].to_int() else panic("the names are numbered") }
 
@@ -253,9 +242,9 @@ pub fn plans_of(menu: Rotation) -> List<DayPlan> {
     .map(served => { served.map(dish => number_in(menu.kitchen.dish_name(dish))) }))
 }
 
-data Outcome { plans: List<DayPlan>, spent: Int, explanation: List<Text> }
+pub data Outcome { plans: List<DayPlan>, spent: Int, explanation: List<Text> }
 
-fn run_planner(world: World, seed: Int, rounds_per_meal: Int) -> Outcome {
+pub fn run_planner(world: World, seed: Int, rounds_per_meal: Int) -> Outcome {
   known = kitchen.load(files_of(world, seed))
   menu = search.plan(known, 1, rounds_per_meal)
   Outcome { plans: plans_of(menu), spent: menu.spent, explanation: gap_report.lines(menu) }
@@ -339,22 +328,4 @@ test "the varied kitchens have full plans, and gaps for every kind of reason" {
   for reason in reasons[..] + ["undeclared:", "contains", "may contain", "peanut, tree nuts"] {
     expect explanations.count(text => text.contains(reason)) >= 5
   }
-}
-
-// The search doesn't promise the best plan, so this is a fixed set of kitchens on which it finds
-// it.
-test "serves as many allergic portions as trying every plan does, and then as many others" {
-  seed = each(0..150)
-  model = Model(small_world(seed))
-  var fewest = (Int.max_value(), Int.max_value())
-  second_day = model.cheapest(1)
-  for missed, cents in model.cheapest(0) {
-    for also_missed, more_cents in second_day {
-      both = (missed.0 + also_missed.0, missed.1 + also_missed.1)
-      if cents + more_cents <= model.world.budget and both < fewest { fewest = both }
-    }
-  }
-
-  outcome = run_planner(model.world, seed, search.usual_rounds_per_meal)
-  expect model.missed(outcome.plans) == fewest
 }

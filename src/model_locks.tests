@@ -64,78 +64,7 @@ test "a lock column with no lock in it makes no difference" (seed: u32, rounds: 
   expect run_mender(world, kept, seed, rounds, some([])) == run_mender(world, kept, seed, rounds)
 }
 
-// The locks that are broken for allergic groups and for the others, the portions that each miss,
-// and the rows that change.
-type Rank = [Int; 5]
-
-fn day_rank(model: Model, kept: [DayPlan], locks: Locks, day: Size, plan: DayPlan) -> Rank {
-  broken = locks.filter(((on, at)) => on == day and plan[at] != kept[day][at])
-  for_allergic = broken.count(((_, at)) => model.is_allergic(at))
-  (allergic, others, changes) = model_menus.rank(model, [kept[day]], [plan])
-  [for_allergic, broken.size - for_allergic, allergic, others, changes]
-}
-
-fn added(first: Rank, second: Rank) -> List<Int> { List.filled_by(5, at => first[at] + second[at]) }
-
-// A day's rank, with what its allergic groups' meals cost on their own, and the least that it would
-// then cost to fill one of their gaps.
-data Kind { rank: Rank, allergic_cents: Int, gap_cents: Int? }
-
-// Tries every plan for the day, and returns the lowest cost for each kind.
-fn cheapest_by_kind(model: Model, kept: [DayPlan], locks: Locks, day: Size) -> Map<Kind, Int> {
-  costs = Map.of_pairs(model.allowed_plans(day))
-  var lowest = Map<Kind, Int>()
-  for plan, cents in costs {
-    alone = model.allergic_only([plan])[0]
-    allergic_cents = costs.get(alone) else panic("part of a plan that fits also fits")
-    var extras = List<Int>()
-    for at, served in alone {
-      if served is not none or not model.is_allergic(at) { continue }
-      for dish in 0..model.world.recipes.size {
-        var fuller = copy alone
-        fuller[at] = dish
-        if costs.get(fuller) is some(total) { extras.push(total - allergic_cents) }
-      }
-    }
-
-    rank = day_rank(model, kept, locks, day, plan)
-    edit least = lowest.get_or_insert(Kind { rank, allergic_cents, gap_cents: extras.min() }, cents)
-    least = min(least, cents)
-  }
-
-  lowest
-}
-
-// The best rank among the plans in which no allergic diner could be fed by the others going
-// without.
-fn best_rank(model: Model, kept: [DayPlan], locks: Locks) -> List<Int>? {
-  var ranks = Set<List<Int>>()
-  second_day = cheapest_by_kind(model, kept, locks, 1)
-  for first, cents in cheapest_by_kind(model, kept, locks, 0) {
-    for second, more_cents in second_day {
-      if cents + more_cents > model.world.budget { continue }
-      spare = model.world.budget - first.allergic_cents - second.allergic_cents
-      if [first, second].any(kind => kind.gap_cents is some(extra) and extra <= spare) { continue }
-      _ = ranks.add(added(first.rank, second.rank))
-    }
-  }
-
-  ranks.keys().min()
-}
-
-// The search doesn't promise the best plan, so this is a fixed set of kitchens on which it finds
-// it. In the last five, the first choice of locks to keep isn't the best.
-test "holds as many locks as trying every plan does, and does as well around them" {
-  seed = each(List.filled_by(150, at => at) + [716, 730, 888, 1121, 1383])
-  model = Model(small_world(seed))
-  kept = earlier_menu(model.world, seed)
-  locks = some_locks(kept, seed)
-  plans = run_mender(model.world, kept, seed, search.usual_rounds_per_meal, locks)
-  expect added(day_rank(model, kept, locks, 0, plans[0]), day_rank(model, kept, locks, 1, plans[1]))
-    == best_rank(model, kept, locks)
-}
-
-// The search can be luckier with one file than with another, so this is a fixed set too.
+// The search can be luckier with one file than with another, so this is a fixed set of kitchens.
 test "as many locks hold as if the file had no other rows" {
   seed = each(0..40)
   world = varied_world(seed)

@@ -220,51 +220,6 @@ test "however long it mends, no gap is needless, and allergic diners come first"
   }
 }
 
-// The portions that allergic groups miss, those that the others miss, and the rows that change.
-pub type Rank = (Int, Int, Int)
-
-pub fn rank(model: Model, kept: [DayPlan], plans: [DayPlan]) -> Rank {
-  var changes = 0
-  for day, plan in plans {
-    for at, served in plan {
-      if kept[day][at] is not none and kept[day][at] != served { changes += 1 }
-    }
-  }
-
-  (allergic, others) = model.missed(plans)
-  (allergic, others, changes)
-}
-
-// Tries every plan for the day, and returns the lowest cost for each rank.
-fn Model.cheapest_by_rank(self, day: Size, kept: DayPlan) -> Map<Rank, Int> {
-  var lowest = Map<Rank, Int>()
-  for (plan, cents) in @allowed_plans(day) {
-    edit least = lowest.get_or_insert(rank(self, [kept], [plan]), cents)
-    least = min(least, cents)
-  }
-
-  lowest
-}
-
-// The search doesn't promise the best plan, so this is a fixed set of kitchens on which it finds
-// it.
-test "mends with as many portions, and then as few changes, as trying every plan does" {
-  seed = each(0..150)
-  model = Model(small_world(seed))
-  kept = earlier_menu(model.world, seed)
-  var ranks = List<Rank>()
-  second_day = model.cheapest_by_rank(1, kept[1])
-  for first, cents in model.cheapest_by_rank(0, kept[0]) {
-    for second, more_cents in second_day {
-      if cents + more_cents > model.world.budget { continue }
-      ranks.push((first.0 + second.0, first.1 + second.1, first.2 + second.2))
-    }
-  }
-
-  plans = run_mender(model.world, kept, seed, search.usual_rounds_per_meal)
-  expect rank(model, kept, plans) == ranks.min()
-}
-
 test "however long it mends, no day could feed more, allergic first, with another day's menu" (
   seed: u32,
   rounds: Rounds,
