@@ -1,5 +1,7 @@
 // A menu that's safe and within its limits at all times. `serve` and `clear` are the only ways to
 // change one, so a search can try whatever it likes.
+part proofs/rotation
+
 import ./costing { Portions, Resource }
 import ./kitchen { Kitchen }
 import ./safety
@@ -118,10 +120,7 @@ pub fn Rotation.empty(kitchen: Kitchen) -> Rotation {
     used: Usage {},
   })
 
-  prove every resource: Resource { tally.meal_uses(kitchen, meal, resource) == 0 } by {
-    tally.empty_meal_uses_nothing(kitchen, meal, resource)
-  }
-
+  proof empty_meal_is_free(kitchen, meal)
   Rotation { kitchen, days, spent: 0 }
 }
 
@@ -247,62 +246,6 @@ pub spec fn Rotation.has_no_needless_allergic_gap(self) -> Bool {
       }
     }
   }
-}
-
-// A full menu has no gap to fill, and nor have its allergic groups on their own.
-pub proof fn full_needs_nothing(menu: Rotation) {
-  require every cell: Cell {
-    if menu.has_cell(cell) { menu.dish_at(cell) is not none }
-  }
-
-  claim menu.has_no_needless_gap()
-  claim if menu.allergic_only() returns allergic { allergic.has_no_needless_allergic_gap() }
-
-  served_are_no_gaps(menu, true)
-  if menu.allergic_only() returns allergic { served_are_no_gaps(allergic, false) }
-}
-
-proof fn served_are_no_gaps(menu: Rotation, has_everyone: Bool) {
-  require every cell: Cell {
-    if menu.has_cell(cell)
-        and (has_everyone or not menu.kitchen.setup.groups[cell.group].avoids.is_empty()) {
-      menu.dish_at(cell) is not none
-    }
-  }
-
-  claim if has_everyone { menu.has_no_needless_gap() } else { menu.has_no_needless_allergic_gap() }
-
-  prove every day in 0..menu.days.size {
-    every meal in 0..menu.kitchen.setup.meals.size {
-      every group in 0..menu.kitchen.setup.groups.size {
-        if has_everyone or not menu.kitchen.setup.groups[group].avoids.is_empty() {
-          not menu.can_fill(day, meal, group)
-        }
-      }
-    }
-  } by {
-    served_is_no_gap(menu, Cell { day, meal, group })
-  }
-}
-
-proof fn served_is_no_gap(menu: Rotation, cell: Cell) {
-  require menu.has_cell(cell)
-  claim if menu.dish_at(cell) is not none { not menu.can_fill(cell.day, cell.meal, cell.group) }
-}
-
-// **Every gap has a reason.** A safe dish that can't be added needs more of something than is left.
-pub proof fn something_is_short(menu: Rotation, gap: Cell, dish: Size) {
-  require menu.has_no_needless_gap(), menu.has_cell(gap), menu.dish_at(gap) is none
-  require is_for_meal(menu.kitchen, dish, gap.meal), is_safe_for(menu.kitchen, dish, gap.group)
-  claim if menu.extra(gap, dish) returns extra {
-    extra.money > menu.left(gap.day, :money)
-      or extra.oven > menu.left(gap.day, :oven)
-      or extra.stove > menu.left(gap.day, :stove)
-  }
-
-  changes_by_serving(menu.kitchen, menu.days[gap.day].meals, gap, dish)
-  prove not menu.can_fill(gap.day, gap.meal, gap.group)
-  prove not menu.can_add(gap.day, gap.meal, gap.group, dish)
 }
 
 // Returns what it would take to add the dish, or none if it can't be added.
@@ -457,17 +400,4 @@ pub spec fn with_serving(meals: [Meal], cell: Cell, served: Size?) -> [Meal] {
   require cell.meal < meals.size, cell.group < meals[cell.meal].size
 
   meals.with_item_at(cell.meal, meals[cell.meal].with_item_at(cell.group, served))
-}
-
-proof fn changes_by_serving(kitchen: Kitchen, meals: [Meal], cell: Cell, dish: Size) {
-  require cell.meal < meals.size, cell.group < meals[cell.meal].size
-  require meals[cell.meal].size == kitchen.setup.groups.size, dish < kitchen.dishes.size
-  claim every resource: Resource {
-    added = tally.serving_uses(kitchen, meals[cell.meal], cell.group, dish, resource)
-    added >= 0
-      and tally.day_uses(kitchen, with_serving(meals, cell, dish), resource)
-        == tally.day_uses(kitchen, with_serving(meals, cell, none), resource) + added
-  } by {
-    tally.serving_adds_up(kitchen, meals[cell.meal], cell.group, dish, resource)
-  }
 }
