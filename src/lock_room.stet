@@ -4,9 +4,10 @@
 // Meals only compete for the day's equipment, and days for the budget. So this lists the best ways
 // to cook each meal, and gives each day the cheapest set of them that fits.
 import ./kitchen { Kitchen }
-import ./rotation { Cell, Day, Rotation, Usage }
+import ./rotation { Cell, Day, Rotation }
 import ./saved_menu { SavedMenu }
 import ./setup { Workday }
+import ./usage { Usage }
 
 // The most that's tried for one meal, since the ways to feed many groups are beyond counting. All
 // of them are tried if their number, times the number of groups, is within this.
@@ -103,7 +104,9 @@ fn cheapest_way(
 fn ways_for_meal(kitchen: Kitchen, order: Order) -> List<Way> {
   var start = Usage {}
   for dish, portions in order.locked {
-    if portions > 0 { start = start.plus(extra(kitchen, dish, 0, portions)) }
+    if portions > 0 {
+      start = start.plus(usage.of_serving(kitchen, dish, 0, portions))
+    }
   }
 
   var ways: List<Way> = [Way { used: start }]
@@ -118,7 +121,7 @@ fn ways_for_meal(kitchen: Kitchen, order: Order) -> List<Way> {
       }
 
       for dish in options {
-        used = way.used.plus(extra(kitchen, dish, portions[dish], diners))
+        used = way.used.plus(usage.of_serving(kitchen, dish, portions[dish], diners))
         if fits(used, order.workday) { steps.push(Step { from, choice: dish, used }) }
       }
     }
@@ -165,14 +168,6 @@ fn best_steps(take steps: List<Step>, wanted: Int) -> List<Step> {
   }
 
   tiers.flatten()
-}
-
-fn extra(kitchen: Kitchen, dish: Size, cooked: Int, more: Int) -> Usage {
-  Usage {
-    money: kitchen.need(dish, :money, cooked + more) - kitchen.need(dish, :money, cooked),
-    oven: kitchen.need(dish, :oven, cooked + more) - kitchen.need(dish, :oven, cooked),
-    stove: kitchen.need(dish, :stove, cooked + more) - kitchen.need(dish, :stove, cooked),
-  }
 }
 
 fn fits(used: Usage, workday: Workday) -> Bool {

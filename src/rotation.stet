@@ -7,26 +7,13 @@ import ./kitchen { Kitchen }
 import ./safety
 import ./setup { Workday }
 import ./tally
+import ./usage { Usage }
 
 // One group's meal on one day. Days count from 0, and leave out those when the kitchen is closed.
 pub data Cell { day: Size, meal: Size, group: Size }
 
 // Each group's dish, as a position in the kitchen's dishes.
 pub type Meal = List<Size?>
-
-pub data Usage { money: Int = 0, oven: Int = 0, stove: Int = 0 }
-
-pub fn Usage.of(self, resource: Resource) -> Int {
-  match resource {
-    :money => @money
-    :oven => @oven
-    :stove => @stove
-  }
-}
-
-pub fn Usage.plus(self, other: Usage) -> Usage {
-  Usage { money: @money + other.money, oven: @oven + other.oven, stove: @stove + other.stove }
-}
 
 pub data Day {
   week: Size,
@@ -193,12 +180,7 @@ pub fn Rotation.extra(self, cell: Cell, dish: Size) -> Usage {
   diners = @kitchen.setup.groups[cell.group].diners
   cooked = @days[cell.day].portions[cell.meal][dish]
   others: Portions = if @dish_at(cell) == dish { cooked - diners } else { cooked }
-  all: Portions = others + diners
-  Usage {
-    money: @kitchen.need(dish, :money, all) - @kitchen.need(dish, :money, others),
-    oven: @kitchen.need(dish, :oven, all) - @kitchen.need(dish, :oven, others),
-    stove: @kitchen.need(dish, :stove, all) - @kitchen.need(dish, :stove, others),
-  }
+  usage.of_serving(@kitchen, dish, others, diners)
 }
 
 // Whether the menu would still keep every rule with this dish in place of whatever is in the cell.
@@ -339,9 +321,7 @@ pub fn Rotation.serve(edit self, cell: Cell, dish: Size) -> Bool {
   edit day = @days[cell.day]
   day.meals[cell.meal][cell.group] = dish
   day.portions[cell.meal][dish] += @kitchen.setup.groups[cell.group].diners
-  day.used.money += extra.money
-  day.used.oven += extra.oven
-  day.used.stove += extra.stove
+  day.used = day.used.plus(extra)
   @spent += extra.money
   true
 }
@@ -361,9 +341,7 @@ pub fn Rotation.clear(edit self, cell: Cell) {
   edit day = @days[cell.day]
   day.meals[cell.meal][cell.group] = none
   day.portions[cell.meal][dish] -= @kitchen.setup.groups[cell.group].diners
-  day.used.money -= freed.money
-  day.used.oven -= freed.oven
-  day.used.stove -= freed.stove
+  day.used = day.used.minus(freed)
   @spent -= freed.money
 }
 
