@@ -230,40 +230,36 @@ pub spec fn Rotation.has_no_needless_allergic_gap(self) -> Bool {
   }
 }
 
-// Returns what it would take to add the dish, or none if it can't be added.
-pub fn Rotation.quote(self, cell: Cell, dish: Size) -> Usage? {
-  claim (result is not none) == @can_add(cell.day, cell.meal, cell.group, dish)
-
-  if @dish_at(cell) is not none or not @kitchen.is_for_meal(dish, cell.meal) { return none }
-  if not @kitchen.is_safe(@kitchen.dishes[dish].recipe, cell.group) { return none }
-
-  extra = @extra(cell, dish)
-  proof changes_by_serving(@kitchen, @days[cell.day].meals, cell, dish)
-  fits = extra.money <= @left(cell.day, :money)
-    and extra.oven <= @left(cell.day, :oven)
-    and extra.stove <= @left(cell.day, :stove)
-  if fits { extra } else { none }
+// Whether this much more would fit in the day's equipment and in the budget.
+pub fn Rotation.has_room(self, day: Size, more: Usage) -> Bool {
+  more.money <= @left(day, :money)
+    and more.oven <= @left(day, :oven)
+    and more.stove <= @left(day, :stove)
 }
 
-// Returns how many more cents it would cost to serve the dish in place of whatever is in the cell,
-// or none if that would break a rule.
-pub fn Rotation.quote_swap(self, cell: Cell, dish: Size) -> Int? {
+// Returns how much more it would take to serve the dish in place of whatever is in the cell, or
+// none if that would break a rule.
+pub fn Rotation.quote_swap(self, cell: Cell, dish: Size) -> Usage? {
   claim (result is not none) == @can_have(cell.day, cell.meal, cell.group, dish)
 
   if not @kitchen.is_for_meal(dish, cell.meal) { return none }
   if not @kitchen.is_safe(@kitchen.dishes[dish].recipe, cell.group) { return none }
 
-  extra = @extra(cell, dish)
-  freed = if @dish_at(cell) is some(served) { @extra(cell, served) } else { Usage {} }
+  var more = @extra(cell, dish)
   proof changes_by_serving(@kitchen, @days[cell.day].meals, cell, dish)
   if @dish_at(cell) is some(served) {
+    more = more.minus(@extra(cell, served))
     proof changes_by_serving(@kitchen, @days[cell.day].meals, cell, served)
   }
 
-  fits = extra.money - freed.money <= @left(cell.day, :money)
-    and extra.oven - freed.oven <= @left(cell.day, :oven)
-    and extra.stove - freed.stove <= @left(cell.day, :stove)
-  if fits { extra.money - freed.money } else { none }
+  if @has_room(cell.day, more) { more } else { none }
+}
+
+// The same, for a cell that has to be a gap.
+pub fn Rotation.quote(self, cell: Cell, dish: Size) -> Usage? {
+  claim (result is not none) == @can_add(cell.day, cell.meal, cell.group, dish)
+
+  if @dish_at(cell) is none { @quote_swap(cell, dish) } else { none }
 }
 
 fn Rotation.is_fillable(self, cell: Cell) -> Bool {

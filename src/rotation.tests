@@ -38,6 +38,14 @@ test "groups that share a dish share its batches" {
   expect menu.days[1].used == Usage { money: 60, stove: 20 } and menu.spent == 60
 }
 
+test "a swap is quoted for what it adds, less what the cell's own dish frees" {
+  sample = kitchen_of()
+  var menu = Rotation.empty(sample)
+  expect menu.serve(tuesday_hall, pilaf)
+  expect menu.quote_swap(tuesday_hall, rice) == Usage { money: -80 }
+  expect menu.quote_swap(tuesday_hall, pie) is none and menu.quote(tuesday_hall, rice) is none
+}
+
 test "the budget can be spent to the last cent, and no further" {
   budget = each("3.00", "2.99")
   sample = kitchen_of(kitchen_text.replace("budget: 100", "budget: {budget}"))

@@ -144,7 +144,7 @@ pub spec fn SavedMenu.covers(self, menu: Rotation) -> Bool {
 // Returns what it would cost to put the row's dish back, or none if it's there or can't be.
 pub fn SavedMenu.quote_return(self, menu: Rotation, cell: Cell) -> Int? {
   dish = try @dish_at(cell)
-  if menu.dish_at(cell) == dish { none } else { menu.quote_swap(cell, dish) }
+  if menu.dish_at(cell) == dish { none } else { menu.quote_swap(cell, dish)?.money }
 }
 
 // Whether every row's dish is either still there, or can't be with the rest of the menu as it is.

@@ -1,7 +1,6 @@
 // Looks for a good rotation. It empties a few meals, fills them again with some luck, and keeps the
 // change unless it's worse. None of this can break a rule, because Rotation refuses what would.
 import random { Rng }
-import ./costing { Resource }
 import ./kitchen { Kitchen }
 import ./lock_room
 import ./rotation { Cell, Day, Rotation }
@@ -597,10 +596,7 @@ fn Draft.best_day_to_copy(self, day: Size) -> Size? {
   held = @kept.locks.keys().filter(cell => cell.day == day and @kept.is_held(@menu, cell))
   var ranks = List<(Missed, Int, Size)>()
   for source, other in @menu.days {
-    fits = Resource.all.all(resource => {
-      other.used.of(resource) - today.used.of(resource) <= @menu.left(day, resource)
-    })
-
+    fits = @menu.has_room(day, other.used.minus(today.used))
     keeps_locks = held.all(cell => other.meals[cell.meal][cell.group] == @menu.dish_at(cell))
     if fits and keeps_locks and @missed_on(other) < missed {
       ranks.push((@missed_on(other), @penalty_for_copy(other, date_of(today)), source))
