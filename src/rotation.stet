@@ -5,7 +5,7 @@ part proofs/rotation
 import ./costing { Portions, Resource }
 import ./kitchen { Kitchen }
 import ./safety
-import ./setup { Workday }
+import ./setup { Who, Workday, is_among }
 import ./tally
 import ./usage { Usage }
 
@@ -212,19 +212,12 @@ spec fn Rotation.can_fill(self, day: Int, meal: Int, group: Int) -> Bool {
   any dish in 0..@kitchen.dishes.size { @can_add(day, meal, group, dish) }
 }
 
-pub spec fn Rotation.has_no_needless_gap(self) -> Bool {
-  every day in 0..@days.size {
-    every meal in 0..@kitchen.setup.meals.size {
-      every group in 0..@kitchen.setup.groups.size { not @can_fill(day, meal, group) }
-    }
-  }
-}
-
-pub spec fn Rotation.has_no_needless_allergic_gap(self) -> Bool {
+// Whether no dish could be added to any of these groups' gaps.
+pub spec fn Rotation.has_no_needless_gap(self, who: Who) -> Bool {
   every day in 0..@days.size {
     every meal in 0..@kitchen.setup.meals.size {
       every group in 0..@kitchen.setup.groups.size {
-        @kitchen.setup.groups[group].avoids.is_empty() or not @can_fill(day, meal, group)
+        if is_among(@kitchen.setup.groups[group], who) { not @can_fill(day, meal, group) }
       }
     }
   }
@@ -272,27 +265,13 @@ fn Rotation.is_fillable(self, cell: Cell) -> Bool {
   false
 }
 
-pub fn Rotation.has_fillable_gap(self) -> Bool {
-  claim result == not @has_no_needless_gap()
+pub fn Rotation.has_fillable_gap(self, who: Who) -> Bool {
+  claim result == not @has_no_needless_gap(who)
 
   for day in 0..@days.size {
     for meal in 0..@kitchen.setup.meals.size {
       for group in 0..@kitchen.setup.groups.size {
-        if @is_fillable(Cell { day, meal, group }) { return true }
-      }
-    }
-  }
-
-  false
-}
-
-pub fn Rotation.has_fillable_allergic_gap(self) -> Bool {
-  claim result == not @has_no_needless_allergic_gap()
-
-  for day in 0..@days.size {
-    for meal in 0..@kitchen.setup.meals.size {
-      for group in 0..@kitchen.setup.groups.size {
-        if not @kitchen.setup.groups[group].is_allergic() { continue }
+        if not who.includes(@kitchen.setup.groups[group]) { continue }
         if @is_fillable(Cell { day, meal, group }) { return true }
       }
     }

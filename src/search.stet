@@ -63,10 +63,10 @@ const first_tolerance = dish_penalty
 // The same seed always gives the same rotation.
 pub fn plan(kitchen: Kitchen, seed: Int, rounds_per_meal: Int = usual_rounds_per_meal) -> Rotation {
   // **No needless gaps.** No dish could be added to any meal that's left empty.
-  claim result.has_no_needless_gap()
+  claim result.has_no_needless_gap(:everyone)
 
   // **Allergic diners first.** Nor could one be added for them if the others gave up every meal.
-  claim result.allergic_only().has_no_needless_allergic_gap()
+  claim result.allergic_only().has_no_needless_gap(:allergic)
   claim identical(result.kitchen, kitchen)
 
   var draft = Draft(SavedMenu.blank(kitchen)), rng = random.new(seed)
@@ -79,8 +79,8 @@ pub fn plan(kitchen: Kitchen, seed: Int, rounds_per_meal: Int = usual_rounds_per
 
 // Plans around a saved menu, keeps its locked rows, and changes few of the others.
 pub fn mend(kept: SavedMenu, seed: Int, rounds_per_meal: Int = usual_rounds_per_meal) -> Rotation {
-  claim result.has_no_needless_gap()
-  claim if result.allergic_only() returns allergic { allergic.has_no_needless_allergic_gap() }
+  claim result.has_no_needless_gap(:everyone)
+  claim if result.allergic_only() returns allergic { allergic.has_no_needless_gap(:allergic) }
   claim identical(result.kitchen, kept.kitchen)
 
   // **No needless changes.** No row's dish could be put back, with the rest of the menu as it
@@ -118,7 +118,8 @@ pub fn mend(kept: SavedMenu, seed: Int, rounds_per_meal: Int = usual_rounds_per_
 }
 
 fn search_from(start: Rotation, kept: SavedMenu, seed: Int, rounds_per_meal: Int) -> Rotation {
-  claim result.has_no_needless_gap() and result.allergic_only().has_no_needless_allergic_gap()
+  claim result.has_no_needless_gap(:everyone)
+    and result.allergic_only().has_no_needless_gap(:allergic)
   claim identical(result.kitchen, kept.kitchen) and kept.is_kept_where_possible(result)
   claim kept.is_locked_where_possible(kept.ahead_of_lock(result, true), true)
   claim kept.is_locked_where_possible(kept.ahead_of_lock(result, false), false)
@@ -243,8 +244,8 @@ fn Draft.finish(edit self) {
   // Each of these can make room for the others. Every pass leaves less missed, or as much and fewer
   // changes, so the loop ends.
   while @copy_fuller_days()
-      or @menu.has_fillable_gap()
-      or @menu.allergic_only().has_fillable_allergic_gap()
+      or @menu.has_fillable_gap(:everyone)
+      or @menu.allergic_only().has_fillable_gap(:allergic)
       or @kept.has_needless_change(@menu)
       or @kept.breaks_lock_needlessly(@menu) {
     @put_back(@menu.cells())

@@ -31,6 +31,27 @@ pub data Group { name: GroupName, diners: Diners, avoids: List<Allergen> }
 
 pub fn Group.is_allergic(self) -> Bool { not @avoids.is_empty() }
 
+// The groups that a rule is about. The others are those that avoid nothing.
+pub type Who = everyone | allergic | others
+
+pub spec fn is_among(group: Group, who: Who) -> Bool {
+  match who {
+    :everyone => true
+    :allergic => group.avoids.size > 0
+    :others => group.avoids.size == 0
+  }
+}
+
+pub fn Who.includes(self, group: Group) -> Bool {
+  claim result == is_among(group, self)
+
+  match self {
+    :everyone => true
+    :allergic => group.is_allergic()
+    :others => not group.is_allergic()
+  }
+}
+
 pub data Setup {
   weeks: Weeks,
   meals: List<Text>,

@@ -28,29 +28,26 @@ pub proof fn full_needs_nothing(menu: Rotation) {
     if menu.has_cell(cell) { menu.dish_at(cell) is not none }
   }
 
-  claim menu.has_no_needless_gap()
-  claim if menu.allergic_only() returns allergic { allergic.has_no_needless_allergic_gap() }
+  claim menu.has_no_needless_gap(:everyone)
+  claim if menu.allergic_only() returns allergic { allergic.has_no_needless_gap(:allergic) }
 
-  served_are_no_gaps(menu, true)
-  if menu.allergic_only() returns allergic { served_are_no_gaps(allergic, false) }
+  served_are_no_gaps(menu, :everyone)
+  if menu.allergic_only() returns allergic { served_are_no_gaps(allergic, :allergic) }
 }
 
-proof fn served_are_no_gaps(menu: Rotation, has_everyone: Bool) {
+proof fn served_are_no_gaps(menu: Rotation, who: Who) {
   require every cell: Cell {
-    if menu.has_cell(cell)
-        and (has_everyone or not menu.kitchen.setup.groups[cell.group].avoids.is_empty()) {
+    if menu.has_cell(cell) and is_among(menu.kitchen.setup.groups[cell.group], who) {
       menu.dish_at(cell) is not none
     }
   }
 
-  claim if has_everyone { menu.has_no_needless_gap() } else { menu.has_no_needless_allergic_gap() }
+  claim menu.has_no_needless_gap(who)
 
   prove every day in 0..menu.days.size {
     every meal in 0..menu.kitchen.setup.meals.size {
       every group in 0..menu.kitchen.setup.groups.size {
-        if has_everyone or not menu.kitchen.setup.groups[group].avoids.is_empty() {
-          not menu.can_fill(day, meal, group)
-        }
+        if is_among(menu.kitchen.setup.groups[group], who) { not menu.can_fill(day, meal, group) }
       }
     }
   } by {
@@ -65,7 +62,7 @@ proof fn served_is_no_gap(menu: Rotation, cell: Cell) {
 
 // **Every gap has a reason.** A safe dish that can't be added needs more of something than is left.
 pub proof fn something_is_short(menu: Rotation, gap: Cell, dish: Size) {
-  require menu.has_no_needless_gap(), menu.has_cell(gap), menu.dish_at(gap) is none
+  require menu.has_no_needless_gap(:everyone), menu.has_cell(gap), menu.dish_at(gap) is none
   require is_for_meal(menu.kitchen, dish, gap.meal), is_safe_for(menu.kitchen, dish, gap.group)
   claim if menu.extra(gap, dish) returns extra {
     extra.money > menu.left(gap.day, :money)
