@@ -23,7 +23,7 @@ data Order { workday: Workday, meal: Size, locked: List<Int>, groups: List<Size>
 // meals, and has no other rows. Returns none if no such menu is found.
 pub fn hold_more(kept: SavedMenu, menu: Rotation) -> List<Day>? {
   if kept.locks.is_empty() { return none }
-  ahead = kept.ahead_of_lock(menu, false)
+  ahead = kept.only_locks_and_allergic_meals(menu)
   unlocked =
     menu.cells().filter(cell => ahead.dish_at(cell) is not none and not kept.is_held(menu, cell))
   var locks = ahead.without(unlocked)

@@ -4,6 +4,7 @@ part proofs/saved_menu
 import ./costing { Resource }
 import ./kitchen { Kitchen }
 import ./rotation { Cell, Meal, Rotation, is_for_meal, is_safe_for, with_serving }
+import ./setup { Who, is_among }
 import ./tally
 
 pub type SavedMenu {
@@ -162,37 +163,46 @@ pub fn SavedMenu.has_needless_change(self, menu: Rotation) -> Bool {
   menu.cells().any(cell => @quote_return(menu, cell) is not none)
 }
 
-// The part of the menu that a lock may have to give way to. For an allergic group's, that's those
-// groups' other locks. For the rest, it's every other lock, and the allergic groups' meals.
-pub fn SavedMenu.ahead_of_lock(self, menu: Rotation, is_allergic: Bool) -> Rotation {
+// Whether the row is locked, and the menu has just what the row does.
+pub spec fn SavedMenu.lock_stayed(self, menu: Rotation, cell: Cell) -> Bool {
+  menu.has_cell(cell) and @locks.has(cell) and menu.dish_at(cell) == @row(cell)
+}
+
+// The menu with nothing on it but the allergic groups' locks that stayed. An allergic group's lock
+// gives way to no more than this.
+pub fn SavedMenu.only_allergic_locks(self, menu: Rotation) -> Rotation {
   claim identical(result.kitchen, menu.kitchen)
   claim every cell: Cell {
     if menu.has_cell(cell) and @kitchen.setup.groups.get(cell.group) is some(group) {
-      is_lock = @locks.has(cell) and menu.dish_at(cell) == @row(cell)
-      stays = if group.avoids.is_empty() {
-        is_lock and not is_allergic
-      } else {
-        is_lock or not is_allergic
-      }
-
+      stays = is_among(group, :allergic) and @lock_stayed(menu, cell)
       result.dish_at(cell) == if stays { menu.dish_at(cell) } else { none }
     }
   }
 
-  menu.without(menu.cells().filter(cell => if is_allergic {
-    not (@is_allergic(cell) and @is_held(menu, cell))
-  } else {
-    not (@is_allergic(cell) or @is_held(menu, cell))
-  }))
+  menu.without(menu.cells().filter(cell => not (@is_allergic(cell) and @is_held(menu, cell))))
 }
 
-// Whether each lock of the allergic groups, or else of the others, is either on the menu or can't
-// be.
-pub spec fn SavedMenu.is_locked_where_possible(self, menu: Rotation, is_allergic: Bool) -> Bool {
+// The menu with nothing on it but the locks that stayed and the allergic groups' meals, locked or
+// not. Any other group's lock gives way to no more than this.
+pub fn SavedMenu.only_locks_and_allergic_meals(self, menu: Rotation) -> Rotation {
+  claim identical(result.kitchen, menu.kitchen)
+  claim every cell: Cell {
+    if menu.has_cell(cell) and @kitchen.setup.groups.get(cell.group) is some(group) {
+      stays = is_among(group, :allergic) or @lock_stayed(menu, cell)
+      result.dish_at(cell) == if stays { menu.dish_at(cell) } else { none }
+    }
+  }
+
+  menu.without(menu.cells().filter(cell => not (@is_allergic(cell) or @is_held(menu, cell))))
+}
+
+// Whether the dish of each of these groups' locks is either on the menu, or couldn't be served
+// there.
+pub spec fn SavedMenu.is_locked_where_possible(self, menu: Rotation, who: Who) -> Bool {
   every cell: Cell {
     if menu.has_cell(cell)
         and @locks.has(cell)
-        and menu.kitchen.setup.groups[cell.group].avoids.is_empty() != is_allergic
+        and is_among(menu.kitchen.setup.groups[cell.group], who)
         and @row(cell) is some(dish)
         and menu.dish_at(cell) != dish {
       not menu.can_have(cell.day, cell.meal, cell.group, dish)
@@ -200,17 +210,17 @@ pub spec fn SavedMenu.is_locked_where_possible(self, menu: Rotation, is_allergic
   }
 }
 
-fn SavedMenu.has_room_for_lock(self, menu: Rotation, is_allergic: Bool) -> Bool {
-  claim result == not @is_locked_where_possible(menu, is_allergic)
+fn SavedMenu.has_room_for_lock(self, menu: Rotation, who: Who) -> Bool {
+  claim result == not @is_locked_where_possible(menu, who)
 
   menu.cells().any(cell => {
     @locks.has(cell)
-      and menu.kitchen.setup.groups[cell.group].is_allergic() == is_allergic
+      and who.includes(menu.kitchen.setup.groups[cell.group])
       and @quote_return(menu, cell) is not none
   })
 }
 
 pub fn SavedMenu.breaks_lock_needlessly(self, menu: Rotation) -> Bool {
-  @has_room_for_lock(@ahead_of_lock(menu, true), true)
-    or @has_room_for_lock(@ahead_of_lock(menu, false), false)
+  @has_room_for_lock(@only_allergic_locks(menu), :allergic)
+    or @has_room_for_lock(@only_locks_and_allergic_meals(menu), :others)
 }

@@ -87,14 +87,16 @@ pub fn mend(kept: SavedMenu, seed: Int, rounds_per_meal: Int = usual_rounds_per_
   // stands.
   claim kept.is_kept_where_possible(result)
 
-  // **Locks hold.** If an allergic group's locked row is changed, its dish can't be served even
-  // beside those groups' locks alone. Any other can't be beside the locks and the allergic meals.
-  claim if kept.ahead_of_lock(result, true) returns ahead {
-    kept.is_locked_where_possible(ahead, true)
+  // **An allergic group's lock holds,** unless its dish couldn't be served even with nothing else
+  // on the menu but the allergic groups' locks that stayed.
+  claim if kept.only_allergic_locks(result) returns rest {
+    kept.is_locked_where_possible(rest, :allergic)
   }
 
-  claim if kept.ahead_of_lock(result, false) returns ahead {
-    kept.is_locked_where_possible(ahead, false)
+  // **Any other lock holds,** unless its dish couldn't be served even with nothing else on the menu
+  // but the locks that stayed and the allergic groups' meals.
+  claim if kept.only_locks_and_allergic_meals(result) returns rest {
+    kept.is_locked_where_possible(rest, :others)
   }
 
   // **A menu that passes the check is kept whole.**
@@ -107,10 +109,7 @@ pub fn mend(kept: SavedMenu, seed: Int, rounds_per_meal: Int = usual_rounds_per_
   start = kept.what_fits()
   if start.is_full() {
     proof rotation.full_needs_nothing(start)
-
-    // Every row is served, so the allergic groups' locks hold, and so do the others'.
-    proof saved_menu.whole_holds_locks(kept, start, true)
-    proof saved_menu.whole_holds_locks(kept, start, false)
+    proof saved_menu.whole_holds_locks(kept, start)
     return start
   }
 
@@ -121,8 +120,8 @@ fn search_from(start: Rotation, kept: SavedMenu, seed: Int, rounds_per_meal: Int
   claim result.has_no_needless_gap(:everyone)
     and result.allergic_only().has_no_needless_gap(:allergic)
   claim identical(result.kitchen, kept.kitchen) and kept.is_kept_where_possible(result)
-  claim kept.is_locked_where_possible(kept.ahead_of_lock(result, true), true)
-  claim kept.is_locked_where_possible(kept.ahead_of_lock(result, false), false)
+  claim kept.is_locked_where_possible(kept.only_allergic_locks(result), :allergic)
+  claim kept.is_locked_where_possible(kept.only_locks_and_allergic_meals(result), :others)
   from kept
 
   var draft = Draft(kept), rng = random.new(seed)
@@ -275,10 +274,6 @@ fn Draft.is_fed_and_kept(self) -> Bool { @missed == Missed {} and @changes == 0 
 
 fn Draft.is_as_kept(self, cell: Cell) -> Bool {
   @kept.dish_at(cell) is some(dish) and @menu.dish_at(cell) == dish
-}
-
-fn Draft.is_allergic(self, cell: Cell) -> Bool {
-  @menu.kitchen.setup.groups[cell.group].is_allergic()
 }
 
 fn Draft.is_cooked(self, cell: Cell, dish: Size) -> Bool {
@@ -464,7 +459,7 @@ fn Draft.put_back(edit self, cells: [Cell]) {
 // Serves the locked rows that fit, with the allergic groups' first.
 fn Draft.serve_locks(edit self) {
   locked = @menu.cells().filter(cell => @kept.locks.has(cell))
-  @put_back(locked.filter(cell => @is_allergic(cell)))
+  @put_back(locked.filter(cell => @kept.is_allergic(cell)))
   @put_back(locked)
 }
 
@@ -473,8 +468,8 @@ fn Draft.serve_locks(edit self) {
 fn Draft.settle_locks(edit self) {
   if @kept.locks.is_empty() { return }
   before = copy @menu
-  allergic = before.cells().filter(cell => @is_allergic(cell))
-  others = before.cells().filter(cell => not @is_allergic(cell))
+  allergic = before.cells().filter(cell => @kept.is_allergic(cell))
+  others = before.cells().filter(cell => not @kept.is_allergic(cell))
   for cell in before.cells() { @clear(cell) }
 
   @restore_locks(allergic, before)
@@ -546,11 +541,11 @@ fn Draft.best_of(self, candidates: [Size], cell: Cell, aim: Aim) -> Size? {
 // The search only samples the dishes, so this tries every dish in every gap. The other groups give
 // up their meals while the allergic ones are tried, and then get back those that still fit.
 fn Draft.fill_gaps(edit self) {
-  others = @menu.cells().filter(cell => not @is_allergic(cell))
+  others = @menu.cells().filter(cell => not @kept.is_allergic(cell))
   previous = others.map(cell => @menu.dish_at(cell))
   for cell in others { @clear(cell) }
   for cell in @menu.gaps() {
-    if @is_allergic(cell) { @fill(cell) }
+    if @kept.is_allergic(cell) { @fill(cell) }
   }
 
   for position, cell in others {

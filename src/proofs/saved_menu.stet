@@ -53,13 +53,17 @@ proof fn sound_row_fits(saved: SavedMenu, menu: Rotation, cell: Cell, dish: Size
   }
 }
 
-pub proof fn whole_holds_locks(saved: SavedMenu, menu: Rotation, is_allergic: Bool) {
+pub proof fn whole_holds_locks(saved: SavedMenu, menu: Rotation) {
   require identical(menu.kitchen, saved.kitchen)
   require every cell: Cell {
     if menu.has_cell(cell) { menu.dish_at(cell) == saved.row(cell) }
   }
 
-  claim if saved.ahead_of_lock(menu, is_allergic) returns ahead {
-    saved.is_locked_where_possible(ahead, is_allergic)
+  claim if saved.only_allergic_locks(menu) returns rest {
+    saved.is_locked_where_possible(rest, :allergic)
+  }
+
+  claim if saved.only_locks_and_allergic_meals(menu) returns rest {
+    saved.is_locked_where_possible(rest, :others)
   }
 }
