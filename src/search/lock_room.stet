@@ -3,11 +3,11 @@
 //
 // Meals only compete for the day's equipment, and days for the budget. So this lists the best ways
 // to cook each meal, and gives each day the cheapest set of them that fits.
-import ./kitchen { Kitchen }
-import ./rotation { Cell, Day, Rotation }
-import ./saved_menu { SavedMenu }
-import ./setup { Workday }
-import ./usage { Usage }
+import ../kitchen { Kitchen }
+import ../rotation { Cell, Day, Rotation }
+import ../saved_menu { SavedMenu }
+import ../setup { Workday }
+import ../usage { Usage }
 
 // The most that's tried for one meal, since the ways to feed many groups are beyond counting. All
 // of them are tried if their number, times the number of groups, is within this.
