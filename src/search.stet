@@ -95,12 +95,10 @@ fn search_from(start: Rotation, kept: SavedMenu, seed: Int, rounds_per_meal: Int
     fresh.serve_locks()
     fresh.feed(rounds, edit fresh_rng)
     fresh.settle_locks()
-    if fresh.holds_more_locks(draft) or fresh.missed <= draft.missed {
+    if fresh.missed <= draft.missed or draft.missed.is_worse_for_allergic(fresh.missed) {
       fresh.put_back(start.cells())
       fresh.keep_more(3 * rounds / 4, edit rng)
-      if fresh.holds_more_locks(draft) or fresh.score().is_no_worse(draft.score(), :keep, 0) {
-        draft = fresh
-      }
+      if fresh.score().is_no_worse(draft.score(), :keep) { draft = fresh }
     }
   }
 
@@ -121,7 +119,7 @@ fn search_from(start: Rotation, kept: SavedMenu, seed: Int, rounds_per_meal: Int
 fn Draft.feed(edit self, rounds: Int, edit rng: Rng) {
   // The allergic groups have the kitchen to themselves, for up to half of the rounds.
   var allergic_rounds = 0
-  while allergic_rounds < rounds / 2 and @missed.allergic > 0 {
+  while allergic_rounds < rounds / 2 and @missed.portions.allergic > 0 {
     @try_change(:allergic, 0, edit rng)
     allergic_rounds += 1
   }
@@ -156,8 +154,9 @@ fn Draft.vary(edit self, rounds: Int, edit rng: Rng) {
 
 // Takes the gains that luck has missed.
 fn Draft.finish(edit self) {
-  // Each of these can make room for the others. Every pass leaves less missed, or as much and fewer
-  // changes, so the loop ends.
+  // Each of these can make room for the others. Every pass leaves the allergic groups better off.
+  // Or it leaves them as they were, with less missed or as much and fewer changes. So the loop
+  // ends.
   while @copy_fuller_days()
       or @menu.has_fillable_gap(:everyone)
       or @menu.allergic_only().has_fillable_gap(:allergic)

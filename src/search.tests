@@ -233,3 +233,23 @@ test "with a group for each diner, dearer dishes still make room for every lock"
   menu = mend(kept, each(1..=10))
   expect menu.is_full() and kept.broken_locks(menu).is_empty()
 }
+
+type Few = Int where 0 <= it <= 2
+
+fn missed_of(counts: [Few; 4]) -> Missed {
+  [allergic_locks, allergic, other_locks, others] = counts
+  Missed {
+    locks: Shortfall { allergic: allergic_locks, others: other_locks },
+    portions: Shortfall { allergic, others },
+  }
+}
+
+// The counts are in the order that they get their room in.
+test "a round may neither give up a lock for portions, nor an allergic portion for another's lock" (
+  after: [Few; 4],
+  before: [Few; 4],
+) {
+  (new, earlier) = (missed_of(after), missed_of(before))
+  expect (new <= earlier and not new.is_worse_for_allergic(earlier))
+    == (after[..] <= before[..] and (after[0], after[2]) <= (before[0], before[2]))
+}

@@ -28,7 +28,7 @@ fn Draft.best_day_to_copy(self, day: Size) -> Size? {
   today = @menu.days[day]
   missed = @missed_on(today)
   held = @kept.locks.keys().filter(cell => cell.day == day and @kept.is_held(@menu, cell))
-  var ranks = List<(Missed, Int, Size)>()
+  var ranks = List<(Shortfall, Int, Size)>()
   for source, other in @menu.days {
     fits = @menu.has_room(day, other.used.minus(today.used))
     keeps_locks = held.all(cell => other.meals[cell.meal][cell.group] == @menu.dish_at(cell))
@@ -40,15 +40,17 @@ fn Draft.best_day_to_copy(self, day: Size) -> Size? {
   ranks.min()?.2
 }
 
-fn Draft.missed_on(self, day: Day) -> Missed {
-  var missed = Missed {}
+// The portions that the day leaves unserved.
+fn Draft.missed_on(self, day: Day) -> Shortfall {
+  groups = @menu.kitchen.setup.groups
+  var portions = Shortfall {}
   for meal in day.meals {
     for group, served in meal {
-      if served is none { missed.add(@menu.kitchen.setup.groups[group], 1) }
+      if served is none { portions.add(groups[group], groups[group].diners) }
     }
   }
 
-  missed
+  portions
 }
 
 fn Draft.penalty_for_copy(self, day: Day, date: Int) -> Int {

@@ -26,10 +26,10 @@ fn Draft.new(take kept: SavedMenu) -> Draft {
 
   var missed = Missed {}, changes = 0
   for cell in menu.cells() {
-    missed.add(groups[cell.group], 1)
+    missed.portions.add(groups[cell.group], groups[cell.group].diners)
     if kept.dish_at(cell) is some(dish) and options[cell.meal][cell.group].has(dish) {
       changes += 1
-      if kept.locks.has(cell) { missed.add_locks(groups[cell.group], 1) }
+      if kept.locks.has(cell) { missed.locks.add(groups[cell.group], 1) }
     }
   }
 
@@ -54,8 +54,6 @@ fn Draft.score(self) -> Score {
   Score { missed: @missed, changes: @changes, monotony, cents: @menu.spent }
 }
 
-fn Draft.holds_more_locks(self, other: Draft) -> Bool { @missed.locks() < other.missed.locks() }
-
 fn Draft.is_fed_and_kept(self) -> Bool { @missed == Missed {} and @changes == 0 }
 
 fn Draft.is_as_kept(self, cell: Cell) -> Bool {
@@ -77,8 +75,7 @@ fn Draft.serve(edit self, cell: Cell, dish: Size) {
   }
 
   @repeats.add(cell.group, dish, date_of(@menu.days[cell.day]))
-  @missed.add(@menu.kitchen.setup.groups[cell.group], -1)
-  if @kept.dish_at(cell) == dish { @count_change(cell, -1) }
+  @count_missed(cell, dish, -1)
 }
 
 fn Draft.clear(edit self, cell: Cell) {
@@ -90,13 +87,14 @@ fn Draft.clear(edit self, cell: Cell) {
   }
 
   @repeats.remove(cell.group, dish, date_of(@menu.days[cell.day]))
-  @missed.add(@menu.kitchen.setup.groups[cell.group], 1)
-  if @kept.dish_at(cell) == dish { @count_change(cell, 1) }
+  @count_missed(cell, dish, 1)
 }
 
-fn Draft.count_change(edit self, cell: Cell, rows: Int) {
-  @changes += rows
-  if @kept.locks.has(cell) {
-    @missed.add_locks(@menu.kitchen.setup.groups[cell.group], rows)
-  }
+// Counts the cell as having lost the dish, or with a `sign` of -1 as having gained it.
+fn Draft.count_missed(edit self, cell: Cell, dish: Size, sign: Int) {
+  group = @menu.kitchen.setup.groups[cell.group]
+  @missed.portions.add(group, sign * group.diners)
+  if @kept.dish_at(cell) != dish { return }
+  @changes += sign
+  if @kept.locks.has(cell) { @missed.locks.add(group, sign) }
 }

@@ -8,8 +8,9 @@ fn Draft.serve_locks(edit self) {
   @put_back(locked)
 }
 
-// Serves the menu again in the order of Missed. So a lock takes its room from whatever comes after
-// it, and gives way only to an allergic group's lock, or to a gap of theirs that needs its room.
+// Serves the menu again: the allergic groups' locks, their other meals, the other groups' locks,
+// and then the rest. So a lock takes its room from whatever comes after it, and gives way only to
+// an allergic group's lock, or to a gap of theirs that needs its room.
 fn Draft.settle_locks(edit self) {
   if @kept.locks.is_empty() { return }
   before = copy @menu

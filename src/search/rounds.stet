@@ -22,7 +22,7 @@ fn Draft.try_change(edit self, aim: Aim, tolerance: Int, edit rng: Rng) {
   var cells = @pick_cells(aim, edit rng)
 
   // Locked rows are left alone, unless they don't all fit and another choice of them may be better.
-  trades_locks = @missed.locks() != (0, 0) and rng.chance(0.5)
+  trades_locks = @missed.locks != Shortfall {} and rng.chance(0.5)
   if not trades_locks { cells.retain(cell => not @kept.is_held(@menu, cell)) }
   minds_kept = aim is :keep | :variety and cells.any(cell => @kept.dish_at(cell) is not none)
 
@@ -53,7 +53,10 @@ fn Draft.try_change(edit self, aim: Aim, tolerance: Int, edit rng: Rng) {
     @refill(cells, offered, aim, edit rng)
   }
 
-  if @score().is_no_worse(before, aim, tolerance) { return }
+  if @score().is_no_worse(before, aim, tolerance)
+      and not @missed.is_worse_for_allergic(before.missed) {
+    return
+  }
 
   for cell in cells { @clear(cell) }
   for position, cell in cells {

@@ -6,26 +6,29 @@ part of search
 // then :keep frees money to undo changes with.
 type Aim = allergic | thrift | keep | variety
 
-// Locked rows and portions that go unserved. They're compared in this order, so that one allergic
-// portion outranks any number of others. But only `settle_locks` gives up a lock for a portion.
-data Missed { allergic_locks: Int = 0, allergic: Int = 0, other_locks: Int = 0, others: Int = 0 }
+// A count for each kind of group. One for an allergic group outranks any number for the others.
+data Shortfall { allergic: Int = 0, others: Int = 0 }
+Shortfall is Ordered
+
+fn Shortfall.add(edit self, group: Group, count: Int) {
+  if group.is_allergic() { @allergic += count } else { @others += count }
+}
+
+// The locked rows and the portions that go unserved. Less is better, and locks count first.
+data Missed { locks: Shortfall = Shortfall {}, portions: Shortfall = Shortfall {} }
 Missed is Ordered
 
-fn Missed.add(edit self, group: Group, meals: Int) {
-  portions = meals * group.diners
-  if group.is_allergic() { @allergic += portions } else { @others += portions }
+// Allergic diners' meals outrank the other groups' locks, which the order of Missed leaves out. So
+// a round can't take a meal from them to gain such a lock, and `settle_locks` gives one up to feed
+// them.
+fn Missed.is_worse_for_allergic(self, other: Missed) -> Bool {
+  (@locks.allergic, @portions.allergic) > (other.locks.allergic, other.portions.allergic)
 }
-
-fn Missed.add_locks(edit self, group: Group, rows: Int) {
-  if group.is_allergic() { @allergic_locks += rows } else { @other_locks += rows }
-}
-
-fn Missed.locks(self) -> (Int, Int) { (@allergic_locks, @other_locks) }
 
 data Score { missed: Missed, changes: Int, monotony: Int, cents: Int }
 
-fn Score.is_no_worse(self, other: Score, aim: Aim, tolerance: Int) -> Bool {
-  if @missed.locks() > other.missed.locks() { return false }
+// With a tolerance, this much more monotony counts as none.
+fn Score.is_no_worse(self, other: Score, aim: Aim, tolerance: Int = 0) -> Bool {
   match aim {
     :allergic | :thrift => (@missed, @cents) <= (other.missed, other.cents)
     :keep => (@missed, @changes, @cents) <= (other.missed, other.changes, other.cents)
