@@ -4,7 +4,16 @@ part of search
 
 // Past this many groups, most rounds change only a handful of them.
 const few_groups = 20
-const handful = 8
+const largest_handful = 8
+
+// A broad round changes every group with this chance, and otherwise about this share of them.
+const chance_of_everyone = 0.6
+const share_of_groups = 0.4
+
+// A round changes up to this many meals. Each after the first has this chance of being on a day
+// that's drawn again.
+const most_meals = 3
+const chance_of_new_day = 0.6
 
 // Past this many groups, the rounds grow with them, so that each group gets as many tries.
 const many_groups = 150
@@ -64,14 +73,14 @@ fn Draft.try_change(edit self, aim: Aim, tolerance: Int, edit rng: Rng) {
   }
 }
 
-// Picks up to three meals, for some or all of the groups, in a random order. They're often on one
+// Picks a few meals, for some or all of the groups, in a random order. They're often on one
 // day, since those compete for its equipment.
 fn Draft.pick_cells(self, aim: Aim, edit rng: Rng) -> List<Cell> {
   settings = @menu.kitchen.setup
   var meals = List<(Size, Size)>(), day = rng.below(@menu.days.size)
-  for _ in 0..=rng.below(3) {
+  for _ in 0..=rng.below(most_meals) {
     meals.push_unique((day, rng.below(settings.meals.size)))
-    if rng.chance(0.6) { day = rng.below(@menu.days.size) }
+    if rng.chance(chance_of_new_day) { day = rng.below(@menu.days.size) }
   }
 
   var cells = List<Cell>()
@@ -83,32 +92,23 @@ fn Draft.pick_cells(self, aim: Aim, edit rng: Rng) -> List<Cell> {
   cells
 }
 
+// Which groups a round changes.
+type Reach =
+  | broad     // all of them, or a large share
+  | one_dish  // those who have one dish, and those who could have one of the kept dishes back
+  | handful   // a few, at random
+
 // The more groups there are, the rarer a round for many of them is, so that the average round takes
 // no longer. But there are always some, since a batch is only saved if all who share it change.
-fn Draft.pick_groups(self, first_meal: (Size, Size), aim: Aim, edit rng: Rng) -> List<Size> {
-  groups = if aim is :allergic { @allergic_groups } else { @all_groups }
-  var picked = List<Size>()
-  if groups.size <= few_groups or rng.chance(@chance_of_broad_round(groups.size, aim)) {
-    is_everyone = rng.chance(0.6)
-    for group in groups {
-      if is_everyone or rng.chance(0.4) { picked.push(group) }
-    }
-  } else if rng.below(2 * groups.size) < few_groups {
-    // Those who have one dish, and those who could have one of the kept dishes back.
-    (day, meal) = first_meal
-    (served, rows) = (@menu.days[day].meals[meal], @kept.days[day][meal])
-    (dish, row) = (served[groups[rng.below(groups.size)]], rows[groups[rng.below(groups.size)]])
-    picked =
-      groups.filter(group => served[group] == dish or (row is not none and rows[group] == row))
-  } else {
-    for _ in 0..=rng.below(handful) { picked.push_unique(groups[rng.below(groups.size)]) }
-  }
+fn Draft.pick_reach(self, groups: Size, aim: Aim, edit rng: Rng) -> Reach {
+  if groups <= few_groups or rng.chance(@chance_of_broad_round(groups, aim)) { return :broad }
 
-  picked
+  // With just over `few_groups`, half of the remaining rounds are for one dish.
+  if rng.below(2 * groups) < few_groups { :one_dish } else { :handful }
 }
 
-// Filling gaps needs these most, until some day finds a menu for the others to copy. So it gets
-// more of them, and a short rotation gets as many as a long one.
+// Filling gaps needs broad rounds most, until some day finds a menu for the others to copy. So it
+// gets more of them, and a short rotation gets as many as a long one.
 fn Draft.chance_of_broad_round(self, groups: Size, aim: Aim) -> F64 {
   share = F64(few_groups) / F64(groups)
   meals = @menu.days.size * @menu.kitchen.setup.meals.size
@@ -116,6 +116,38 @@ fn Draft.chance_of_broad_round(self, groups: Size, aim: Aim) -> F64 {
     :allergic | :thrift => share * max(1.0, F64(many_meals) / F64(meals))
     :keep | :variety => share / 4.0
   }
+}
+
+fn Draft.pick_groups(self, first_meal: (Size, Size), aim: Aim, edit rng: Rng) -> List<Size> {
+  groups = if aim is :allergic { @allergic_groups } else { @all_groups }
+  match @pick_reach(groups.size, aim, edit rng) {
+    :broad => pick_broadly(groups, edit rng)
+    :one_dish => @pick_by_dish(groups, first_meal, edit rng)
+    :handful => pick_handful(groups, edit rng)
+  }
+}
+
+fn pick_broadly(groups: [Size], edit rng: Rng) -> List<Size> {
+  if rng.chance(chance_of_everyone) { return copy groups }
+  var picked = List<Size>()
+  for group in groups {
+    if rng.chance(share_of_groups) { picked.push(group) }
+  }
+
+  picked
+}
+
+fn Draft.pick_by_dish(self, groups: [Size], at: (Size, Size), edit rng: Rng) -> List<Size> {
+  (day, meal) = at
+  (served, rows) = (@menu.days[day].meals[meal], @kept.days[day][meal])
+  (dish, row) = (served[groups[rng.below(groups.size)]], rows[groups[rng.below(groups.size)]])
+  groups.filter(group => served[group] == dish or (row is not none and rows[group] == row))
+}
+
+fn pick_handful(groups: [Size], edit rng: Rng) -> List<Size> {
+  var picked = List<Size>()
+  for _ in 0..=rng.below(largest_handful) { picked.push_unique(groups[rng.below(groups.size)]) }
+  picked
 }
 
 fn Draft.refill(edit self, cells: [Cell], offered: [Size], aim: Aim, edit rng: Rng) {
