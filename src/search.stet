@@ -1,5 +1,13 @@
 // Looks for a good rotation. None of this can break a rule about safety or limits, because Rotation
 // refuses what would. This file has the entry points and their stages, and search/ has the rest.
+//
+// A new plan has three stages. It feeds as many as it can, varies the dishes, and finishes by
+// taking the gains that luck has missed. A mend has five:
+// 1. Serve the kept rows that still fit. If that's a full menu, it's the answer.
+// 2. Repair that draft: fill its gaps, bring back more rows, and settle the locks.
+// 3. If anything is still missed or changed, make a second draft, and keep the better one.
+// 4. Vary and finish, as a new plan does.
+// 5. If other dishes for the allergic groups would hold more locks, serve those and go back to 4.
 part search/score, search/draft, search/filling, search/rounds, search/day_copies, search/locks
 
 import random { Rng }
@@ -71,6 +79,7 @@ pub fn mend(kept: SavedMenu, seed: Int, rounds_per_meal: Int = usual_rounds_per_
   search_from(start, kept, seed, rounds_per_meal)
 }
 
+// A mend's stages 2 to 5.
 fn search_from(start: Rotation, kept: SavedMenu, seed: Int, rounds_per_meal: Int) -> Rotation {
   claim result.has_no_needless_gap(:everyone)
     and result.allergic_only().has_no_needless_gap(:allergic)
@@ -81,25 +90,10 @@ fn search_from(start: Rotation, kept: SavedMenu, seed: Int, rounds_per_meal: Int
 
   var draft = Draft(kept), rng = random.new(seed)
   rounds = draft.rounds(rounds_per_meal)
-  for cell in start.cells() {
-    if start.dish_at(cell) is some(dish) { draft.serve(cell, dish) }
-  }
-
-  draft.keep_more(rounds / 4, edit rng)
-  draft.settle_locks()
-
-  // A gap may take more changes to fill than a round can make, and the first changes that made room
-  // may not be the fewest. So a second draft feeds as many as a new plan would, and works back.
-  if not draft.is_fed_and_kept() {
-    var fresh = Draft(kept), fresh_rng = random.new(seed)
-    fresh.serve_locks()
-    fresh.feed(rounds, edit fresh_rng)
-    fresh.settle_locks()
-    if fresh.missed <= draft.missed or draft.missed.is_worse_for_allergic(fresh.missed) {
-      fresh.put_back(start.cells())
-      fresh.keep_more(3 * rounds / 4, edit rng)
-      if fresh.score().is_no_worse(draft.score(), :keep) { draft = fresh }
-    }
+  draft.repair(start, rounds, edit rng)
+  if not draft.is_fed_and_kept()
+      and second_draft(kept, draft.score(), seed, rounds, edit rng) is some(better) {
+    draft = better
   }
 
   // Every pass leaves less missed, so the loop ends. Among many groups there can be many passes
@@ -113,6 +107,31 @@ fn search_from(start: Rotation, kept: SavedMenu, seed: Int, rounds_per_meal: Int
     pass_rounds /= 2
     draft.keep_more(pass_rounds, edit rng)
   }
+}
+
+fn Draft.repair(edit self, start: Rotation, rounds: Int, edit rng: Rng) {
+  for cell in start.cells() {
+    if start.dish_at(cell) is some(dish) { @serve(cell, dish) }
+  }
+
+  @keep_more(rounds / 4, edit rng)
+  @settle_locks()
+}
+
+// A gap may take more changes to fill than a round can make, and the first changes that made room
+// may not be the fewest. So this feeds as many as a new plan with the same seed would, and works
+// back toward the kept rows. Returns none if that does worse than the first draft.
+fn second_draft(kept: SavedMenu, first: Score, seed: Int, rounds: Int, edit rng: Rng) -> Draft? {
+  var draft = Draft(kept), plan_rng = random.new(seed)
+  draft.serve_locks()
+  draft.feed(rounds, edit plan_rng)
+  draft.settle_locks()
+
+  is_promising = draft.missed <= first.missed or first.missed.is_worse_for_allergic(draft.missed)
+  if not is_promising { return none }
+  draft.put_back(draft.menu.cells())
+  draft.keep_more(3 * rounds / 4, edit rng)
+  if draft.score().is_no_worse(first, :keep) { draft } else { none }
 }
 
 // Serves as many portions as it can, with no regard for variety or for the kept rows.

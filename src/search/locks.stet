@@ -1,4 +1,8 @@
-// What the search does about locked rows.
+// All that the search does about locked rows, which it tries to hold in four ways:
+// - A draft starts with those that fit, by `serve_locks` or by `SavedMenu.what_fits`.
+// - A round leaves them alone, unless some are broken and it trades one lock for another.
+// - `settle_locks` gives a broken one the room of every row that it outranks.
+// - lock_room.stet finds other dishes for the allergic groups, and `rebuild_around` serves them.
 part of search
 
 // Serves the locked rows that fit, with the allergic groups' first.
@@ -6,6 +10,23 @@ fn Draft.serve_locks(edit self) {
   locked = @menu.cells().filter(cell => @kept.locks.has(cell))
   @put_back(locked.filter(cell => @kept.is_allergic(cell)))
   @put_back(locked)
+}
+
+// If the locks don't all fit, another choice of them may be better, so half of the rounds try one.
+fn Draft.may_trade_locks(self, edit rng: Rng) -> Bool {
+  @missed.locks != Shortfall {} and rng.chance(0.5)
+}
+
+fn Draft.spare_held_locks(self, edit cells: List<Cell>) {
+  cells.retain(cell => not @kept.is_held(@menu, cell))
+}
+
+// Serves the locked rows among these empty cells, for as long as they fit. A round's cells are
+// shuffled, so each round makes another choice.
+fn Draft.offer_locks(edit self, cells: [Cell]) {
+  for cell in cells {
+    if @kept.locks.has(cell) and @kept.dish_at(cell) is some(dish) { @serve_if_it_fits(cell, dish) }
+  }
 }
 
 // Serves the menu again: the allergic groups' locks, their other meals, the other groups' locks,

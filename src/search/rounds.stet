@@ -29,10 +29,8 @@ fn Draft.rounds(self, rounds_per_meal: Int) -> Int {
 
 fn Draft.try_change(edit self, aim: Aim, tolerance: Int, edit rng: Rng) {
   var cells = @pick_cells(aim, edit rng)
-
-  // Locked rows are left alone, unless they don't all fit and another choice of them may be better.
-  trades_locks = @missed.locks != Shortfall {} and rng.chance(0.5)
-  if not trades_locks { cells.retain(cell => not @kept.is_held(@menu, cell)) }
+  trades_locks = @may_trade_locks(edit rng)
+  if not trades_locks { @spare_held_locks(edit cells) }
   minds_kept = aim is :keep | :variety and cells.any(cell => @kept.dish_at(cell) is not none)
 
   // Nothing could be gained by changing these.
@@ -48,14 +46,7 @@ fn Draft.try_change(edit self, aim: Aim, tolerance: Int, edit rng: Rng) {
     for dish in previous.filter_map(dish => dish) { offered.push_unique(dish) }
   }
 
-  if trades_locks {
-    for cell in cells {
-      if @kept.locks.has(cell) and @kept.dish_at(cell) is some(dish) {
-        @serve_if_it_fits(cell, dish)
-      }
-    }
-  }
-
+  if trades_locks { @offer_locks(cells) }
   if minds_kept {
     @refill_around_kept(cells, offered, aim, edit rng)
   } else {
