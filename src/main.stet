@@ -1,4 +1,5 @@
-// The command itself: it reads the kitchen's files, and prints what the other modules work out.
+// The command itself: it reads the files, and prints what the other modules work out. Only
+// saving.stet writes a file.
 import cli
 import io
 import printf
@@ -11,6 +12,7 @@ import ./kitchen { Kitchen }
 import ./menu_file
 import ./plan_report
 import ./saved_menu { SavedMenu }
+import ./saving
 import ./search
 import ./source { File, Mistake }
 import ./trace_report
@@ -32,8 +34,6 @@ Command is cli.Cli
 PlanOptions is cli.Cli { keep as "--keep FILE", save as "--save FILE" }
 
 data NoSuchRecipe { name: Text }
-data NotAMenu { name: Text }
-data ChangedMeanwhile { name: Text }
 
 fn read_file(folder: Path, file: File) -> Text { io.read_text("{folder}/{file.file_name()}") }
 
@@ -50,38 +50,6 @@ fn read_menu(file: cli.File, known: Kitchen) -> SavedMenu {
   menu_file.parse(file.text(), io.read_text(file.path()), known)
 }
 
-// The file that `--save` names, and what it held when the run began.
-data SaveTarget { file: cli.File, began_as: List<u8>? }
-
-// A pipe or a device isn't read, since that may never end. Saving to one fails anyway.
-fn contents_of(file: cli.File) -> List<u8>? {
-  if io.stat(file.path())?.kind == :file { io.read(file.path()) } else { none }
-}
-
-fn save_menu(target: SaveTarget, text: Str) {
-  (path, name) = (target.file.path(), target.file.text())
-  var is_changing = false
-  io.update(path, existing => {
-    if existing != target.began_as { fail ChangedMeanwhile { name } }
-
-    // A slip on the command line mustn't cost the cook another file, such as prices.csv.
-    if existing is some(contents) and not menu_file.is_menu(contents) { fail NotAMenu { name } }
-
-    is_changing = existing != text.bytes
-    copy text.bytes
-  }) catch io.Error(error) {
-    now = contents_of(target.file)
-    if is_changing and now == text.bytes {
-      // The disk can fail a save's last step, when the new file is already in place.
-      if target.began_as is some(contents) { io.save(path, contents) } else { io.remove(path) }
-    } else if now != target.began_as {
-      fail ChangedMeanwhile { name }
-    }
-
-    fail error
-  }
-}
-
 // Names come from suppliers' files, so they mustn't be able to move the cursor and hide a warning.
 fn print_lines(lines: [Text]) {
   for line in lines { Console.print(printf.replace_control_chars(line)) }
@@ -90,7 +58,7 @@ fn print_lines(lines: [Text]) {
 // Returns the exit code, which is 1 if the rotation has gaps or breaks a lock.
 fn plan_menu(folder: Path, options: PlanOptions) -> u8 {
   // This comes before all else, so that an edit at any later time is noticed.
-  target = options.save.map(file => SaveTarget { file, began_as: contents_of(file) })
+  target = options.save.map(file => saving.Target.watch(file))
   known = read_kitchen(folder)
   kept = options.keep.map(file => read_menu(file, known))
   menu = if kept is some(saved) {
@@ -100,7 +68,7 @@ fn plan_menu(folder: Path, options: PlanOptions) -> u8 {
   }
 
   // This comes before any printing, so that a failed save gives no answer.
-  if target is some(chosen) { save_menu(chosen, menu_file.text_of(menu, kept)) }
+  if target is some(chosen) { chosen.save(menu_file.text_of(menu, kept)) }
   print_lines(plan_report.lines(menu) + gap_report.lines(menu))
   if kept is some(saved) { print_lines(change_report.lines(saved, menu)) }
   print_unused(known)
@@ -156,9 +124,7 @@ fn main() -> u8 {
     message = match failure {
       Mistake(mistake) => mistake.describe()
       NoSuchRecipe(missing) => "there's no recipe called \"{missing.name}\""
-      NotAMenu(other) => "{other.name} doesn't have a menu's header, so it wasn't written over"
-      ChangedMeanwhile(edited) =>
-        "{edited.name} changed while the menu was being planned, so nothing was saved"
+      saving.Refusal(refusal) => refusal.describe()
       io.Error(error) => "{error}"
     }
 
