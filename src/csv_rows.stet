@@ -29,17 +29,19 @@ pub fn parse(file: File, text: Str, columns: [Str]) -> List<Row> {
   rows
 }
 
-// Whether the first row names just these columns, whatever is in the rows below it.
-pub fn has_header(text: Str, columns: [Str]) -> Bool {
-  lines = text.trim_prefix("\u{feff}").lines()
-  header = lines.first_where(line => not line.is_empty()) else return false
-  starts_with_header(header, columns)
-}
-
-// Whether `parse` would accept the text's first row.
-pub fn starts_with_header(text: Str, columns: [Str]) -> Bool {
+// Whether `parse` would accept the text's first row. Like `parse`, this guesses the separator from
+// the rows below it too, so damaged rows can make it false.
+pub fn parse_accepts_header(text: Str, columns: [Str]) -> Bool {
   reader = reader_for(text, columns) catch csv.ParseError(_) { return false }
   reader is not none
+}
+
+// Whether the first line, read on its own, names just these columns. No row below it can change
+// that.
+pub fn first_line_is_header(text: Str, columns: [Str]) -> Bool {
+  lines = text.trim_prefix("\u{feff}").lines()
+  header = lines.first_where(line => not line.is_empty()) else return false
+  parse_accepts_header(header, columns)
 }
 
 // Returns none if the first row doesn't name just these columns.

@@ -37,10 +37,13 @@ pub fn text_of(menu: Rotation, kept: SavedMenu? = none) -> Text {
   writer.take_text()
 }
 
-// Only the header counts, since an old menu's rows may no longer suit the kitchen.
+// Whether a save may write over this. Only the first line counts, since an old menu's rows may be
+// damaged, or no longer suit the kitchen.
 pub fn is_menu(contents: [u8]) -> Bool {
   text = contents.utf8_lossy()
-  [false, true].any(has_lock_column => csv_rows.has_header(text, columns(has_lock_column)))
+  [false, true].any(
+    has_lock_column => csv_rows.first_line_is_header(text, columns(has_lock_column))
+  )
 }
 
 // A row that's left out is the same as one with a blank dish.
@@ -51,7 +54,8 @@ pub fn parse(file_name: Str, text: Str, kitchen: Kitchen) -> SavedMenu {
   groups = names_of("groups", settings.groups.map(group => group.name))
   recipes = names_of("recipes", kitchen.book.recipes.map(recipe => recipe.name))
 
-  has_lock_column = csv_rows.starts_with_header(text, all_columns)
+  // The rows are about to be parsed, so the header has to be read just as it will be then.
+  has_lock_column = csv_rows.parse_accepts_header(text, all_columns)
   var saved = SavedMenu.blank(kitchen, has_lock_column), lines = Map<Cell, Int>()
   for row in csv_rows.parse(:menu(file_name), text, columns(has_lock_column)) {
     [week, day, meal, group, dish, ..] = row.cells else panic("a row has a cell for each column")

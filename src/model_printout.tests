@@ -270,7 +270,7 @@ fn shortage_lines(
 
 pub fn unpadded(line: Str) -> Text { line.words().list().join(" ") }
 
-// Both commands end by naming each row and each recipe that has no bearing on anything else.
+// Every command ends by naming each row and each recipe that has no bearing on anything else.
 pub fn unused_lines(world: World, files: kitchen.Files) -> List<Text> {
   lines = unused_rows(world, files.declarations) + unused_recipes(world, files.recipes)
   if lines.is_empty() { return [] }
