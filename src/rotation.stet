@@ -231,8 +231,8 @@ pub fn Rotation.has_room(self, day: Size, more: Usage) -> Bool {
 }
 
 // Returns how much more it would take to serve the dish in place of whatever is in the cell, or
-// none if that would break a rule.
-pub fn Rotation.quote_swap(self, cell: Cell, dish: Size) -> Usage? {
+// none if that would break a rule. It's inline so that `quote` pays nothing for the swap.
+pub inline fn Rotation.quote_swap(self, cell: Cell, dish: Size) -> Usage? {
   claim (result is not none) == @can_have(cell.day, cell.meal, cell.group, dish)
 
   if not @kitchen.is_for_meal(dish, cell.meal) { return none }

@@ -5,8 +5,8 @@ import ./kitchen { Kitchen }
 pub data Usage { money: Int = 0, oven: Int = 0, stove: Int = 0 }
 
 // What it takes to cook `more` portions of the dish along with `cooked` others, whose batches they
-// share.
-pub fn of_serving(kitchen: Kitchen, dish: Size, cooked: Portions, more: Portions) -> Usage {
+// share. It's inline because the search spends most of its time here.
+pub inline fn of_serving(kitchen: Kitchen, dish: Size, cooked: Portions, more: Portions) -> Usage {
   all: Portions = cooked + more
   Usage {
     money: kitchen.need(dish, :money, all) - kitchen.need(dish, :money, cooked),

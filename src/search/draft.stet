@@ -91,7 +91,7 @@ fn Draft.clear(edit self, cell: Cell) {
 }
 
 // Counts the cell as having lost the dish, or with a `sign` of -1 as having gained it.
-fn Draft.count_missed(edit self, cell: Cell, dish: Size, sign: Int) {
+inline fn Draft.count_missed(edit self, cell: Cell, dish: Size, sign: Int) {
   group = @menu.kitchen.setup.groups[cell.group]
   @missed.portions.add(group, sign * group.diners)
   if @kept.dish_at(cell) != dish { return }
