@@ -12,9 +12,9 @@ part search/score, search/draft, search/filling, search/rounds, search/day_copie
 
 import random { Rng }
 import ./kitchen { Kitchen }
-import ./search/lock_room
 import ./rotation { Cell, Day, Rotation }
 import ./saved_menu { SavedMenu }
+import ./search/lock_room
 import ./setup { Group }
 import ./variety { Repeats, date_of, dish_penalty }
 

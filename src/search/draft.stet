@@ -1,4 +1,4 @@
-// A rotation in progress. Every change to one goes through `serve` and `clear`, which keep its
+// A draft's bookkeeping. Every change to its menu goes through `serve` and `clear`, which keep its
 // score up to date.
 part of search
 

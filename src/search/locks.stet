@@ -1,4 +1,4 @@
-// All that the search does about locked rows, which it tries to hold in four ways:
+// How the search holds locked rows. The score puts them first, a copied day has to keep them, and:
 // - A draft starts with those that fit, by `serve_locks` or by `SavedMenu.what_fits`.
 // - A round leaves them alone, unless some are broken and it trades one lock for another.
 // - `settle_locks` gives a broken one the room of every row that it outranks.
