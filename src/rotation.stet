@@ -291,6 +291,8 @@ pub fn Rotation.serve(edit self, cell: Cell, dish: Size) -> Bool {
   }
 
   extra = @quote(cell, dish) else return false
+
+  // The day's totals and portions grow by just this serving.
   proof changes_by_serving(@kitchen, @days[cell.day].meals, cell, dish)
   proof tally.serving_adds_portions(@kitchen, @days[cell.day].meals[cell.meal], cell.group, dish)
   edit day = @days[cell.day]

@@ -32,6 +32,8 @@ pub proof fn full_needs_nothing(menu: Rotation) {
   claim if menu.allergic_only() returns allergic { allergic.has_no_needless_gap(:allergic) }
 
   served_are_no_gaps(menu, :everyone)
+
+  // Taking the others' meals off leaves the allergic groups' cells full.
   if menu.allergic_only() returns allergic { served_are_no_gaps(allergic, :allergic) }
 }
 
